@@ -1,6 +1,7 @@
-// The club's members, whom an admin adds.
+// The club's members, whom an admin adds and gives tokens to.
 import json { Json }
 import sql { Row }
+import server/auth
 import server/db { Tx }
 import server/http { Created }
 import server/row
@@ -8,7 +9,13 @@ import server/verbs { Verbs }
 import ./access { Admin, Role }
 import ./fields { Name }
 
-pub fn add_routes(edit router: http.Router<Text>) { router.change("POST /accounts", add_account) }
+pub fn add_routes(edit router: http.Router<Text>) {
+  router.change("POST /accounts", add_account)
+  router.change("DELETE /accounts/:id/token", end_token)
+
+  // A token is never stored, so a retry can't be sent the same one. It gets a new one.
+  router.change("POST /accounts/:id/token", replace_token, key: :ignored)
+}
 
 data NewAccount is Json { name: Name, role: Role }
 data Added is Json, Row { id: Int }
@@ -18,4 +25,17 @@ fn add_account(admin: Admin, edit tx: Tx, new: NewAccount) -> Created<Added> {
     insert into {access.accounts_to_manage(admin)} (name, role) values ({new.name}, {new.role})
     returning id
     """)))
+}
+
+// The account's last token stops working.
+fn replace_token(admin: Admin, edit tx: Tx, id: Int) -> http.Response {
+  token = auth.new_token()
+  accounts = access.accounts_to_manage(admin)
+  tx.must_change("update {accounts} set token_hash = {token.hash} where id = {id}")
+  http.json_with_token(201, "token", token)
+}
+
+// This is for a member who leaves. What they've recorded stays.
+fn end_token(admin: Admin, edit tx: Tx, id: Int) {
+  tx.must_change("update {access.accounts_to_manage(admin)} set token_hash = null where id = {id}")
 }

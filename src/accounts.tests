@@ -15,3 +15,20 @@ test "only the admin adds an account, which needs a name and a role" {
     expect admin().post("/accounts", `{"name":"Ann"}`).status() == 400
   })
 }
+
+// A member who is signed in gets 403 from the admin's routes, and anyone else gets 401.
+test "a token works until it's replaced or ended, and only the admin does either" {
+  with_server(() => {
+    gwen = club.join("Gwen", "geologist")
+    expect gwen.post("/accounts", `{"name":"Gwen","role":"admin"}`).status() == 403
+    expect gwen.post("/accounts/1/token", "").status() == 403
+
+    renewed = with_token("Gwen", admin().post("/accounts/2/token", "").text_at("token"))
+    expect gwen.delete("/accounts/2/token").status() == 401
+    expect renewed.delete("/accounts/2/token").status() == 403
+
+    expect admin().delete("/accounts/2/token").status() == 204
+    expect renewed.delete("/accounts/2/token").status() == 401
+    expect admin().post("/accounts/99/token", "").status() == 404
+  })
+}
