@@ -43,3 +43,55 @@ pub fn Way.far(self, step: Link) -> Int {
 pub spec fn leads(links: [Link], chain: [Link], way: Way, start: Int, end: Int) -> Bool {
   if way == :up { is_chain(links, chain, start, end) } else { is_chain(links, chain, end, start) }
 }
+
+// Any list of steps, with no limit on its length.
+pub spec data Steps { list: List<Link> }
+
+// Says that some chain leads from `bottom` up to `top`. Every bed is at or beneath itself.
+pub spec fn is_at_or_beneath(links: [Link], bottom: Int, top: Int) -> Bool {
+  any steps: Steps { is_chain(links, steps.list, bottom, top) }
+}
+
+pub spec fn reaches(links: [Link], way: Way, start: Int, end: Int) -> Bool {
+  if way == :up { is_at_or_beneath(links, start, end) } else { is_at_or_beneath(links, end, start) }
+}
+
+pub proof fn by_chain(links: [Link], chain: [Link], bottom: Int, top: Int) {
+  require is_chain(links, chain, bottom, top)
+  claim is_at_or_beneath(links, bottom, top)
+
+  prove is_chain(links, Steps { list: chain }.list, bottom, top)
+}
+
+pub proof fn by_step(links: [Link], step: Link) {
+  require is_step(links, step)
+  claim is_at_or_beneath(links, step.lower, step.upper)
+
+  by_chain(links, [step], step.lower, step.upper)
+}
+
+pub proof fn chains_join(
+  links: [Link],
+  low: [Link],
+  high: [Link],
+  bottom: Int,
+  middle: Int,
+  top: Int,
+) {
+  require is_chain(links, low, bottom, middle) and is_chain(links, high, middle, top)
+  claim is_chain(links, low + high, bottom, top)
+}
+
+pub proof fn is_transitive(links: [Link], bottom: Int, middle: Int, top: Int) {
+  require is_at_or_beneath(links, bottom, middle) and is_at_or_beneath(links, middle, top)
+  claim is_at_or_beneath(links, bottom, top)
+
+  prove every low: Steps, high: Steps {
+    if is_chain(links, low.list, bottom, middle) and is_chain(links, high.list, middle, top) {
+      is_at_or_beneath(links, bottom, top)
+    }
+  } by {
+    chains_join(links, low.list, high.list, bottom, middle, top)
+    by_chain(links, low.list + high.list, bottom, top)
+  }
+}

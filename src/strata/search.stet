@@ -1,5 +1,5 @@
 // Finds every bed that chains lead to from one bed, with a shortest chain to each.
-import ./chains { Link, Way, is_step, leads }
+import ./chains { Link, Steps, Way, is_step, leads, reaches }
 
 // The links, with the steps that leave each bed in each direction.
 pub type Graph { pub readonly links: List<Link>, exits: Map<(Way, Int), List<Link>> }
@@ -83,12 +83,10 @@ spec fn Reach.is_closed(self, waiting: [Int]) -> Bool {
   }
 }
 
-pub spec fn Reach.is_complete(self) -> Bool { @is_closed([]) }
-
 // Searches breadth first, so that each bed is reached by as few steps as it can be.
 pub fn Graph.search(self, way: Way, start: Int) -> Reach {
   claim result.links == @links and result.way == way and result.start == start
-  claim result.is_complete()
+  claim every bed: Int { result.has(bed) == reaches(@links, way, start, bed) }
 
   arrivals = Map.of_pairs([(start, Arrival { step: none, distance: 0 })])
   var reach = Reach { links: @links, way, start, arrivals }
@@ -106,6 +104,7 @@ pub fn Graph.search(self, way: Way, start: Int) -> Reach {
     at += 1
   }
 
+  proof is_exact(reach)
   reach
 }
 
@@ -150,8 +149,8 @@ pub fn Reach.chain_to(self, end: Int) -> List<Link> {
 }
 
 // A search misses no bed that a chain leads to.
-pub proof fn reaches_end(reach: Reach, chain: [Link], end: Int) {
-  require reach.is_complete() and leads(reach.links, chain, reach.way, reach.start, end)
+proof fn reaches_end(reach: Reach, chain: [Link], end: Int) {
+  require reach.is_closed([]) and leads(reach.links, chain, reach.way, reach.start, end)
   claim reach.has(end)
 
   if not chain.is_empty() {
@@ -160,5 +159,43 @@ pub proof fn reaches_end(reach: Reach, chain: [Link], end: Int) {
     } else {
       reaches_end(reach, chain[1..], chain[0].upper)
     }
+  }
+}
+
+// A search reaches only beds that a chain leads to.
+proof fn has_chain(reach: Reach, end: Int) {
+  require reach.has(end)
+  claim reaches(reach.links, reach.way, reach.start, end)
+  decreases reach.arrivals[end].distance
+
+  if reach.arrivals[end].step is some(step) {
+    has_chain(reach, reach.way.near(step))
+    chains.by_step(reach.links, step)
+    if reach.way == :up {
+      chains.is_transitive(reach.links, reach.start, step.lower, end)
+    } else {
+      chains.is_transitive(reach.links, end, step.upper, reach.start)
+    }
+  } else {
+    chains.by_chain(reach.links, [], end, end)
+  }
+}
+
+proof fn is_exact(reach: Reach) {
+  require reach.is_closed([])
+  claim every bed: Int {
+    reach.has(bed) == reaches(reach.links, reach.way, reach.start, bed)
+  }
+
+  prove every bed: Int {
+    if reach.has(bed) { reaches(reach.links, reach.way, reach.start, bed) }
+  } by {
+    has_chain(reach, bed)
+  }
+
+  prove every bed: Int, steps: Steps {
+    if leads(reach.links, steps.list, reach.way, reach.start, bed) { reach.has(bed) }
+  } by {
+    reaches_end(reach, steps.list, bed)
   }
 }
