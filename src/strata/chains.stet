@@ -52,6 +52,15 @@ pub spec fn is_at_or_beneath(links: [Link], bottom: Int, top: Int) -> Bool {
   any steps: Steps { is_chain(links, steps.list, bottom, top) }
 }
 
+// Says that an observation comes between two beds, so that `lower` was laid down first.
+pub spec fn lies_beneath(links: [Link], lower: Int, upper: Int) -> Bool {
+  any link in links {
+    link.kind == :beneath
+      and is_at_or_beneath(links, lower, link.lower)
+      and is_at_or_beneath(links, link.upper, upper)
+  }
+}
+
 pub spec fn reaches(links: [Link], way: Way, start: Int, end: Int) -> Bool {
   if way == :up { is_at_or_beneath(links, start, end) } else { is_at_or_beneath(links, end, start) }
 }
@@ -93,5 +102,28 @@ pub proof fn is_transitive(links: [Link], bottom: Int, middle: Int, top: Int) {
   } by {
     chains_join(links, low.list, high.list, bottom, middle, top)
     by_chain(links, low.list + high.list, bottom, top)
+  }
+}
+
+// A chain passes through both beds of each of its steps.
+pub proof fn passes_through(links: [Link], chain: [Link], bottom: Int, top: Int, at: Int) {
+  require is_chain(links, chain, bottom, top) and 0 <= at < chain.size
+  claim is_at_or_beneath(links, bottom, chain[at].lower)
+    and is_at_or_beneath(links, chain[at].lower, top)
+  claim is_at_or_beneath(links, bottom, chain[at].upper)
+    and is_at_or_beneath(links, chain[at].upper, top)
+
+  by_chain(links, chain[..at], bottom, chain[at].lower)
+  by_chain(links, chain[at..], chain[at].lower, top)
+  by_chain(links, chain[..at + 1], bottom, chain[at].upper)
+  by_chain(links, chain[at + 1..], chain[at].upper, top)
+}
+
+pub proof fn by_climbing(links: [Link], chain: [Link], bottom: Int, top: Int) {
+  require is_chain(links, chain, bottom, top) and climbs(chain)
+  claim lies_beneath(links, bottom, top)
+
+  if chain.find_where(step => step.kind == :beneath) is some(at) {
+    passes_through(links, chain, bottom, top, at)
   }
 }
