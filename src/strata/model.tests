@@ -1,0 +1,123 @@
+// A slow, plain model of the spec, for a coast of six beds. It shares no code with the real one.
+import ./ages { Survey }
+import ./conflicts { Fact }
+import ./samples { beneath, dated, same, survey_of }
+import ./order
+
+pub type Bed = Int where 0 <= it < 6
+pub type Figure = Int where 1 <= it <= 5
+
+pub type Entry =
+  | under(Bed, Bed)
+  | matched(Bed, Bed)
+  | no_older(Bed, Figure)
+  | no_younger(Bed, Figure)
+
+pub data Model { entries: List<Entry> = [] }
+
+// Returns every (lower, upper, is strictly beneath) that follows from the entries.
+fn Model.relations(self) -> Set<(Int, Int, Bool)> {
+  var known = Set<(Int, Int, Bool)>()
+  for bed in 0..6 { known.add((bed, bed, false)) }
+  for entry in @entries {
+    if entry is :under(a, b) { known.add((a, b, true)) }
+    if entry is :matched(a, b) { known.extend([(a, b, false), (b, a, false)]) }
+  }
+
+  loop {
+    before = known.keys()
+    for (a, b, is_strict) in before {
+      for (c, d, is_also_strict) in before {
+        if b == c { known.add((a, d, is_strict or is_also_strict)) }
+      }
+    }
+
+    if known.size == before.size { return known }
+  }
+}
+
+// Returns the oldest and the youngest that a bed can be.
+fn Model.bed_bracket(self, bed: Int) -> (Int?, Int?) {
+  known = @relations()
+  var oldest = List<Int>(), youngest = List<Int>()
+  for entry in @entries {
+    for (a, b, _) in known {
+      if entry is :no_older(at, figure) and a == at and b == bed { oldest.push(figure) }
+      if entry is :no_younger(at, figure) and a == bed and b == at { youngest.push(figure) }
+    }
+  }
+
+  (oldest.min(), youngest.max())
+}
+
+pub fn Model.bracket(self, beds: [Int]) -> (Int?, Int?) {
+  brackets = beds.map(bed => @bed_bracket(bed))
+  (oldest, youngest) = (brackets.filter_map(b => b.0), brackets.filter_map(b => b.1))
+  (
+    if oldest.size == beds.size { oldest.max() } else { none },
+    if youngest.size == beds.size { youngest.min() } else { none },
+  )
+}
+
+pub fn Model.is_older(self, beds: [Int], others: [Int]) -> Bool {
+  known = @relations()
+  beds.all(bed => others.all(other => {
+    known.has((bed, other, true))
+      or (@bed_bracket(bed).1 is some(a) and @bed_bracket(other).0 is some(b) and a > b)
+  }))
+}
+
+// Adds an entry and returns true, unless that would be a contradiction.
+pub fn Model.add(edit self, entry: Entry) -> Bool {
+  @entries.push(entry)
+  known = @relations()
+  is_fine = [0, 1, 2, 3, 4, 5].all(bed => {
+    not known.has((bed, bed, true)) and not (@bed_bracket(bed) is (some(a), some(b)) and a < b)
+  })
+
+  if not is_fine { _ = @entries.pop() }
+  is_fine
+}
+
+// ## The real code beside the model
+
+fn ma(figure: Figure) -> ages.Ma { ages.Ma.units(figure * 1_000) }
+
+fn fact_of(entry: Entry) -> Fact {
+  match entry {
+    :under(a, b) => :link(beneath(a, b))
+    :matched(a, b) => :link(same(a, b))
+    :no_older(bed, figure) => :age(dated(bed, ma(figure), none))
+    :no_younger(bed, figure) => :age(dated(bed, none, ma(figure)))
+  }
+}
+
+fn figure_of(survey: Survey, side: ages.Side, beds: [Int]) -> Int? {
+  if survey.find_limit(side, beds) is :known(limit) { limit.ma.units / 1_000 } else { none }
+}
+
+pub type Candidates = List<Bed> where 1 <= it.size <= 3
+type Entries = List<Entry> where it.size <= 20
+
+test "refusals, brackets and verdicts agree with the model" (
+  entries: Entries,
+  one: Candidates,
+  two: Candidates,
+) {
+  var model = Model {}, survey = survey_of([])
+  for entry in entries {
+    is_accepted = conflicts.conflict_with(survey, fact_of(entry)) is none
+    expect is_accepted == model.add(entry)
+    if is_accepted { survey = conflicts.plus(survey, fact_of(entry)) }
+  }
+
+  (beds, others) = (one.map(bed => Int(bed)), two.map(bed => Int(bed)))
+  expect (figure_of(survey, :oldest, beds), figure_of(survey, :youngest, beds))
+    == model.bracket(beds)
+
+  verdict = order.compare(survey, beds, others)
+  expect (verdict is :older) == model.is_older(beds, others)
+  expect (verdict is :younger) == model.is_older(others, beds)
+  expect (order.why_older(survey, beds[0], others[0]) is not none)
+    == model.is_older(beds[..1], others[..1])
+}
