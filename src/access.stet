@@ -5,6 +5,7 @@ import keys
 import sql { Row }
 import server/auth
 import server/http
+import server/row_ids
 import server/tables
 import server/verbs
 
@@ -15,11 +16,18 @@ pub type Role = collector | geologist | admin
 pub Role is Json
 pub Role is Row
 
+// Any member of the club. `staff` is set for a geologist or an admin.
+pub type Member = http.MaybeStaff<Text>
+
 pub type Admin = verbs.HasRole<Text, 2>
 expect Int(Role.admin) == 2
 
 // The first migration adds this account.
 const admin_id: Str = "1"
+
+pub fn id_of(member: Member) -> Int {
+  member.caller.id.to_int() else panic("sign_in gives each caller their account's id")
+}
 
 data TokenOwner is Row { id: Int, role: Role }
 
@@ -40,8 +48,48 @@ pub fn sign_in(request: http.SignInRequest, admin_token: keys.Key) -> auth.SignI
 }
 
 // ## Tables
+// Every member may read all of the club's records.
+
+// A collector may write only the rows that they've added, and a geologist may write anyone's.
+fn writable<T: tables.Shared>(member: Member) -> sql.Writable<T, sql.Everyone> {
+  if member.staff is not none { return T.rows() }
+  T.rows().restrict_to("added_by = {id_of(member)}")
+}
 
 pub type Accounts {}
 Accounts is tables.Shared { name = "account" }
 
 pub fn accounts_to_manage(_: Admin) -> sql.Writable<Accounts, sql.Everyone> { Accounts.rows() }
+
+pub type Cliffs {}
+
+Cliffs is tables.Shared {
+  name = "cliff"
+  fixed = ["added_by"]
+}
+
+pub Cliffs is row_ids.Table {
+  Key = Int
+  fn column() -> row_ids.Column { Cliffs.whole().ids_in("id") }
+}
+
+pub fn cliffs() -> sql.Rows<Cliffs> { Cliffs.rows().read_only() }
+
+pub fn writable_cliffs(member: Member) -> sql.Writable<Cliffs, sql.Everyone> {
+  writable<Cliffs>(member)
+}
+
+pub type Beds {}
+
+Beds is tables.Shared {
+  name = "bed"
+  fixed = ["added_by"]
+}
+
+pub Beds is row_ids.Table {
+  Key = Int
+  fn column() -> row_ids.Column { Beds.whole().ids_in("id") }
+}
+
+pub fn beds() -> sql.Rows<Beds> { Beds.rows().read_only() }
+pub fn writable_beds(member: Member) -> sql.Writable<Beds, sql.Everyone> { writable<Beds>(member) }

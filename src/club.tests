@@ -28,3 +28,12 @@ pub fn join(name: Str, role: Str = "collector") -> TestClient {
     .int_at("id")
   with_token(name, admin().post("/accounts/{id}/token", "").text_at("token"))
 }
+
+pub fn add_cliff(member: TestClient, name: Str) -> Int {
+  member.post("/cliffs", json.object().put("name", name).finish()).int_at("id")
+}
+
+pub fn add_bed(member: TestClient, cliff_id: Int, name: Str) -> Int {
+  member.post("/beds", json.object().put("cliff_id", cliff_id).put("name", name).finish())
+    .int_at("id")
+}

@@ -21,5 +21,22 @@ pub Migrations is db.Schema {
         insert into account (name, role) values ('admin', 'admin')
         """,
     ),
+    db.step(
+      "create_cliff_and_bed",
+      """
+        create table cliff (
+          id bigserial primary key,
+          name text not null,
+          added_by bigint not null references account);
+        create unique index cliff_name on cliff (lower(name));
+        create table bed (
+          id bigserial primary key,
+          cliff_id bigint not null references cliff,
+          name text not null,
+          added_by bigint not null references account,
+          unique (cliff_id, id));
+        create unique index bed_name on bed (cliff_id, lower(name))
+        """,
+    ),
   ]
 }

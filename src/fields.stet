@@ -1,5 +1,9 @@
-// The kinds of text that people send.
+// The kinds of input that several routes take.
 import unicode
+import server/owned
 
 pub type Name = Text
   where it.char_count() <= 80 and not unicode.trim(it).is_empty(), "must have 1 to 80 characters"
+
+// Reads a list's `after` and `limit` from the query string.
+pub type Paging = owned.Wanted<200>

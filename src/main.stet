@@ -11,9 +11,11 @@ import server/http
 import ./access { Role }
 import ./accounts
 import ./database
+import ./cliffs
 
 fn add_routes(edit router: http.Router<Text>) {
   accounts.add_routes(edit router)
+  cliffs.add_routes(edit router)
   router.health("/healthz", () => true)
 }
 

@@ -1,0 +1,73 @@
+// Cliffs, and the beds that can be seen at each.
+import error
+import json { Json }
+import sql { Row }
+import server/db { Page, Tx }
+import server/http { Created }
+import server/row_ids { Id }
+import server/verbs { Verbs }
+import ./access { Beds, Cliffs, Member }
+import ./fields { Name, Paging }
+import ./quotas
+
+pub fn add_routes(edit router: http.Router<Text>) {
+  router.read("GET /cliffs", list_cliffs)
+  router.change("POST /cliffs", add_cliff)
+  router.change("DELETE /cliffs/:id", remove_cliff)
+  router.read("GET /beds", list_beds)
+  router.change("POST /beds", add_bed)
+  router.change("DELETE /beds/:id", remove_bed)
+}
+
+data Cliff is Json, Row { id: Id<Cliffs>, name: Text, added_by: Int }
+data NewCliff is Json { name: Name }
+
+fn list_cliffs(_: Member, paging: Paging) -> Page<Cliff> {
+  db.page<Cliff>(access.cliffs(), "id", paging.page())
+}
+
+fn add_cliff(member: Member, edit tx: Tx, new: NewCliff) -> Created<Cliff> {
+  quotas.check_room(tx.one<Int>("select count(*) from {access.cliffs()}"), quotas.cliffs)
+  Created(
+    tx.execute_one<Cliff>("""
+      insert into {access.writable_cliffs(member)} (name, added_by)
+      values ({new.name}, {access.id_of(member)}) on conflict do nothing returning *
+      """)
+      else fail error.conflict("Another cliff has that name.", code: "name_taken")
+  )
+}
+
+// A foreign key refuses this while the cliff has beds.
+fn remove_cliff(member: Member, edit tx: Tx, id: Int) {
+  tx.must_change("delete from {access.writable_cliffs(member)} where id = {id}")
+}
+
+data Bed is Json, Row { id: Id<Beds>, cliff_id: Int, name: Text, added_by: Int }
+data NewBed is Json { cliff_id: Int, name: Name }
+pub data AtCliff is http.Query { cliff_id: Int? = none }
+
+fn list_beds(_: Member, filter: AtCliff, paging: Paging) -> Page<Bed> {
+  var beds = access.beds()
+  if filter.cliff_id is some(cliff_id) { beds = beds.where("cliff_id = {cliff_id}") }
+  db.page<Bed>(beds, "id", paging.page())
+}
+
+fn add_bed(member: Member, edit tx: Tx, new: NewBed) -> Created<Bed> {
+  if tx.find<Cliff>(access.cliffs(), new.cliff_id) is none {
+    fail error.new(422, "There's no such cliff.", code: "no_such_cliff")
+  }
+
+  quotas.check_room(tx.one<Int>("select count(*) from {access.beds()}"), quotas.beds)
+  Created(
+    tx.execute_one<Bed>("""
+      insert into {access.writable_beds(member)} (cliff_id, name, added_by)
+      values ({new.cliff_id}, {new.name}, {access.id_of(member)}) on conflict do nothing returning *
+      """)
+      else fail error.conflict("Another bed at that cliff has that name.", code: "name_taken")
+  )
+}
+
+// Foreign keys refuse this while any record names the bed.
+fn remove_bed(member: Member, edit tx: Tx, id: Int) {
+  tx.must_change("delete from {access.writable_beds(member)} where id = {id}")
+}

@@ -1,0 +1,14 @@
+// How much the club may store. An answer may have to search all of its beds, links and ages, so
+// these also bound the work that a request can ask for.
+import error
+
+pub const cliffs = 10_000
+pub const beds = 10_000
+
+// Fails unless there's room for one more. `stored` is what a `select count(*)` returned.
+pub fn check_room(stored: Int?, quota: Int) {
+  count = stored else panic("a count always has a row")
+  if count >= quota {
+    fail error.conflict("There's no room for more of these.", code: "over_quota")
+  }
+}
