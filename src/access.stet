@@ -59,6 +59,10 @@ fn writable<T: tables.Shared>(member: Member) -> sql.Writable<T, sql.Everyone> {
 pub type Accounts {}
 Accounts is tables.Shared { name = "account" }
 
+// This leaves out the hashes of their tokens.
+pub data Account is Json, Row { id: Int, name: Text, role: Role }
+pub fn accounts() -> sql.Rows<Account> { "select id, name, role from {Accounts.rows()}" }
+
 pub fn accounts_to_manage(_: Admin) -> sql.Writable<Accounts, sql.Everyone> { Accounts.rows() }
 
 pub type Cliffs {}
@@ -93,3 +97,21 @@ pub Beds is row_ids.Table {
 
 pub fn beds() -> sql.Rows<Beds> { Beds.rows().read_only() }
 pub fn writable_beds(member: Member) -> sql.Writable<Beds, sql.Everyone> { writable<Beds>(member) }
+
+pub type Observations {}
+
+Observations is tables.Shared {
+  name = "observation"
+  fixed = ["added_by"]
+}
+
+pub Observations is row_ids.Table {
+  Key = Int
+  fn column() -> row_ids.Column { Observations.whole().ids_in("id") }
+}
+
+pub fn observations() -> sql.Rows<Observations> { Observations.rows().read_only() }
+
+pub fn writable_observations(member: Member) -> sql.Writable<Observations, sql.Everyone> {
+  writable<Observations>(member)
+}

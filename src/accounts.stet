@@ -2,19 +2,24 @@
 import json { Json }
 import sql { Row }
 import server/auth
-import server/db { Tx }
+import server/db { Page, Tx }
 import server/http { Created }
 import server/row
 import server/verbs { Verbs }
-import ./access { Admin, Role }
-import ./fields { Name }
+import ./access { Account, Admin, Member, Role }
+import ./fields { Name, Paging }
 
 pub fn add_routes(edit router: http.Router<Text>) {
+  router.read("GET /accounts", list_accounts)
   router.change("POST /accounts", add_account)
   router.change("DELETE /accounts/:id/token", end_token)
 
   // A token is never stored, so a retry can't be sent the same one. It gets a new one.
   router.change("POST /accounts/:id/token", replace_token, key: :ignored)
+}
+
+fn list_accounts(_: Member, paging: Paging) -> Page<Account> {
+  db.page<Account>(access.accounts(), "id", paging.page())
 }
 
 data NewAccount is Json { name: Name, role: Role }

@@ -32,3 +32,10 @@ test "a token works until it's replaced or ended, and only the admin does either
     expect admin().post("/accounts/99/token", "").status() == 404
   })
 }
+
+test "members can look up who recorded something" {
+  with_server(() => {
+    expect club.join("Ann").get("/accounts").json_at("items")
+      == `[{"id":1,"name":"admin","role":"admin"},{"id":2,"name":"Ann","role":"collector"}]`
+  })
+}

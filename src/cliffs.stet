@@ -67,6 +67,13 @@ fn add_bed(member: Member, edit tx: Tx, new: NewBed) -> Created<Bed> {
   )
 }
 
+// Returns the cliff of a bed that a request's body names.
+pub fn cliff_of(edit tx: Tx, bed_id: Int) -> Int {
+  tx.one<Int>("select cliff_id from {access.beds()} where id = {bed_id}") else fail no_such_bed()
+}
+
+pub fn no_such_bed() -> error.Error { error.new(422, "There's no such bed.", code: "no_such_bed") }
+
 // Foreign keys refuse this while any record names the bed.
 fn remove_bed(member: Member, edit tx: Tx, id: Int) {
   tx.must_change("delete from {access.writable_beds(member)} where id = {id}")

@@ -2,7 +2,7 @@
 import json
 import keys { FakeKeys }
 import server/db { Schema }
-import server/scenarios { TestClient, as_user }
+import server/scenarios { Reply, TestClient, as_user }
 import server/test_db
 import ./database
 import ./main
@@ -36,4 +36,37 @@ pub fn add_cliff(member: TestClient, name: Str) -> Int {
 pub fn add_bed(member: TestClient, cliff_id: Int, name: Str) -> Int {
   member.post("/beds", json.object().put("cliff_id", cliff_id).put("name", name).finish())
     .int_at("id")
+}
+
+pub fn observe(member: TestClient, lower: Int, upper: Int) -> Reply {
+  member.post(
+    "/observations",
+    json.object().put("lower_bed_id", lower).put("upper_bed_id", upper).finish(),
+  )
+}
+
+// Adds a cliff whose beds were seen in this order, from the bottom, and returns their ids.
+pub fn log_cliff(member: TestClient, name: Str, bed_names: [Str]) -> List<Int> {
+  cliff = add_cliff(member, name)
+  var beds = List<Int>()
+  for bed_name in bed_names {
+    bed = add_bed(member, cliff, bed_name)
+    if beds.last() is some(lower) { expect observe(member, lower, bed).status() == 201 }
+    beds.push(bed)
+  }
+
+  beds
+}
+
+// Writes the chain at `path` briefly, as in "A<B B=C" for an observation and then a match.
+pub fn chain_at(reply: Reply, path: Str) -> Text {
+  var steps = List<Text>()
+  for at in 0..reply.int_at("{path}.size") {
+    sign = if reply.text_at("{path}.{at}.kind") == "match" { "=" } else { "<" }
+    steps.push(
+      "{reply.text_at("{path}.{at}.lower.name")}{sign}{reply.text_at("{path}.{at}.upper.name")}"
+    )
+  }
+
+  steps.join(" ")
 }

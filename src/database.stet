@@ -38,5 +38,21 @@ pub Migrations is db.Schema {
         create unique index bed_name on bed (cliff_id, lower(name))
         """,
     ),
+    db.step(
+      "create_observation",
+      """
+        create table observation (
+          id bigserial primary key,
+          cliff_id bigint not null,
+          lower_bed_id bigint not null,
+          upper_bed_id bigint not null check (upper_bed_id <> lower_bed_id),
+          note text not null,
+          added_by bigint not null references account,
+          foreign key (cliff_id, lower_bed_id) references bed (cliff_id, id),
+          foreign key (cliff_id, upper_bed_id) references bed (cliff_id, id),
+          unique (lower_bed_id, upper_bed_id, added_by));
+        create index observation_by_cliff on observation (cliff_id, id)
+        """,
+    ),
   ]
 }

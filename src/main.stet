@@ -11,11 +11,14 @@ import server/http
 import ./access { Role }
 import ./accounts
 import ./database
+import ./survey
+import ./observations
 import ./cliffs
 
 fn add_routes(edit router: http.Router<Text>) {
   accounts.add_routes(edit router)
   cliffs.add_routes(edit router)
+  observations.add_routes(edit router)
   router.health("/healthz", () => true)
 }
 
@@ -48,7 +51,7 @@ fn main() {
         port,
         http_config,
         request => access.sign_in(request, admin_token),
-        http.json_errors,
+        survey.render_error,
         add_routes,
       )
     }

@@ -1,0 +1,69 @@
+// What collectors see at a cliff: that one bed lies beneath another.
+import error
+import json { Json }
+import sql { Row }
+import server/db { Page, Tx }
+import server/http { Created }
+import server/row_ids { Id }
+import server/verbs { Verbs }
+import ./access { Member, Observations }
+import ./cliffs { AtCliff }
+import ./fields { Note, Paging }
+import ./quotas
+import ./strata/chains { Link }
+import ./survey
+
+pub fn add_routes(edit router: http.Router<Text>) {
+  router.read("GET /observations", list_observations)
+  router.read("GET /observations/:id", show_observation)
+  router.change("POST /observations", add_observation)
+  router.change("DELETE /observations/:id", remove_observation)
+}
+
+data Observation is Json, Row {
+  id: Id<Observations>,
+  cliff_id: Int,
+  lower_bed_id: Int,
+  upper_bed_id: Int,
+  note: Text,
+  added_by: Int,
+}
+
+fn list_observations(_: Member, filter: AtCliff, paging: Paging) -> Page<Observation> {
+  var rows = access.observations()
+  if filter.cliff_id is some(cliff_id) { rows = rows.where("cliff_id = {cliff_id}") }
+  db.page<Observation>(rows, "id", paging.page())
+}
+
+fn show_observation(_: Member, id: Int) -> Observation {
+  error.found(db.find<Observation>(access.observations(), id))
+}
+
+data NewObservation is Json { lower_bed_id: Int, upper_bed_id: Int, note: Note = "" }
+
+fn add_observation(member: Member, edit tx: Tx, new: NewObservation) -> Created<Observation> {
+  (lower, upper) = (new.lower_bed_id, new.upper_bed_id)
+  cliff_id = cliffs.cliff_of(edit tx, lower)
+  if cliffs.cliff_of(edit tx, upper) != cliff_id {
+    fail error.new(422, "Both beds have to be at the same cliff.", code: "different_cliffs")
+  }
+
+  quotas.check_room(
+    tx.one<Int>("select count(*) from {access.observations()}"),
+    quotas.observations,
+  )
+  survey.refuse_contradiction(edit tx, :link(Link { kind: :beneath, lower, upper }))
+  Created(
+    tx.execute_one<Observation>("""
+      insert into {access.writable_observations(member)} (cliff_id, lower_bed_id, upper_bed_id, note, added_by)
+      values ({cliff_id}, {lower}, {upper}, {new.note}, {access.id_of(member)})
+      on conflict do nothing returning *
+      """)
+      else fail error.conflict("You've already recorded that.", code: "duplicate")
+  )
+}
+
+// Taking a record away can't bring a contradiction.
+fn remove_observation(member: Member, edit tx: Tx, id: Int) {
+  tx.must_change("delete from {access.writable_observations(member)} where id = {id}")
+}

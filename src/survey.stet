@@ -1,0 +1,47 @@
+// Loads the records that count, and refuses a new one that contradicts them.
+import error
+import json { Json }
+import sql { Row }
+import server/db { Tx }
+import server/http
+import ./access
+import ./evidence
+import ./strata/ages { Survey }
+import ./strata/chains { Link }
+import ./strata/conflicts { Fact }
+import ./strata/search { Graph }
+
+data LinkRow is Row { id: Int, lower: Int, upper: Int }
+
+// The order is fixed, so that the same records always give the same chains.
+pub fn load(edit tx: Tx) -> Survey {
+  observations = tx.all<LinkRow>("""
+    select id, lower_bed_id as lower, upper_bed_id as upper from {access.observations()} order by id
+    """)
+
+  links =
+    observations.map(row => Link { kind: :beneath, lower: row.lower, upper: row.upper, id: row.id })
+  Survey { graph: Graph(links), ages: [] }
+}
+
+// Call this before saving an observation, in the same transaction.
+// Transactions are serializable, so two facts that are each fine alone can't both get in.
+pub fn refuse_contradiction(edit tx: Tx, new: Fact) {
+  conflict = conflicts.conflict_with(load(edit tx), new) else return
+  shown = json.encode(evidence.show_conflict(edit tx, conflict))
+  refusal = error.conflict("That contradicts what has been recorded.", code: "contradiction")
+  fail error.with_attachment(refusal, "conflict", shown.into_bytes())
+}
+
+// Writes a failure as JSON, with the conflict if it's a contradiction.
+pub fn render_error(request: http.Request, failure: error.Error) -> http.Response {
+  [(_, conflict)] = failure.attachments() else return http.json_errors(request, failure)
+  body = json.object()
+    .put("error", failure.public_message())
+    .put("code", failure.client_code())
+    .put("conflict", json.decode<json.RawJson>(conflict) catch _ {
+      panic("it was attached as JSON")
+    })
+
+  http.json(failure.status, body.finish())
+}
