@@ -19,14 +19,18 @@ pub Role is Row
 // Any member of the club. `staff` is set for a geologist or an admin.
 pub type Member = http.MaybeStaff<Text>
 
+pub type Geologist = http.Staff<Text>
 pub type Admin = verbs.HasRole<Text, 2>
 expect Int(Role.admin) == 2
 
 // The first migration adds this account.
 const admin_id: Str = "1"
 
-pub fn id_of(member: Member) -> Int {
-  member.caller.id.to_int() else panic("sign_in gives each caller their account's id")
+pub fn id_of(member: Member) -> Int { account_id(member.caller.id) }
+pub fn id_of_geologist(geologist: Geologist) -> Int { account_id(geologist.id) }
+
+fn account_id(caller_id: Str) -> Int {
+  caller_id.to_int() else panic("sign_in gives each caller their account's id")
 }
 
 data TokenOwner is Row { id: Int, role: Role }
@@ -115,3 +119,25 @@ pub fn observations() -> sql.Rows<Observations> { Observations.rows().read_only(
 pub fn writable_observations(member: Member) -> sql.Writable<Observations, sql.Everyone> {
   writable<Observations>(member)
 }
+
+pub type Matches {}
+
+Matches is tables.Shared {
+  name = "bed_match"
+  fixed = ["added_by"]
+}
+
+pub Matches is row_ids.Table {
+  Key = Int
+  fn column() -> row_ids.Column { Matches.whole().ids_in("id") }
+}
+
+pub fn matches() -> sql.Rows<Matches> { Matches.rows().read_only() }
+
+// A collector can't decide a match, or remove one that has been decided.
+pub fn writable_matches(member: Member) -> sql.Writable<Matches, sql.Everyone> {
+  rows = writable<Matches>(member)
+  if member.staff is none { rows.restrict_to("status = 'proposed'") } else { rows }
+}
+
+pub fn matches_to_decide(_: Geologist) -> sql.Writable<Matches, sql.Everyone> { Matches.rows() }

@@ -58,6 +58,14 @@ pub fn log_cliff(member: TestClient, name: Str, bed_names: [Str]) -> List<Int> {
   beds
 }
 
+pub fn propose(member: TestClient, bed: Int, other: Int) -> Reply {
+  member.post("/matches", json.object().put("bed_id", bed).put("other_bed_id", other).finish())
+}
+
+pub fn propose_and_accept(geologist: TestClient, bed: Int, other: Int) -> Reply {
+  geologist.post("/matches/{propose(geologist, bed, other).int_at("id")}/accept", "")
+}
+
 // Writes the chain at `path` briefly, as in "A<B B=C" for an observation and then a match.
 pub fn chain_at(reply: Reply, path: Str) -> Text {
   var steps = List<Text>()

@@ -54,5 +54,22 @@ pub Migrations is db.Schema {
         create index observation_by_cliff on observation (cliff_id, id)
         """,
     ),
+    db.step(
+      "create_bed_match",
+      """
+        create table bed_match (
+          id bigserial primary key,
+          bed_id bigint not null references bed,
+          other_bed_id bigint not null references bed check (other_bed_id <> bed_id),
+          note text not null,
+          status text not null default 'proposed'
+            check (status in ('proposed', 'accepted', 'rejected')),
+          added_by bigint not null references account,
+          decided_by bigint references account,
+          check ((status = 'proposed') = (decided_by is null)));
+        create unique index bed_match_pair
+          on bed_match (least(bed_id, other_bed_id), greatest(bed_id, other_bed_id))
+        """,
+    ),
   ]
 }

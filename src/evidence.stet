@@ -19,7 +19,8 @@ pub fn name_beds(edit tx: Tx, ids: [Int]) -> Map<Int, NamedBed> {
   Map.of(beds, bed => (bed.id, bed))
 }
 
-// The step that's being refused has no id or recorder, since it was never saved.
+// `recorded_by` made the observation or proposed the match. An observation that's being refused has
+// neither that nor an id, since it was never saved.
 pub data Step { kind: Literal, id: Int?, lower: NamedBed, upper: NamedBed, recorded_by: Text? }
 pub Step is Json { writes_null = true }
 
@@ -28,11 +29,18 @@ data Recorder is Row { id: Int, name: Text }
 // Returns who recorded each of a chain's links of one kind, by the link's id.
 fn name_recorders(edit tx: Tx, chain: [Link], kind: Kind) -> Map<Int, Text> {
   ids = chain.filter(link => link.kind == kind).filter_map(link => link.id)
-  recorders = tx.all<Recorder>("""
-    select observation.id, account.name
-    from {access.observations()} join {access.accounts()} account on account.id = observation.added_by
-    where observation.id = any({ids})
-    """)
+  recorders = match kind {
+    :beneath => tx.all<Recorder>("""
+      select observation.id, account.name from {access.observations()}
+      join {access.accounts()} account on account.id = observation.added_by
+      where observation.id = any({ids})
+      """)
+    :same_bed => tx.all<Recorder>("""
+      select bed_match.id, account.name from {access.matches()}
+      join {access.accounts()} account on account.id = bed_match.added_by
+      where bed_match.id = any({ids})
+      """)
+  }
 
   Map.of(recorders, recorder => (recorder.id, recorder.name))
 }
@@ -40,12 +48,17 @@ fn name_recorders(edit tx: Tx, chain: [Link], kind: Kind) -> Map<Int, Text> {
 pub fn show_chain(edit tx: Tx, chain: [Link]) -> List<Step> {
   beds = name_beds(edit tx, chain.map(link => link.lower) + chain.map(link => link.upper))
   observers = name_recorders(edit tx, chain, :beneath)
+  proposers = name_recorders(edit tx, chain, :same_bed)
   chain.map(link => Step {
-    kind: "observation",
+    kind: if link.kind == :beneath { "observation" } else { "match" },
     id: link.id,
     lower: beds[link.lower],
     upper: beds[link.upper],
-    recorded_by: link.id.map(id => observers[id]),
+    recorded_by: link.id.map(id => if link.kind == :beneath {
+      observers[id]
+    } else {
+      proposers[id]
+    }),
   })
 }
 

@@ -5,13 +5,15 @@ import sql { Row }
 import server/db { Tx }
 import server/http
 import ./access
-import ./evidence
+import ./evidence { ShownConflict }
 import ./strata/ages { Survey }
-import ./strata/chains { Link }
+import ./strata/chains { Kind, Link }
 import ./strata/conflicts { Fact }
 import ./strata/search { Graph }
 
 data LinkRow is Row { id: Int, lower: Int, upper: Int }
+
+fn LinkRow.link(self, kind: Kind) -> Link { Link { kind, lower: @lower, upper: @upper, id: @id } }
 
 // The order is fixed, so that the same records always give the same chains.
 pub fn load(edit tx: Tx) -> Survey {
@@ -19,18 +21,25 @@ pub fn load(edit tx: Tx) -> Survey {
     select id, lower_bed_id as lower, upper_bed_id as upper from {access.observations()} order by id
     """)
 
-  links =
-    observations.map(row => Link { kind: :beneath, lower: row.lower, upper: row.upper, id: row.id })
+  matches = tx.all<LinkRow>("""
+    select id, bed_id as lower, other_bed_id as upper from {access.matches()}
+    where status = 'accepted' order by id
+    """)
+
+  links = observations.map(row => row.link(:beneath)) + matches.map(row => row.link(:same_bed))
   Survey { graph: Graph(links), ages: [] }
 }
 
-// Call this before saving an observation, in the same transaction.
+pub fn conflict_with(edit tx: Tx, new: Fact) -> ShownConflict? {
+  evidence.show_conflict(edit tx, try conflicts.conflict_with(load(edit tx), new))
+}
+
+// Call this before saving an observation or accepting a match, in the same transaction.
 // Transactions are serializable, so two facts that are each fine alone can't both get in.
 pub fn refuse_contradiction(edit tx: Tx, new: Fact) {
-  conflict = conflicts.conflict_with(load(edit tx), new) else return
-  shown = json.encode(evidence.show_conflict(edit tx, conflict))
+  conflict = conflict_with(edit tx, new) else return
   refusal = error.conflict("That contradicts what has been recorded.", code: "contradiction")
-  fail error.with_attachment(refusal, "conflict", shown.into_bytes())
+  fail error.with_attachment(refusal, "conflict", json.encode(conflict).into_bytes())
 }
 
 // Writes a failure as JSON, with the conflict if it's a contradiction.

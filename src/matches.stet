@@ -1,0 +1,107 @@
+// A match says that beds at two cliffs are the same bed. Any member proposes one, and it counts
+// only while a geologist has it accepted.
+import error
+import json { Json }
+import sql { Row }
+import server/db { Page, Tx }
+import server/http { Created }
+import server/row_ids { Id }
+import server/verbs { Verbs }
+import ./access { Geologist, Matches, Member }
+import ./cliffs
+import ./evidence { ShownConflict }
+import ./fields { Note, Paging }
+import ./quotas
+import ./strata/chains { Link }
+import ./strata/conflicts { Fact }
+import ./survey
+
+pub fn add_routes(edit router: http.Router<Text>) {
+  router.read("GET /matches", list_matches)
+  router.read("GET /matches/:id", show_match)
+  router.query("GET /matches/:id/conflict", preview)
+  router.change("POST /matches", propose)
+  router.change("POST /matches/:id/accept", accept)
+  router.change("POST /matches/:id/reject", reject)
+  router.change("DELETE /matches/:id", remove_match)
+}
+
+type Status = proposed | accepted | rejected
+Status is Json
+Status is Row
+
+data Match is Row {
+  id: Id<Matches>,
+  bed_id: Int,
+  other_bed_id: Int,
+  note: Text,
+  status: Status,
+  added_by: Int,
+  decided_by: Int?,
+}
+
+Match is Json { writes_null = true }
+
+fn Match.as_fact(self) -> Fact {
+  :link(Link { kind: :same_bed, lower: @bed_id, upper: @other_bed_id, id: @id.value })
+}
+
+data Filter is http.Query { status: Status? = none }
+
+fn list_matches(_: Member, filter: Filter, paging: Paging) -> Page<Match> {
+  var rows = access.matches()
+  if filter.status is some(status) { rows = rows.where("status = {status}") }
+  db.page<Match>(rows, "id", paging.page())
+}
+
+fn show_match(_: Member, id: Int) -> Match { error.found(db.find<Match>(access.matches(), id)) }
+
+data Preview { conflict: ShownConflict? }
+Preview is Json { writes_null = true }
+
+// Shows anyone what a geologist would be told on accepting the match now.
+fn preview(_: Member, edit tx: Tx, id: Int) -> Preview {
+  found = error.found(tx.find<Match>(access.matches(), id))
+  Preview { conflict: survey.conflict_with(edit tx, found.as_fact()) }
+}
+
+data Proposal is Json { bed_id: Int, other_bed_id: Int, note: Note = "" }
+
+fn propose(member: Member, edit tx: Tx, new: Proposal) -> Created<Match> {
+  if cliffs.cliff_of(edit tx, new.bed_id) == cliffs.cliff_of(edit tx, new.other_bed_id) {
+    fail error.new(422, "The beds have to be at different cliffs.", code: "same_cliff")
+  }
+
+  quotas.check_room(tx.one<Int>("select count(*) from {access.matches()}"), quotas.matches)
+  Created(
+    tx.execute_one<Match>("""
+      insert into {access.writable_matches(member)} (bed_id, other_bed_id, note, added_by)
+      values ({new.bed_id}, {new.other_bed_id}, {new.note}, {access.id_of(member)})
+      on conflict do nothing returning *
+      """)
+      else fail error.conflict("That match has already been proposed.", code: "duplicate")
+  )
+}
+
+fn accept(geologist: Geologist, edit tx: Tx, id: Int) -> Match {
+  found = error.found(tx.find<Match>(access.matches(), id))
+  survey.refuse_contradiction(edit tx, found.as_fact())
+  decide(geologist, edit tx, id, :accepted)
+}
+
+// This also withdraws a match that was accepted.
+fn reject(geologist: Geologist, edit tx: Tx, id: Int) -> Match {
+  decide(geologist, edit tx, id, :rejected)
+}
+
+fn decide(geologist: Geologist, edit tx: Tx, id: Int, status: Status) -> Match {
+  error.found(tx.execute_one<Match>("""
+    update {access.matches_to_decide(geologist)}
+    set status = {status}, decided_by = {access.id_of_geologist(geologist)}
+    where id = {id} returning *
+    """))
+}
+
+fn remove_match(member: Member, edit tx: Tx, id: Int) {
+  tx.must_change("delete from {access.writable_matches(member)} where id = {id}")
+}
