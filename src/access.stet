@@ -141,3 +141,21 @@ pub fn writable_matches(member: Member) -> sql.Writable<Matches, sql.Everyone> {
 }
 
 pub fn matches_to_decide(_: Geologist) -> sql.Writable<Matches, sql.Everyone> { Matches.rows() }
+
+pub type KnownAges {}
+
+KnownAges is tables.Shared {
+  name = "known_age"
+  fixed = ["added_by"]
+}
+
+pub KnownAges is row_ids.Table {
+  Key = Int
+  fn column() -> row_ids.Column { KnownAges.whole().ids_in("id") }
+}
+
+pub fn known_ages() -> sql.Rows<KnownAges> { KnownAges.rows().read_only() }
+
+pub fn writable_known_ages(_: Geologist) -> sql.Writable<KnownAges, sql.Everyone> {
+  KnownAges.rows()
+}

@@ -66,6 +66,12 @@ pub fn propose_and_accept(geologist: TestClient, bed: Int, other: Int) -> Reply 
   geologist.post("/matches/{propose(geologist, bed, other).int_at("id")}/accept", "")
 }
 
+// The figures are JSON, such as "199.5" or "null".
+pub fn enter_age(member: TestClient, bed: Int, oldest: Str, youngest: Str) -> Reply {
+  figures = "\"oldest_ma\":{oldest},\"youngest_ma\":{youngest}"
+  member.post("/ages", "\{\"bed_id\":{bed},{figures},\"source\":\"U-Pb zircon\"}")
+}
+
 // Writes the chain at `path` briefly, as in "A<B B=C" for an observation and then a match.
 pub fn chain_at(reply: Reply, path: Str) -> Text {
   var steps = List<Text>()

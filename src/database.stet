@@ -71,5 +71,20 @@ pub Migrations is db.Schema {
           on bed_match (least(bed_id, other_bed_id), greatest(bed_id, other_bed_id))
         """,
     ),
+    db.step(
+      "create_known_age",
+      """
+        create table known_age (
+          id bigserial primary key,
+          bed_id bigint not null references bed,
+          oldest_ma numeric(7, 3) check (oldest_ma between 0 and 4600),
+          youngest_ma numeric(7, 3) check (youngest_ma between 0 and 4600),
+          source text not null,
+          added_by bigint not null references account,
+          check (oldest_ma is not null or youngest_ma is not null),
+          check (oldest_ma >= youngest_ma));
+        create index known_age_by_bed on known_age (bed_id, id)
+        """,
+    ),
   ]
 }

@@ -3,6 +3,7 @@ import json { Json }
 import sql { Row }
 import server/db { Tx }
 import ./access
+import ./strata/ages { KnownAge, Ma }
 import ./strata/chains { Kind, Link }
 import ./strata/conflicts { Conflict }
 
@@ -62,15 +63,55 @@ pub fn show_chain(edit tx: Tx, chain: [Link]) -> List<Step> {
   })
 }
 
+pub fn name_bed(edit tx: Tx, id: Int) -> NamedBed? { name_beds(edit tx, [id]).get(id) }
+
+// An age that's being refused has no id, source or recorder.
+pub data ShownAge {
+  id: Int?,
+  bed: NamedBed,
+  oldest_ma: Ma?,
+  youngest_ma: Ma?,
+  source: Text?,
+  recorded_by: Text?,
+}
+
+pub ShownAge is Json { writes_null = true }
+
+data Citation is Row { source: Text, name: Text }
+
+fn show_age(edit tx: Tx, age: KnownAge) -> ShownAge {
+  citation = tx.one<Citation>("""
+    select known_age.source, account.name from {access.known_ages()}
+    join {access.accounts()} account on account.id = known_age.added_by
+    where known_age.id = {age.id}
+    """)
+
+  ShownAge {
+    id: age.id,
+    bed: name_bed(edit tx, age.bed) else panic("a known age's bed exists"),
+    oldest_ma: age.oldest,
+    youngest_ma: age.youngest,
+    source: citation?.source,
+    recorded_by: citation?.name,
+  }
+}
+
 // The chain ends at the bed where it starts.
 pub data Loop { chain: List<Step> }
 
-pub type ShownConflict = beneath_itself(Loop)
+// The lower bed is dated younger than the upper one, though the chain leads up from it.
+pub data Reversal { lower: ShownAge, upper: ShownAge, chain: List<Step> }
+
+pub type ShownConflict = beneath_itself(Loop) | ages_reversed(Reversal)
 pub ShownConflict is Json { tag = :member("kind") }
 
 pub fn show_conflict(edit tx: Tx, conflict: Conflict) -> ShownConflict {
   match conflict {
     :beneath_itself(_, chain) => :beneath_itself(Loop { chain: show_chain(edit tx, chain) })
-    :ages_reversed(_, _, _) => panic("no ages are stored")
+    :ages_reversed(lower, upper, chain) => :ages_reversed(Reversal {
+      lower: show_age(edit tx, lower),
+      upper: show_age(edit tx, upper),
+      chain: show_chain(edit tx, chain),
+    })
   }
 }

@@ -11,6 +11,7 @@ import server/http
 import ./access { Role }
 import ./accounts
 import ./database
+import ./known_ages
 import ./matches
 import ./survey
 import ./observations
@@ -21,6 +22,7 @@ fn add_routes(edit router: http.Router<Text>) {
   cliffs.add_routes(edit router)
   observations.add_routes(edit router)
   matches.add_routes(edit router)
+  known_ages.add_routes(edit router)
   router.health("/healthz", () => true)
 }
 

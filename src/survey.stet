@@ -6,7 +6,7 @@ import server/db { Tx }
 import server/http
 import ./access
 import ./evidence { ShownConflict }
-import ./strata/ages { Survey }
+import ./strata/ages { KnownAge, Ma, Survey }
 import ./strata/chains { Kind, Link }
 import ./strata/conflicts { Fact }
 import ./strata/search { Graph }
@@ -14,6 +14,12 @@ import ./strata/search { Graph }
 data LinkRow is Row { id: Int, lower: Int, upper: Int }
 
 fn LinkRow.link(self, kind: Kind) -> Link { Link { kind, lower: @lower, upper: @upper, id: @id } }
+
+data AgeRow is Row { id: Int, bed_id: Int, oldest_ma: Ma?, youngest_ma: Ma? }
+
+fn AgeRow.known_age(self) -> KnownAge {
+  KnownAge { bed: @bed_id, oldest: @oldest_ma, youngest: @youngest_ma, id: @id }
+}
 
 // The order is fixed, so that the same records always give the same chains.
 pub fn load(edit tx: Tx) -> Survey {
@@ -27,14 +33,17 @@ pub fn load(edit tx: Tx) -> Survey {
     """)
 
   links = observations.map(row => row.link(:beneath)) + matches.map(row => row.link(:same_bed))
-  Survey { graph: Graph(links), ages: [] }
+  ages = tx.all<AgeRow>(
+    "select id, bed_id, oldest_ma, youngest_ma from {access.known_ages()} order by id"
+  )
+  Survey { graph: Graph(links), ages: ages.map(row => row.known_age()) }
 }
 
 pub fn conflict_with(edit tx: Tx, new: Fact) -> ShownConflict? {
   evidence.show_conflict(edit tx, try conflicts.conflict_with(load(edit tx), new))
 }
 
-// Call this before saving an observation or accepting a match, in the same transaction.
+// Call this before saving an observation or an age, or accepting a match, in the same transaction.
 // Transactions are serializable, so two facts that are each fine alone can't both get in.
 pub fn refuse_contradiction(edit tx: Tx, new: Fact) {
   conflict = conflict_with(edit tx, new) else return

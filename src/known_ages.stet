@@ -1,0 +1,66 @@
+// The ages that geologists enter for beds.
+import error
+import json { Json }
+import sql { Row }
+import server/db { Page, Tx }
+import server/http { Created }
+import server/row
+import server/row_ids { Id }
+import server/verbs { Verbs }
+import ./access { Geologist, KnownAges, Member }
+import ./cliffs
+import ./fields { Note, Paging }
+import ./quotas
+import ./strata/ages { KnownAge, Ma }
+import ./survey
+
+pub fn add_routes(edit router: http.Router<Text>) {
+  router.read("GET /ages", list_ages)
+  router.change("POST /ages", add_age)
+  router.change("DELETE /ages/:id", remove_age)
+}
+
+data Age is Row {
+  id: Id<KnownAges>,
+  bed_id: Int,
+  oldest_ma: Ma?,
+  youngest_ma: Ma?,
+  source: Text,
+  added_by: Int,
+}
+
+Age is Json { writes_null = true }
+
+data Filter is http.Query { bed_id: Int? = none }
+
+fn list_ages(_: Member, filter: Filter, paging: Paging) -> Page<Age> {
+  var rows = access.known_ages()
+  if filter.bed_id is some(bed_id) { rows = rows.where("bed_id = {bed_id}") }
+  db.page<Age>(rows, "id", paging.page())
+}
+
+data NewAge is Json { bed_id: Int, oldest_ma: Ma?, youngest_ma: Ma?, source: Note = "" }
+
+fn add_age(geologist: Geologist, edit tx: Tx, new: NewAge) -> Created<Age> {
+  (oldest, youngest) = (new.oldest_ma, new.youngest_ma)
+  if oldest is none and youngest is none {
+    fail error.bad_request("Give oldest_ma, youngest_ma or both.")
+  }
+
+  if oldest is some(most) and youngest is some(least) and most < least {
+    fail error.bad_request("oldest_ma can't be less than youngest_ma.")
+  }
+
+  _ = cliffs.cliff_of(edit tx, new.bed_id)  // This fails if there's no such bed.
+  quotas.check_room(tx.one<Int>("select count(*) from {access.known_ages()}"), quotas.known_ages)
+  survey.refuse_contradiction(edit tx, :age(KnownAge { bed: new.bed_id, oldest, youngest }))
+  Created(row.required(tx.execute_one<Age>("""
+    insert into {access.writable_known_ages(geologist)} (bed_id, oldest_ma, youngest_ma, source, added_by)
+    values ({new.bed_id}, {oldest}, {youngest}, {new.source}, {access.id_of_geologist(geologist)})
+    returning *
+    """)))
+}
+
+fn remove_age(geologist: Geologist, edit tx: Tx, id: Int) {
+  tx.must_change("delete from {access.writable_known_ages(geologist)} where id = {id}")
+}
