@@ -159,3 +159,33 @@ pub fn known_ages() -> sql.Rows<KnownAges> { KnownAges.rows().read_only() }
 pub fn writable_known_ages(_: Geologist) -> sql.Writable<KnownAges, sql.Everyone> {
   KnownAges.rows()
 }
+
+pub type Finds {}
+
+Finds is tables.Shared {
+  name = "find"
+  fixed = ["added_by"]
+}
+
+pub Finds is row_ids.Table {
+  Key = Int
+  fn column() -> row_ids.Column { Finds.whole().ids_in("id") }
+}
+
+pub fn finds() -> sql.Rows<Finds> { Finds.rows().read_only() }
+
+pub fn writable_finds(member: Member) -> sql.Writable<Finds, sql.Everyone> {
+  writable<Finds>(member)
+}
+
+// The beds that each find may have come from.
+pub type Candidates {}
+Candidates is tables.Shared { name = "candidate" }
+
+pub fn candidates() -> sql.Rows<Candidates> { Candidates.rows().read_only() }
+
+pub fn writable_candidates(member: Member) -> sql.Writable<Candidates, sql.Everyone> {
+  Candidates.rows().restrict_to(
+    "exists (select 1 from {writable_finds(member)} where find.id = candidate.find_id)"
+  )
+}

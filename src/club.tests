@@ -72,6 +72,14 @@ pub fn enter_age(member: TestClient, bed: Int, oldest: Str, youngest: Str) -> Re
   member.post("/ages", "\{\"bed_id\":{bed},{figures},\"source\":\"U-Pb zircon\"}")
 }
 
+pub fn find_json(beds: [Int]) -> Text {
+  json.object().put("name", "Ammonite").put("bed_ids", beds).finish()
+}
+
+pub fn record_find(member: TestClient, beds: [Int]) -> Int {
+  member.post("/finds", find_json(beds)).int_at("id")
+}
+
 // Writes the chain at `path` briefly, as in "A<B B=C" for an observation and then a match.
 pub fn chain_at(reply: Reply, path: Str) -> Text {
   var steps = List<Text>()

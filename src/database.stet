@@ -1,5 +1,6 @@
 // The tables.
 import server/db
+import server/db_rules
 import server/idempotency_sql
 
 pub type Migrations {}
@@ -85,6 +86,27 @@ pub Migrations is db.Schema {
           check (oldest_ma >= youngest_ma));
         create index known_age_by_bed on known_age (bed_id, id)
         """,
+    ),
+    db.step(
+      "create_find",
+      """
+        create table find (
+          id bigserial primary key,
+          name text not null,
+          note text not null,
+          added_by bigint not null references account);
+        create index find_by_finder on find (added_by, id);
+        create table candidate (
+          find_id bigint not null references find on delete cascade,
+          bed_id bigint not null references bed,
+          primary key (find_id, bed_id));
+        create index candidate_by_bed on candidate (bed_id)
+        """,
+    ),
+    db_rules.always(
+      "find_has_candidate",
+      "find",
+      "exists (select 1 from candidate where find_id = find.id)",
     ),
   ]
 }

@@ -11,6 +11,7 @@ import server/http
 import ./access { Role }
 import ./accounts
 import ./database
+import ./finds
 import ./known_ages
 import ./matches
 import ./survey
@@ -23,6 +24,7 @@ fn add_routes(edit router: http.Router<Text>) {
   observations.add_routes(edit router)
   matches.add_routes(edit router)
   known_ages.add_routes(edit router)
+  finds.add_routes(edit router)
   router.health("/healthz", () => true)
 }
 

@@ -7,6 +7,8 @@ pub const beds = 10_000
 pub const observations = 30_000
 pub const matches = 10_000
 pub const known_ages = 10_000
+pub const finds_of_one_member = 50_000
+pub const candidates_of_one_find = 100
 
 // Fails unless there's room for one more. `stored` is what a `select count(*)` returned.
 pub fn check_room(stored: Int?, quota: Int) {

@@ -1,0 +1,91 @@
+// Fossils. One that was found in place has one candidate bed, and a loose one may have several.
+import error
+import json { Json }
+import sql { Row }
+import server/db { Page, Tx }
+import server/http { Created }
+import server/row
+import server/row_ids { Id }
+import server/verbs { Verbs }
+import ./access { Finds, Member }
+import ./cliffs
+import ./fields { Name, Note, Paging }
+import ./quotas
+
+pub fn add_routes(edit router: http.Router<Text>) {
+  router.read("GET /finds", list_finds)
+  router.query("GET /finds/:id", show_find)
+  router.change("POST /finds", add_find)
+  router.change("PUT /finds/:id", replace_find)
+  router.change("DELETE /finds/:id", remove_find)
+}
+
+pub data Find is Json, Row {
+  id: Id<Finds>,
+  name: Text,
+  note: Text,
+  bed_ids: List<Int>,
+  added_by: Int,
+}
+
+fn with_candidates() -> sql.Rows<Find> {
+  """
+    select find.id, find.name, find.note, find.added_by,
+      array(select bed_id from {access.candidates()} where find_id = find.id order by bed_id) as bed_ids
+    from {access.finds()}
+    """
+}
+
+// Fails with 404 if there's no such find.
+pub fn load(edit tx: Tx, id: Int) -> Find { error.found(tx.find<Find>(with_candidates(), id)) }
+
+data Filter is http.Query { added_by: Int? = none }
+
+fn list_finds(_: Member, filter: Filter, paging: Paging) -> Page<Find> {
+  var rows = with_candidates()
+  if filter.added_by is some(member_id) { rows = rows.where("added_by = {member_id}") }
+  db.page<Find>(rows, "id", paging.page())
+}
+
+fn show_find(_: Member, edit tx: Tx, id: Int) -> Find { load(edit tx, id) }
+
+type BedIds = List<Int> where 1 <= it.size <= quotas.candidates_of_one_find
+data NewFind is Json { name: Name, note: Note = "", bed_ids: BedIds }
+
+fn add_find(member: Member, edit tx: Tx, new: NewFind) -> Created<Find> {
+  me = access.id_of(member)
+  stored = tx.one<Int>("select count(*) from {access.finds()} where added_by = {me}")
+  quotas.check_room(stored, quotas.finds_of_one_member)
+
+  id = row.required(tx.execute_one<Int>("""
+    insert into {access.writable_finds(member)} (name, note, added_by)
+    values ({new.name}, {new.note}, {me}) returning id
+    """))
+
+  add_candidates(member, edit tx, id, new.bed_ids)
+  Created(load(edit tx, id))
+}
+
+fn replace_find(member: Member, edit tx: Tx, id: Int, new: NewFind) -> Find {
+  finds = access.writable_finds(member)
+  tx.must_change("update {finds} set name = {new.name}, note = {new.note} where id = {id}")
+  tx.execute("delete from {access.writable_candidates(member)} where find_id = {id}")
+  add_candidates(member, edit tx, id, new.bed_ids)
+  load(edit tx, id)
+}
+
+data Candidate is Row { find_id: Int, bed_id: Int }
+
+// A bed that's listed twice counts once.
+fn add_candidates(member: Member, edit tx: Tx, find_id: Int, bed_ids: [Int]) {
+  beds = tx.all<Int>("select id from {access.beds()} where id = any({bed_ids})")
+  if not bed_ids.all(bed_id => beds.has(bed_id)) { fail cliffs.no_such_bed() }
+  _ = tx.insert_all(
+    access.writable_candidates(member),
+    beds.map(bed_id => Candidate { find_id, bed_id }),
+  )
+}
+
+fn remove_find(member: Member, edit tx: Tx, id: Int) {
+  tx.must_change("delete from {access.writable_finds(member)} where id = {id}")
+}
