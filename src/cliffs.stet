@@ -67,6 +67,9 @@ fn add_bed(member: Member, edit tx: Tx, new: NewBed) -> Created<Bed> {
   )
 }
 
+// Fails with 404 unless a bed that a request's path names exists.
+pub fn check_bed_exists(edit tx: Tx, id: Int) { _ = error.found(tx.find<Bed>(access.beds(), id)) }
+
 // Returns the cliff of a bed that a request's body names.
 pub fn cliff_of(edit tx: Tx, bed_id: Int) -> Int {
   tx.one<Int>("select cliff_id from {access.beds()} where id = {bed_id}") else fail no_such_bed()

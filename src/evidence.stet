@@ -3,14 +3,13 @@ import json { Json }
 import sql { Row }
 import server/db { Tx }
 import ./access
-import ./strata/ages { KnownAge, Ma }
+import ./strata/ages { KnownAge, Limit, Ma }
 import ./strata/chains { Kind, Link }
 import ./strata/conflicts { Conflict }
 
 pub data NamedBed is Json, Row { id: Int, name: Text, cliff_id: Int, cliff: Text }
 
-// Returns those of the beds that exist.
-pub fn name_beds(edit tx: Tx, ids: [Int]) -> Map<Int, NamedBed> {
+fn name_beds(edit tx: Tx, ids: [Int]) -> Map<Int, NamedBed> {
   beds = tx.all<NamedBed>("""
     select bed.id, bed.name, bed.cliff_id, cliff.name as cliff
     from {access.beds()} join {access.cliffs()} on cliff.id = bed.cliff_id
@@ -63,7 +62,7 @@ pub fn show_chain(edit tx: Tx, chain: [Link]) -> List<Step> {
   })
 }
 
-pub fn name_bed(edit tx: Tx, id: Int) -> NamedBed? { name_beds(edit tx, [id]).get(id) }
+pub fn show_bed(edit tx: Tx, id: Int) -> NamedBed { name_beds(edit tx, [id])[id] }
 
 // An age that's being refused has no id, source or recorder.
 pub data ShownAge {
@@ -88,11 +87,23 @@ fn show_age(edit tx: Tx, age: KnownAge) -> ShownAge {
 
   ShownAge {
     id: age.id,
-    bed: name_bed(edit tx, age.bed) else panic("a known age's bed exists"),
+    bed: show_bed(edit tx, age.bed),
     oldest_ma: age.oldest,
     youngest_ma: age.youngest,
     source: citation?.source,
     recorded_by: citation?.name,
+  }
+}
+
+// The chain joins `bed` and the bed of `known_age`, whose figure `ma` is.
+pub data ShownLimit is Json { ma: Ma, bed: NamedBed, known_age: ShownAge, chain: List<Step> }
+
+pub fn show_limit(edit tx: Tx, limit: Limit) -> ShownLimit {
+  ShownLimit {
+    ma: limit.ma,
+    bed: show_bed(edit tx, limit.bed),
+    known_age: show_age(edit tx, limit.source),
+    chain: show_chain(edit tx, limit.chain),
   }
 }
 

@@ -11,6 +11,7 @@ import server/http
 import ./access { Role }
 import ./accounts
 import ./database
+import ./brackets
 import ./finds
 import ./known_ages
 import ./matches
@@ -25,6 +26,7 @@ fn add_routes(edit router: http.Router<Text>) {
   matches.add_routes(edit router)
   known_ages.add_routes(edit router)
   finds.add_routes(edit router)
+  brackets.add_routes(edit router)
   router.health("/healthz", () => true)
 }
 
