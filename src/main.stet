@@ -11,6 +11,7 @@ import server/http
 import ./access { Role }
 import ./accounts
 import ./database
+import ./comparisons
 import ./brackets
 import ./finds
 import ./known_ages
@@ -27,6 +28,7 @@ fn add_routes(edit router: http.Router<Text>) {
   known_ages.add_routes(edit router)
   finds.add_routes(edit router)
   brackets.add_routes(edit router)
+  comparisons.add_routes(edit router)
   router.health("/healthz", () => true)
 }
 
