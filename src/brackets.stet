@@ -26,20 +26,24 @@ data Bracket {
 
 Bracket is Json { writes_null = true }
 
-fn bracket_find(_: Member, edit tx: Tx, id: Int) -> Bracket {
+fn bracket_find(_: Member, edit tx: Tx, request: http.Request, id: Int) -> Bracket {
   find = finds.load(edit tx, id)
-  bracket(edit tx, find.bed_ids)
+  bracket(edit tx, request, find.bed_ids)
 }
 
-fn bracket_bed(_: Member, edit tx: Tx, id: Int) -> Bracket {
+fn bracket_bed(_: Member, edit tx: Tx, request: http.Request, id: Int) -> Bracket {
   cliffs.check_bed_exists(edit tx, id)
-  bracket(edit tx, [id])
+  bracket(edit tx, request, [id])
 }
 
-fn bracket(edit tx: Tx, candidates: [Int]) -> Bracket {
+fn bracket(edit tx: Tx, request: http.Request, candidates: [Int]) -> Bracket {
   records = survey.load(edit tx)
-  (oldest, beds_without_oldest) = show_side(edit tx, records.find_limit(:oldest, candidates))
-  (youngest, beds_without_youngest) = show_side(edit tx, records.find_limit(:youngest, candidates))
+  (old_side, young_side) = request.compute(() => {
+    (records.find_limit(:oldest, candidates), records.find_limit(:youngest, candidates))
+  })
+
+  (oldest, beds_without_oldest) = show_side(edit tx, old_side)
+  (youngest, beds_without_youngest) = show_side(edit tx, young_side)
   Bracket { oldest, youngest, beds_without_oldest, beds_without_youngest }
 }
 

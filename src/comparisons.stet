@@ -23,9 +23,16 @@ FindVerdict is Json { tag = :member("verdict") }
 data Doubts { not_older: ShownPair, not_younger: ShownPair }
 data ShownPair { bed: NamedBed, other_bed: NamedBed }
 
-fn compare_finds(_: Member, edit tx: Tx, id: Int, other: Int) -> FindVerdict {
+fn compare_finds(
+  _: Member,
+  edit tx: Tx,
+  request: http.Request,
+  id: Int,
+  other: Int,
+) -> FindVerdict {
   (first, second) = (finds.load(edit tx, id), finds.load(edit tx, other))
-  match order.compare(survey.load(edit tx), first.bed_ids, second.bed_ids) {
+  records = survey.load(edit tx)
+  match request.compute(() => order.compare(records, first.bed_ids, second.bed_ids)) {
     :older => :older
     :younger => :younger
     :undecided(not_older, not_younger) => :undecided(Doubts {

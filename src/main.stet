@@ -23,12 +23,18 @@ import ./cliffs
 fn add_routes(edit router: http.Router<Text>) {
   accounts.add_routes(edit router)
   cliffs.add_routes(edit router)
-  observations.add_routes(edit router)
-  matches.add_routes(edit router)
-  known_ages.add_routes(edit router)
   finds.add_routes(edit router)
-  brackets.add_routes(edit router)
-  comparisons.add_routes(edit router)
+
+  // These search all of the club's records, which can pass the usual limit when its quotas are
+  // full.
+  router.with(http.Options { cpu: 5s }, group => {
+    observations.add_routes(edit group)
+    matches.add_routes(edit group)
+    known_ages.add_routes(edit group)
+    brackets.add_routes(edit group)
+    comparisons.add_routes(edit group)
+  })
+
   router.health("/healthz", () => true)
 }
 

@@ -1,0 +1,134 @@
+#!/usr/bin/env python3
+"""Runs the built server with every quota filled, and the longest chains that they allow."""
+import json
+import os
+import subprocess
+import time
+import urllib.error
+import urllib.request
+from concurrent.futures import ThreadPoolExecutor
+
+TOKEN = "the-admin-token-for-this-script"
+
+# Two cliffs of 5,000 beds each, with the top of the first matched to the bottom of the second. So
+# one chain runs through all 10,000. Names are as long as they can be. There's room for 16 more
+# observations, two more finds, one more match and one more age.
+RECORDS = """
+insert into cliff (name, added_by)
+  select rpad(n::text, 80, '𝄞'), 1 from generate_series(1, 10000) n;
+insert into bed (cliff_id, name, added_by)
+  select (n - 1) / 5000 + 1, rpad(n::text, 80, '𝄞'), 1 from generate_series(1, 10000) n;
+insert into account (name, role)
+  select rpad(n::text, 80, '𝄞'), 'collector' from generate_series(2, 5) n;
+insert into observation (cliff_id, lower_bed_id, upper_bed_id, note, added_by)
+  select (n - 1) / 5000 + 1, n, n + 1, '', who
+  from generate_series(2, 5) who, generate_series(1, 10000) n
+  where n % 5000 <> 0 order by who, n limit 29984;
+insert into bed_match (bed_id, other_bed_id, note, status, added_by, decided_by)
+  values (5000, 5001, '', 'accepted', 1, 1);
+insert into bed_match (bed_id, other_bed_id, note, added_by)
+  select n / 2, 5003 + n % 2, '', 1 from generate_series(2, 9999) n;
+insert into known_age (bed_id, oldest_ma, youngest_ma, source, added_by)
+  select n, case n when 1 then 201.4 else 4600 end, case n when 9999 then 66 else 0 end, '', 1
+  from generate_series(1, 9999) n;
+with added as (
+  insert into find (name, note, added_by)
+    select 'Belemnite', '', 1 from generate_series(1, 49998) returning id)
+insert into candidate select id, 1 + id % 10000 from added;
+analyze cliff, bed, observation, bed_match, known_age, find, candidate;
+"""
+
+
+def call(method, path, body=None):
+    request = urllib.request.Request(
+        os.environ["URL"] + path,
+        method=method,
+        data=None if body is None else json.dumps(body).encode(),
+        headers={"authorization": f"Bearer {TOKEN}", "content-type": "application/json"},
+    )
+    began = time.monotonic()
+    try:
+        reply = urllib.request.urlopen(request, timeout=60)
+    except urllib.error.HTTPError as refusal:
+        reply = refusal
+    text = reply.read()
+    print(f"{method} {path}: {reply.status}, {len(text)} bytes, {time.monotonic() - began:.2f} s")
+    return reply.status, json.loads(text or "null")
+
+
+def expect(status, method, path, body=None):
+    got, reply = call(method, path, body)
+    assert got == status, (method, path, got, str(reply)[:300])
+    return reply
+
+
+def wait_until_up():
+    for _ in range(300):
+        try:
+            return urllib.request.urlopen(os.environ["URL"] + "/healthz").close()
+        except OSError:
+            time.sleep(0.1)
+    raise SystemExit("the server didn't start")
+
+
+def add_find(beds):
+    find = {"name": "𝄞" * 80, "note": "𝄞" * 2000, "bed_ids": list(beds)}
+    return expect(201, "POST", "/finds", find)["id"]
+
+
+def check_answers():
+    low, high = add_find(range(1, 101)), add_find(range(9900, 10000))
+    age = expect(200, "GET", f"/finds/{low}/age")
+    assert (age["oldest"]["ma"], age["youngest"]["ma"]) == (201.4, 66)
+    assert len(age["youngest"]["chain"]) == 9998
+    assert expect(200, "GET", f"/finds/{low}/compare/{high}") == {"verdict": "older"}
+    assert expect(200, "GET", f"/finds/{high}/compare/{low}") == {"verdict": "younger"}
+    assert len(expect(200, "GET", "/beds/1/compare/10000")["chain"]) == 9999
+    assert expect(200, "GET", "/beds/10000/age")["beds_without_youngest"] == [10000]
+    for kind in ["cliffs", "beds", "observations", "matches", "ages", "finds"]:
+        assert len(expect(200, "GET", f"/{kind}?limit=200")["items"]) == 200
+
+
+def check_refusals():
+    match = expect(201, "POST", "/matches", {"bed_id": 1, "other_bed_id": 10000})["id"]
+    conflict = expect(409, "POST", f"/matches/{match}/accept")["conflict"]
+    assert conflict["kind"] == "beneath_itself" and len(conflict["chain"]) == 10000
+    assert expect(200, "GET", f"/matches/{match}/conflict")["conflict"] == conflict
+    conflict = expect(409, "POST", "/ages", {"bed_id": 10000, "youngest_ma": 300})["conflict"]
+    assert conflict["kind"] == "ages_reversed" and len(conflict["chain"]) == 9999
+    expect(400, "POST", "/finds", {"name": "Belemnite", "bed_ids": list(range(1, 102))})
+
+
+def check_writers_at_once():
+    def observe(lower):
+        return call("POST", "/observations", {"lower_bed_id": lower, "upper_bed_id": lower + 1})[0]
+
+    with ThreadPoolExecutor(16) as pool:
+        assert list(pool.map(observe, range(1, 17))) == [201] * 16
+
+
+def check_quotas():
+    expect(201, "POST", "/ages", {"bed_id": 10000, "youngest_ma": 60})
+    for path, body in [
+        ("/cliffs", {"name": "One more"}),
+        ("/beds", {"cliff_id": 1, "name": "One more"}),
+        ("/observations", {"lower_bed_id": 1, "upper_bed_id": 3}),
+        ("/matches", {"bed_id": 2, "other_bed_id": 10000}),
+        ("/ages", {"bed_id": 10000, "youngest_ma": 60}),
+        ("/finds", {"name": "One more", "bed_ids": [1]}),
+    ]:
+        assert expect(409, "POST", path, body)["code"] == "over_quota"
+
+
+server = subprocess.Popen([os.environ["PROGRAM"]], env={**os.environ, "ADMIN_TOKEN": TOKEN})
+try:
+    wait_until_up()
+    psql = ["psql", "--quiet", "--set=ON_ERROR_STOP=1", os.environ["DATABASE_URL"]]
+    subprocess.run(psql, input=RECORDS.encode(), check=True)
+    check_answers()
+    check_refusals()
+    check_writers_at_once()
+    check_quotas()
+finally:
+    server.terminate()
+    server.wait()
