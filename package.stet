@@ -8,3 +8,8 @@ limits src/main.stet
   // One file says which rows a statement can reach.
   only src/access may use server/tables
   nobody may use db.unchecked
+
+  // These are the writes that can bring a contradiction, and each of these modules checks for one.
+  only src/observations may use src/access.writable_observations
+  only src/matches may use src/access.writable_matches, src/access.matches_to_decide
+  only src/known_ages may use src/access.writable_known_ages

@@ -3,7 +3,7 @@ import server/scenarios { anonymous }
 import ./club { admin, with_server, with_token }
 
 with scenarios
-with Keys, keys.KeyChecks = club.test_keys()
+with keys.Keys, keys.KeyChecks = club.test_keys()
 
 test "only the admin adds an account, which needs a name and a role" {
   with_server(() => {
