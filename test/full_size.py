@@ -62,6 +62,13 @@ def expect(status, method, path, body=None):
     return reply
 
 
+def run_sql(statements):
+    """Returns the database's complaint, if it has one."""
+    psql = ["psql", "--quiet", "--set=ON_ERROR_STOP=1", os.environ["DATABASE_URL"]]
+    done = subprocess.run(psql, input=statements.encode(), stderr=subprocess.PIPE)
+    return done.stderr.decode() if done.returncode else None
+
+
 def wait_until_up():
     for _ in range(300):
         try:
@@ -120,15 +127,25 @@ def check_quotas():
         assert expect(409, "POST", path, body)["code"] == "over_quota"
 
 
+def check_database_rules():
+    for statement, rule in [
+        ("delete from candidate where find_id = 1", "find_has_candidate"),
+        ("update observation set upper_bed_id = 10000 where id = 1", "upper_bed_id_fkey"),
+        ("update bed_match set status = 'accepted' where id = 2", "bed_match_check"),
+        ("update known_age set youngest_ma = 300 where id = 1", "known_age_check"),
+    ]:
+        assert rule in (run_sql(statement) or ""), statement
+
+
 server = subprocess.Popen([os.environ["PROGRAM"]], env={**os.environ, "ADMIN_TOKEN": TOKEN})
 try:
     wait_until_up()
-    psql = ["psql", "--quiet", "--set=ON_ERROR_STOP=1", os.environ["DATABASE_URL"]]
-    subprocess.run(psql, input=RECORDS.encode(), check=True)
+    assert (problem := run_sql(RECORDS)) is None, problem
     check_answers()
     check_refusals()
     check_writers_at_once()
     check_quotas()
+    check_database_rules()
 finally:
     server.terminate()
     server.wait()
