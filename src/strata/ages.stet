@@ -96,8 +96,6 @@ pub fn Survey.find_limit(self, side: Side, candidates: [Int]) -> FindLimit {
 
   var loosest: Limit? = none, open = List<Int>()
   for at, bed in candidates {
-    invariant if loosest is some(limit) { candidates.has(limit.bed) and @supports(side, limit) }
-    invariant at == 0 or loosest is not none or not open.is_empty()
     invariant every ma: Ma {
       (every seen in candidates[..at] { @bounds(side, seen, ma) })
         == (open.is_empty() and not (loosest is some(limit) and side.is_tighter(ma, limit.ma)))

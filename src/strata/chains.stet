@@ -68,8 +68,6 @@ pub spec fn reaches(links: [Link], way: Way, start: Int, end: Int) -> Bool {
 pub proof fn by_chain(links: [Link], chain: [Link], bottom: Int, top: Int) {
   require is_chain(links, chain, bottom, top)
   claim is_at_or_beneath(links, bottom, top)
-
-  prove is_chain(links, Steps { list: chain }.list, bottom, top)
 }
 
 pub proof fn by_step(links: [Link], step: Link) {
@@ -101,7 +99,6 @@ pub proof fn is_transitive(links: [Link], bottom: Int, middle: Int, top: Int) {
     }
   } by {
     chains_join(links, low.list, high.list, bottom, middle, top)
-    by_chain(links, low.list + high.list, bottom, top)
   }
 }
 

@@ -89,8 +89,6 @@ fn loop_through(survey: Survey, bed: Int) -> Conflict? {
 
   climb = try on_loop.min_by(link => above.distance(link.lower) + below.distance(link.upper))
   (out, back) = (above.chain_to(climb.lower), below.chain_to(climb.upper))
-  proof chains.chains_join(survey.graph.links, out, [climb], bed, climb.lower, climb.upper)
-  proof chains.chains_join(survey.graph.links, out + [climb], back, bed, climb.upper, bed)
   :beneath_itself(bed, out + [climb] + back)
 }
 
@@ -102,9 +100,6 @@ fn reversal_through(survey: Survey, bed: Int) -> Conflict? {
   (oldest, youngest) = (try survey.limit(:oldest, bed), try survey.limit(:youngest, bed))
   if oldest.ma >= youngest.ma { return none }
 
-  proof chains.chains_join(
-    survey.graph.links, oldest.chain, youngest.chain, oldest.source.bed, bed, youngest.source.bed,
-  )
   :ages_reversed(oldest.source, youngest.source, oldest.chain + youngest.chain)
 }
 

@@ -62,7 +62,6 @@ pub proof fn no_find_is_misordered(history: History, survey: Survey, beds: [Int]
       })
   } by {
     older_is_true(history, survey, bed, other)
-    older_is_true(history, survey, other, bed)
   }
 }
 

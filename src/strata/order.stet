@@ -102,14 +102,10 @@ fn first_doubt(survey: Survey, beds: [Int], others: [Int]) -> Pair? {
     oldest.push(tightest(survey, :oldest, other))
   }
 
-  for done, bed in beds {
-    invariant are_all_older(survey, beds[..done], others)
-
+  for bed in beds {
     (above, below) = (survey.graph.search(:up, bed), survey.graph.search(:down, bed))
     youngest = tightest(survey, :youngest, bed)
     for at, other in others {
-      invariant every passed in others[..at] { is_older(survey, bed, passed) }
-
       // A bed that's reached both ways is the same bed, by matches.
       is_beneath = above.has(other) and not below.has(other)
       proof is_one_way(survey, bed, other)

@@ -138,7 +138,6 @@ pub fn Reach.chain_to(self, end: Int) -> List<Link> {
 
   var steps = List<Link>(), bed = end
   while @arrivals[bed].step is some(step) {
-    invariant @has(bed)
     invariant leads(@links, if @way == :up { steps.reversed() } else { steps }, @way, bed, end)
 
     steps.push(step)
@@ -174,10 +173,9 @@ proof fn has_chain(reach: Reach, end: Int) {
     if reach.way == :up {
       chains.is_transitive(reach.links, reach.start, step.lower, end)
     } else {
+      // Going down, the new step joins the bottom of the chain.
       chains.is_transitive(reach.links, end, step.upper, reach.start)
     }
-  } else {
-    chains.by_chain(reach.links, [], end, end)
   }
 }
 

@@ -25,8 +25,6 @@ proof fn is_old_or_through(before: Survey, after: Survey, new: Fact, bottom: Int
   } by {
     if steps.list.find_where(step => not chains.is_step(before.graph.links, step)) is some(at) {
       chains.passes_through(after.graph.links, steps.list, bottom, top, at)
-    } else {
-      chains.by_chain(before.graph.links, steps.list, bottom, top)
     }
   }
 }
@@ -48,12 +46,12 @@ proof fn stays_consistent(before: Survey, after: Survey, new: Fact) {
     prove every link in links {
       if link.kind == :beneath { not is_at_or_beneath(links, link.upper, link.lower) }
     } by {
+      // A way back down would close a loop, which is either an old one or through the new bed.
       if is_at_or_beneath(links, link.upper, link.lower) {
         is_old_or_through(before, after, new, link.upper, link.lower)
       }
 
       chains.by_chain(before.graph.links, [], link.lower, link.lower)
-      prove not lies_beneath(before.graph.links, link.lower, link.lower)
     }
 
     prove every bed: Int { not lies_beneath(links, bed, bed) } by {
@@ -70,12 +68,6 @@ proof fn stays_consistent(before: Survey, after: Survey, new: Fact) {
       if is_at_or_beneath(links, lower.bed, upper.bed) { not are_reversed(lower, upper) }
     } by {
       is_old_or_through(before, after, new, lower.bed, upper.bed)
-      if lower.oldest is some(oldest)
-          and upper.youngest is some(youngest)
-          and is_between(after, lower.bed, new.bed(), upper.bed) {
-        prove after.bounds(:oldest, new.bed(), oldest)
-          and after.bounds(:youngest, new.bed(), youngest)
-      }
     }
   }
 }

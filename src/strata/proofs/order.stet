@@ -9,8 +9,6 @@ proof fn matches_lead_back(links: [Link], chain: [Link], bottom: Int, top: Int) 
     matches_lead_back(links, chain[1..], step.upper, top)
     chains.by_step(links, step.turned())
     chains.is_transitive(links, top, step.upper, bottom)
-  } else {
-    chains.by_chain(links, [], top, bottom)
   }
 }
 
@@ -41,8 +39,6 @@ proof fn is_one_way(survey: Survey, bed: Int, other: Int) {
   } by {
     chains.by_step(links, link)
     chains.is_transitive(links, bed, link.lower, link.upper)
-    chains.is_transitive(links, bed, link.upper, other)
-    if leads_back { chains.is_transitive(links, link.upper, other, bed) }
   }
 }
 
@@ -50,8 +46,4 @@ proof fn by_figures(survey: Survey, bed: Int, other: Int, youngest: Ma?, oldest:
   require is_tightest(survey, :youngest, bed, youngest)
     and is_tightest(survey, :oldest, other, oldest)
   claim is_dated_older(survey, bed, other) == are_apart(youngest, oldest)
-
-  if youngest is some(at_least) and oldest is some(at_most) {
-    prove survey.bounds(:youngest, bed, at_least) and survey.bounds(:oldest, other, at_most)
-  }
 }
