@@ -15,3 +15,20 @@
 5. A find's age bracket covers all of its candidate beds, and is as narrow as the chains allow.
 6. Only a geologist accepts a match or enters an age, and a match counts only while it's accepted.
 7. No collector changes or removes what another has recorded.
+
+## Other rules
+- A figure is 0 to 4,600 million years, with up to three decimal places. One with more is refused, never rounded. Replies always show three places.
+- A known age covers the whole bed. A bed may have several, if they overlap.
+- Of equally tight figures, a limit shows the one with the shortest chain.
+- A refusal shows one conflict. There may be others behind it.
+- Several collectors may record the same observation, once each. It counts until all of them are removed.
+- Two beds have one match between them, in either order. A proposal that would be contradictory is kept, and a refused acceptance leaves its status as it was.
+- A collector can remove their proposal only until it's decided.
+- Matches may make two beds at one cliff the same bed, if no observation puts one beneath the other.
+- A find's candidates may be at different cliffs, and a bed that's listed twice counts once.
+- Finds that may be from the same bed are undecided, as is a find that's compared with itself.
+- A cliff or a bed can't be removed while another record names it, and can't be renamed.
+- Trying to change or remove a record that isn't yours to change gets 404.
+- Cliffs' names are unique, and so are beds' names at one cliff, ignoring case. A name has 1 to 80 characters, and a note or a source up to 2,000.
+- The club may keep 10,000 each of cliffs, beds, matches and ages, and 30,000 observations. A member may keep 50,000 finds, each with up to 100 candidate beds. Past a quota, a write gets 409 `over_quota`, and too many candidates get 400.
+- A member whose token is ended keeps their name on what they recorded, and it still counts.

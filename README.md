@@ -1,3 +1,84 @@
 # Cliff Bed Ages
 
 An HTTP service on Postgres that joins collectors' observations of rock layers, to bracket a fossil's age and expose contradictory matches between cliffs.
+
+Collectors record which bed lies beneath which at a cliff. A geologist accepts matches between cliffs and enters known ages. The service chains these to give each find its oldest and youngest possible age, and to say whether one find is older than another.
+
+## Running it
+Build it with `stet release`, which writes out/main. It needs Postgres 14 or later, and creates its own tables.
+
+    export DATABASE_URL=postgres://user:password@localhost/cliffs
+    export ADMIN_TOKEN=$(openssl rand -hex 16)
+    out/main &
+
+It listens on 127.0.0.1:8080, unless HOST and PORT say otherwise. Set HOSTS to the names that it's reached by.
+
+## A first find
+This uses the admin's token throughout, on an empty database. Two cliffs share a bed, and a fossil from one takes its oldest age from the other.
+
+    api() { curl -s "127.0.0.1:8080$1" -H "Authorization: Bearer $ADMIN_TOKEN" ${2:+--json "$2"}; echo; }
+
+    api /cliffs '{"name": "Lyme Regis"}'
+    api /cliffs '{"name": "Kilve"}'
+    api /beds '{"cliff_id": 1, "name": "Grey Ledge"}'
+    api /beds '{"cliff_id": 1, "name": "Table Ledge"}'
+    api /beds '{"cliff_id": 2, "name": "Lower shale"}'
+    api /beds '{"cliff_id": 2, "name": "Upper limestone"}'
+    api /observations '{"lower_bed_id": 1, "upper_bed_id": 2}'
+    api /observations '{"lower_bed_id": 3, "upper_bed_id": 4}'
+    api /matches '{"bed_id": 1, "other_bed_id": 4}'
+    api /matches/1/accept '{}'
+    api /ages '{"bed_id": 3, "oldest_ma": 199.5, "youngest_ma": 199.1, "source": "ash band"}'
+    api /ages '{"bed_id": 2, "youngest_ma": 196}'
+    api /finds '{"name": "Ammonite", "bed_ids": [1, 2]}'
+    api /finds '{"name": "Vertebra", "bed_ids": [3]}'
+
+    api /finds/1/age          # 199.500 to 196.000 million years, each with its chain
+    api /finds/1/compare/2    # {"verdict":"younger"}
+
+    api /matches '{"bed_id": 2, "other_bed_id": 3}'
+    api /matches/2/accept '{}'    # 409, with the four records that put Table Ledge beneath itself
+
+## Routes
+Every route but `GET /healthz` needs a bearer token. A *collector* may read everything, add records, and change or remove their own. A *geologist* may also decide matches, enter ages, and change or remove anyone's records. An *admin* may also manage accounts.
+
+| Route | Body or filter | What it does |
+|-|-|-|
+| `POST /accounts` | `name`, `role` | Adds a member (admin) |
+| `POST`, `DELETE /accounts/:id/token` | | Replaces or ends their token (admin) |
+| `POST /cliffs` | `name` | Adds a cliff |
+| `POST /beds` | `cliff_id`, `name` | Adds a bed |
+| `POST /observations` | `lower_bed_id`, `upper_bed_id`, `note`? | Records that one bed is somewhere beneath another at the same cliff |
+| `POST /matches` | `bed_id`, `other_bed_id`, `note`? | Proposes that beds at two cliffs are the same bed |
+| `GET /matches/:id/conflict` | | Shows the conflict that accepting it would bring, or null |
+| `POST /matches/:id/accept`, `/reject` | | Decides a match, or reverses a decision (geologist) |
+| `POST /ages` | `bed_id`, `oldest_ma`?, `youngest_ma`?, `source`? | Enters one or both limits of a bed's age, in millions of years (geologist) |
+| `POST /finds`, `PUT /finds/:id` | `name`, `bed_ids`, `note`? | Records or replaces a find, with its candidate beds |
+| `GET /finds/:id/age`, `/beds/:id/age` | | Gives the `oldest` and `youngest` limits |
+| `GET /finds/:id/compare/:other` | | Gives the `verdict` on the first: `older`, `younger` or `undecided` |
+| `GET /beds/:id/compare/:other` | | The same for two beds, with the chain or the ages that order them |
+| `GET /accounts`, `/cliffs`, `/beds`, `/observations`, `/matches`, `/ages`, `/finds` | `cliff_id` for beds and observations, `status` for matches, `bed_id` for ages, `added_by` for finds | Lists a page of `items`. Set `limit` up to 200, and pass its `next` as `after` |
+| `GET /observations/:id`, `/matches/:id`, `/finds/:id` | | Shows one |
+| `DELETE /cliffs/:id`, and likewise for beds, observations, matches, ages and finds | | Removes one |
+
+- **A chain** lists observations and matches from the bottom up. Each step has its `kind`, `id`, `lower` and `upper` beds, and who it was `recorded_by`.
+- **A limit** has its figure `ma`, the candidate `bed` that sets it, the `known_age` that it comes from, and the `chain` between their beds. It's null while any candidate has no limit on that side, and `beds_without_oldest` or `beds_without_youngest` lists those.
+- **An undecided comparison** of finds names a pair of candidate beds that's `not_older`, and one that's `not_younger`, as far as the records show.
+- **A contradiction** gets 409, with the code `contradiction` and a `conflict`. Its `kind` is `beneath_itself`, with a `chain` that ends where it starts, or `ages_reversed`, with a `lower` and an `upper` age and the `chain` between them. An observation or an age that's being refused has a null `id`.
+- **A write can be retried safely** if it has an `Idempotency-Key` header.
+
+## What's proved, and what's tested
+The reasoning is in src/strata, and these are proved of it, for any records:
+- If the records have no contradiction, a new observation, match or age is refused exactly when it would put a bed beneath itself or reverse two ages. The conflict that's given is a real one, made of those records.
+- Every age limit is exactly a recorded figure, with a real chain to it. It holds for all of a find's candidate beds, and no tighter limit follows from the chains. A side is left open only if some candidate has no limit there.
+- A find is called older or younger only if that holds for every pair of candidate beds. If the records have no contradiction, an undecided verdict names pairs that really aren't known to be in order.
+- Whatever the beds' real ages are, if the records are true of them, then no find is put in the wrong order or outside its bracket, and no true record is refused as a contradiction.
+
+The proofs cover calls that return. The service around them is only tested:
+- That each route loads the right records, checks before it saves, and writes the answer and its names as JSON. Tests compare the whole server with a slow, plain model.
+- That contradictory writes which arrive together can't all get in. This rests on Postgres's serializable transactions. The database doesn't look for contradictions itself, so don't add rows to it by hand.
+- Who may do what, and the quotas.
+- That a limit's chain is a shortest one, and which beds are listed as having no limit.
+- That it works at full size. test/full_size.py, which needs Python and psql, fills every quota and makes a chain of 10,000 beds. On four cores, the slowest request there took about half a second by itself.
+
+The database checks at run time that a find has a candidate bed, that an observation's beds share a cliff, and that an age's figures are in order.
