@@ -61,16 +61,11 @@ data Grounds {
 
 fn compare_beds(_: Member, edit tx: Tx, id: Int, other: Int) -> BedVerdict {
   for bed in [id, other] { cliffs.check_bed_exists(edit tx, bed) }
-  records = survey.load(edit tx)
-  if order.why_older(records, id, other) is some(reason) {
-    return :older(show_reason(edit tx, reason))
+  match order.compare_beds(survey.load(edit tx), id, other) {
+    :older(reason) => :older(show_reason(edit tx, reason))
+    :younger(reason) => :younger(show_reason(edit tx, reason))
+    :undecided => :undecided
   }
-
-  if order.why_older(records, other, id) is some(reason) {
-    return :younger(show_reason(edit tx, reason))
-  }
-
-  :undecided
 }
 
 fn show_reason(edit tx: Tx, reason: Reason) -> Grounds {

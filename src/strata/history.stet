@@ -3,7 +3,7 @@
 import ./ages { KnownAge, Ma, Side, Survey }
 import ./chains { Link, Steps, is_at_or_beneath, is_chain }
 import ./conflicts { Fact, conflict_with, is_consistent, plus }
-import ./order { compare, is_older }
+import ./order { compare, compare_beds, is_older }
 
 // How many years ago each bed was laid down. One that isn't listed was laid down today.
 type History = Map<Int, Int>
@@ -65,6 +65,21 @@ pub proof fn no_find_is_misordered(history: History, survey: Survey, beds: [Int]
   }
 }
 
+// A bed that's called older or younger really is.
+pub proof fn no_bed_is_misordered(history: History, survey: Survey, bed: Int, other: Int) {
+  require is_true(history, survey)
+  claim if compare_beds(survey, bed, other) returns verdict {
+    match verdict {
+      :older(_) => years(history, bed) > years(history, other)
+      :younger(_) => years(history, bed) < years(history, other)
+      :undecided => true
+    }
+  }
+
+  older_is_true(history, survey, bed, other)
+  older_is_true(history, survey, other, bed)
+}
+
 // A find's real age is inside its bracket, whichever bed it came from.
 pub proof fn no_find_is_misdated(
   history: History,
@@ -107,14 +122,8 @@ pub proof fn no_bracket_is_reversed(survey: Survey, candidates: [Int]) {
     }
   }
 
-  prove every oldest: Ma, youngest: Ma {
-    if survey.bounds(:oldest, candidates[0], oldest)
-        and survey.bounds(:youngest, candidates[0], youngest) {
-      oldest >= youngest
-    }
-  } by {
-    bounds_are_in_order(survey, candidates[0], oldest, youngest)
-  }
+  chains.by_chain(survey.graph.links, [], candidates[0], candidates[0])
+  conflicts.bounds_are_in_order(survey, candidates[0], candidates[0])
 }
 
 // ## Lemmas
@@ -156,20 +165,4 @@ proof fn older_is_true(history: History, survey: Survey, bed: Int, other: Int) {
   claim if is_older(survey, bed, other) { years(history, bed) > years(history, other) }
 
   order_is_true(history, survey)
-}
-
-proof fn bounds_are_in_order(survey: Survey, bed: Int, oldest: Ma, youngest: Ma) {
-  require is_consistent(survey)
-    and survey.bounds(:oldest, bed, oldest)
-    and survey.bounds(:youngest, bed, youngest)
-  claim oldest >= youngest
-
-  spec links = survey.graph.links
-  prove every lower in survey.ages, upper in survey.ages {
-    if is_at_or_beneath(links, lower.bed, bed) and is_at_or_beneath(links, bed, upper.bed) {
-      is_at_or_beneath(links, lower.bed, upper.bed)
-    }
-  } by {
-    chains.is_transitive(links, lower.bed, bed, upper.bed)
-  }
 }

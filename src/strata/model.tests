@@ -118,6 +118,8 @@ test "refusals, brackets and verdicts agree with the model" (
   verdict = order.compare(survey, beds, others)
   expect (verdict is :older) == model.is_older(beds, others)
   expect (verdict is :younger) == model.is_older(others, beds)
-  expect (order.why_older(survey, beds[0], others[0]) is not none)
-    == model.is_older(beds[..1], others[..1])
+
+  bed_verdict = order.compare_beds(survey, beds[0], others[0])
+  expect (bed_verdict is :older(_)) == model.is_older(beds[..1], others[..1])
+  expect (bed_verdict is :younger(_)) == model.is_older(others[..1], beds[..1])
 }

@@ -32,8 +32,32 @@ spec fn explains(survey: Survey, reason: Reason, bed: Int, other: Int) -> Bool {
   }
 }
 
+// The verdict is on the first of two beds.
+pub type BedVerdict = older(Reason) | younger(Reason) | undecided
+
+pub fn compare_beds(survey: Survey, bed: Int, other: Int) -> BedVerdict {
+  claim if result is :older(reason) {
+    explains(survey, reason, bed, other) and is_older(survey, bed, other)
+  }
+
+  claim if result is :younger(reason) {
+    explains(survey, reason, other, bed) and is_older(survey, other, bed)
+  }
+
+  // No order that follows from the records is missed.
+  claim if is_consistent(survey) {
+    (result is :older(_)) == is_older(survey, bed, other)
+      and (result is :younger(_)) == is_older(survey, other, bed)
+  }
+
+  proof is_asymmetric(survey, bed, other)
+  if why_older(survey, bed, other) is some(reason) { return :older(reason) }
+  if why_older(survey, other, bed) is some(reason) { return :younger(reason) }
+  :undecided
+}
+
 // Returns the records that make `bed` older than `other`, if any do.
-pub fn why_older(survey: Survey, bed: Int, other: Int) -> Reason? {
+fn why_older(survey: Survey, bed: Int, other: Int) -> Reason? {
   claim if result is some(reason) {
     explains(survey, reason, bed, other) and is_older(survey, bed, other)
   }
@@ -72,6 +96,11 @@ pub fn compare(survey: Survey, beds: [Int], others: [Int]) -> Verdict {
   require not beds.is_empty() and not others.is_empty()
   claim if result is :older { are_all_older(survey, beds, others) }
   claim if result is :younger { are_all_older(survey, others, beds) }
+  claim if is_consistent(survey) {
+    (result is :older) == are_all_older(survey, beds, others)
+      and (result is :younger) == are_all_older(survey, others, beds)
+  }
+
   claim if result is :undecided(one, two) and is_consistent(survey) {
     beds.has(one.bed)
       and others.has(one.other)
@@ -81,6 +110,7 @@ pub fn compare(survey: Survey, beds: [Int], others: [Int]) -> Verdict {
       and not is_older(survey, two.other, two.bed)
   }
 
+  proof is_asymmetric(survey, beds[0], others[0])
   not_older = first_doubt(survey, beds, others) else return :older
   reversed = first_doubt(survey, others, beds) else return :younger
   :undecided(not_older, Pair { bed: reversed.other, other: reversed.bed })

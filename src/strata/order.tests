@@ -34,3 +34,10 @@ test "ages order beds that no chain joins, unless their brackets touch" {
 test "the reason for an order is its chain" {
   expect why_older(coast(), 2, 12) == :lies_beneath([beneath(2, 3), same(3, 11), beneath(11, 12)])
 }
+
+test "a verdict on two beds has the same reason, whichever is named first" {
+  chain = [beneath(2, 3), same(3, 11)]
+  expect compare_beds(coast(), 2, 11) == :older(:lies_beneath(chain))
+  expect compare_beds(coast(), 11, 2) == :younger(:lies_beneath(chain))
+  expect compare_beds(coast(), 3, each(3, 11, 31)) == :undecided
+}

@@ -71,3 +71,26 @@ proof fn stays_consistent(before: Survey, after: Survey, new: Fact) {
     }
   }
 }
+
+// A bed's oldest limit is never younger than the youngest limit of a bed that's at or above it.
+pub proof fn bounds_are_in_order(survey: Survey, bottom: Int, top: Int) {
+  require is_consistent(survey)
+
+  spec links = survey.graph.links
+  claim every oldest: Ma, youngest: Ma {
+    if is_at_or_beneath(links, bottom, top)
+        and survey.bounds(:oldest, bottom, oldest)
+        and survey.bounds(:youngest, top, youngest) {
+      oldest >= youngest
+    }
+  }
+
+  prove every lower in survey.ages, upper in survey.ages {
+    if is_between(survey, lower.bed, bottom, top) and is_at_or_beneath(links, top, upper.bed) {
+      is_at_or_beneath(links, lower.bed, upper.bed)
+    }
+  } by {
+    chains.is_transitive(links, lower.bed, bottom, top)
+    chains.is_transitive(links, lower.bed, top, upper.bed)
+  }
+}

@@ -47,3 +47,21 @@ proof fn by_figures(survey: Survey, bed: Int, other: Int, youngest: Ma?, oldest:
     and is_tightest(survey, :oldest, other, oldest)
   claim is_dated_older(survey, bed, other) == are_apart(youngest, oldest)
 }
+
+// Records that have no contradiction never make each of two beds older than the other.
+proof fn is_asymmetric(survey: Survey, bed: Int, other: Int) {
+  claim if is_consistent(survey) {
+    not (is_older(survey, bed, other) and is_older(survey, other, bed))
+  }
+
+  if is_consistent(survey) {
+    is_one_way(survey, bed, other)
+    is_one_way(survey, other, bed)
+    chains.by_chain(survey.graph.links, [], bed, bed)
+    chains.by_chain(survey.graph.links, [], other, other)
+    conflicts.bounds_are_in_order(survey, bed, other)
+    conflicts.bounds_are_in_order(survey, other, bed)
+    conflicts.bounds_are_in_order(survey, bed, bed)
+    conflicts.bounds_are_in_order(survey, other, other)
+  }
+}
