@@ -46,12 +46,21 @@ pub spec fn Survey.bounds(self, side: Side, bed: Int, ma: Ma) -> Bool {
   }
 }
 
+// Says that no record gives `bed` any limit on this side.
+pub spec fn Survey.is_open(self, side: Side, bed: Int) -> Bool {
+  every age in @ages {
+    age.figure(side) is none or not reaches(@graph.links, side.way(), bed, age.bed)
+  }
+}
+
 // Returns the tightest limit on one side of a bed's age, if any record gives one.
 pub fn Survey.limit(self, side: Side, bed: Int) -> Limit? {
   claim if result is some(limit) { limit.bed == bed and @supports(side, limit) }
   claim every ma: Ma {
     @bounds(side, bed, ma) == (result is some(limit) and not side.is_tighter(ma, limit.ma))
   }
+
+  claim (result is none) == @is_open(side, bed)
 
   reach = @graph.search(side.way(), bed)
   var best: (Ma, KnownAge)? = none
@@ -94,8 +103,15 @@ pub fn Survey.find_limit(self, side: Side, candidates: [Int]) -> FindLimit {
       == (result is :known(limit) and not side.is_tighter(ma, limit.ma))
   }
 
+  // The beds that are listed are all of those that have no limit, in the candidates' order.
+  claim match result {
+    :known(_) => every bed in candidates { not @is_open(side, bed) }
+    :open(beds) => not beds.is_empty() and beds == candidates.filter(bed => @is_open(side, bed))
+  }
+
   var loosest: Limit? = none, open = List<Int>()
   for at, bed in candidates {
+    invariant open == candidates[..at].filter(seen => @is_open(side, seen))
     invariant every ma: Ma {
       (every seen in candidates[..at] { @bounds(side, seen, ma) })
         == (open.is_empty() and not (loosest is some(limit) and side.is_tighter(ma, limit.ma)))
