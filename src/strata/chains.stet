@@ -65,6 +65,13 @@ pub spec fn reaches(links: [Link], way: Way, start: Int, end: Int) -> Bool {
   if way == :up { is_at_or_beneath(links, start, end) } else { is_at_or_beneath(links, end, start) }
 }
 
+// Says that no chain with fewer than `count` steps takes someone this way from `start` to `end`.
+pub spec fn needs_steps(links: [Link], way: Way, start: Int, end: Int, count: Int) -> Bool {
+  every steps: Steps {
+    if leads(links, steps.list, way, start, end) { steps.list.size >= count }
+  }
+}
+
 pub proof fn by_chain(links: [Link], chain: [Link], bottom: Int, top: Int) {
   require is_chain(links, chain, bottom, top)
   claim is_at_or_beneath(links, bottom, top)

@@ -1,5 +1,7 @@
 // Finds every bed that chains lead to from one bed, with a shortest chain to each.
-import ./chains { Link, Steps, Way, is_step, leads, reaches }
+import ./chains { Link, Steps, Way, is_step, leads, needs_steps, reaches }
+
+part proofs/search
 
 // The links, with the steps that leave each bed in each direction.
 pub type Graph { pub readonly links: List<Link>, exits: Map<(Way, Int), List<Link>> }
@@ -51,16 +53,16 @@ pub type Reach {
 }
   claim leads_back(@arrivals, @links, @way, @start)
 
-// Each arrival is by a real step, from a bed that was reached sooner.
+// Each arrival is by a real step, from a bed that's one step nearer to the start.
 spec fn leads_back(arrivals: Map<Int, Arrival>, links: [Link], way: Way, start: Int) -> Bool {
   every bed, arrival in arrivals {
     if arrival.step is some(step) {
       is_step(links, step)
         and way.far(step) == bed
         and arrivals.get(way.near(step)) is some(earlier)
-        and earlier.distance < arrival.distance
+        and earlier.distance + 1 == arrival.distance
     } else {
-      bed == start
+      bed == start and arrival.distance == 0
     }
   }
 }
@@ -74,33 +76,38 @@ pub fn Reach.distance(self, bed: Int) -> Size {
   @arrivals[bed].distance
 }
 
-// Says that no step leads out of the beds that were reached, except from those that are `waiting`.
-spec fn Reach.is_closed(self, waiting: [Int]) -> Bool {
-  @has(@start) and every step: Link {
-    if is_step(@links, step) and @has(@way.near(step)) {
-      @has(@way.far(step)) or waiting.has(@way.near(step))
-    }
-  }
-}
-
 // Searches breadth first, so that each bed is reached by as few steps as it can be.
 pub fn Graph.search(self, way: Way, start: Int) -> Reach {
   claim result.links == @links and result.way == way and result.start == start
   claim every bed: Int { result.has(bed) == reaches(@links, way, start, bed) }
+  claim every bed: Int {
+    if result.has(bed) { needs_steps(@links, way, start, bed, result.distance(bed)) }
+  }
 
   arrivals = Map.of_pairs([(start, Arrival { step: none, distance: 0 })])
   var reach = Reach { links: @links, way, start, arrivals }
   var queue: List<Int> = [start], at = 0
   while at < queue.size {
     invariant reach.links == @links and reach.way == way and reach.start == start
-    invariant every bed in queue { reach.has(bed) }
+    invariant reach.is_breadth_first(queue, at)
     invariant reach.is_closed(queue[at..])
 
+    spec before = reach
+    var found = List<Int>()
     if @exits.get((way, queue[at])) is some(steps) {
       prove every step in steps { is_exit(@exits, way, queue[at], step) }
-      queue.append(reach.follow(steps))
+      found = reach.follow(queue[at], steps)
     }
 
+    prove every step: Link {
+      if is_step(@links, step) and way.near(step) == queue[at] { reach.has(way.far(step)) }
+    } by {
+      prove is_exit(@exits, way, queue[at], step)
+    }
+
+    proof stays_breadth_first(before, reach, queue, at, found)
+    proof stays_closed(before, reach, queue, at, found)
+    queue.append(found)
     at += 1
   }
 
@@ -108,13 +115,14 @@ pub fn Graph.search(self, way: Way, start: Int) -> Reach {
   reach
 }
 
-// Takes steps from beds that were reached already, and returns the beds that are new.
-fn Reach.follow(edit self, steps: [Link]) -> List<Int> {
-  proved require every step in steps { is_step(@links, step) and @has(@way.near(step)) }
-  claim @links == old @links and @way == old @way and @start == old @start
+// Takes steps from a bed that was reached already, and returns the beds that are new.
+fn Reach.follow(edit self, from: Int, steps: [Link]) -> List<Int> {
+  proved require @has(from)
+  proved require every step in steps { is_step(@links, step) and @way.near(step) == from }
+  claim @is_grown_from(old self, from, result)
   claim every step in steps { @has(@way.far(step)) }
-  claim every bed: Int { @has(bed) == ((old self).has(bed) or result.has(bed)) }
 
+  distance = @distance(from) + 1
   var found = List<Int>()
   for at, step in steps {
     invariant leads_back(@arrivals, @links, @way, @start)
@@ -123,9 +131,15 @@ fn Reach.follow(edit self, steps: [Link]) -> List<Int> {
       @arrivals.has(bed) == ((old self).has(bed) or found.has(bed))
     }
 
+    invariant every bed: Int {
+      if (old self).has(bed) { @arrivals.get(bed) == (old @arrivals).get(bed) }
+    }
+
+    invariant every bed in found { @arrivals[bed].distance == distance }
+
     bed = @way.far(step)
     if @arrivals.has(bed) { continue }
-    @arrivals[bed] = Arrival { step, distance: @arrivals[@way.near(step)].distance + 1 }
+    @arrivals[bed] = Arrival { step, distance }
     found.push(bed)
   }
 
@@ -134,66 +148,16 @@ fn Reach.follow(edit self, steps: [Link]) -> List<Int> {
 
 pub fn Reach.chain_to(self, end: Int) -> List<Link> {
   proved require @has(end)
-  claim leads(@links, result, @way, @start, end)
+  claim leads(@links, result, @way, @start, end) and result.size == @distance(end)
 
   var steps = List<Link>(), bed = end
   while @arrivals[bed].step is some(step) {
     invariant leads(@links, if @way == :up { steps.reversed() } else { steps }, @way, bed, end)
+    invariant @has(bed) and steps.size + @distance(bed) == @distance(end)
 
     steps.push(step)
     bed = @way.near(step)
   }
 
   if @way == :up { steps.reversed() } else { steps }
-}
-
-// A search misses no bed that a chain leads to.
-proof fn reaches_end(reach: Reach, chain: [Link], end: Int) {
-  require reach.is_closed([]) and leads(reach.links, chain, reach.way, reach.start, end)
-  claim reach.has(end)
-
-  if not chain.is_empty() {
-    if reach.way == :up {
-      reaches_end(reach, chain[..chain.size - 1], chain[chain.size - 1].lower)
-    } else {
-      reaches_end(reach, chain[1..], chain[0].upper)
-    }
-  }
-}
-
-// A search reaches only beds that a chain leads to.
-proof fn has_chain(reach: Reach, end: Int) {
-  require reach.has(end)
-  claim reaches(reach.links, reach.way, reach.start, end)
-  decreases reach.arrivals[end].distance
-
-  if reach.arrivals[end].step is some(step) {
-    has_chain(reach, reach.way.near(step))
-    chains.by_step(reach.links, step)
-    if reach.way == :up {
-      chains.is_transitive(reach.links, reach.start, step.lower, end)
-    } else {
-      // Going down, the new step joins the bottom of the chain.
-      chains.is_transitive(reach.links, end, step.upper, reach.start)
-    }
-  }
-}
-
-proof fn is_exact(reach: Reach) {
-  require reach.is_closed([])
-  claim every bed: Int {
-    reach.has(bed) == reaches(reach.links, reach.way, reach.start, bed)
-  }
-
-  prove every bed: Int {
-    if reach.has(bed) { reaches(reach.links, reach.way, reach.start, bed) }
-  } by {
-    has_chain(reach, bed)
-  }
-
-  prove every bed: Int, steps: Steps {
-    if leads(reach.links, steps.list, reach.way, reach.start, bed) { reach.has(bed) }
-  } by {
-    reaches_end(reach, steps.list, bed)
-  }
 }
