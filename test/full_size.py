@@ -87,7 +87,8 @@ def check_answers():
     low, high = add_find(range(1, 101)), add_find(range(9900, 10000))
     age = expect(200, "GET", f"/finds/{low}/age")
     assert (age["oldest"]["ma"], age["youngest"]["ma"]) == (201.4, 66)
-    assert len(age["youngest"]["chain"]) == 9998
+    assert (age["youngest"]["bed"]["id"], len(age["youngest"]["chain"])) == (100, 9899)
+    assert len(expect(200, "GET", "/beds/1/age")["youngest"]["chain"]) == 9998
     assert expect(200, "GET", f"/finds/{low}/compare/{high}") == {"verdict": "older"}
     assert expect(200, "GET", f"/finds/{high}/compare/{low}") == {"verdict": "younger"}
     assert len(expect(200, "GET", "/beds/1/compare/10000")["chain"]) == 9999

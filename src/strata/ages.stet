@@ -1,5 +1,5 @@
 // Known ages, and the limits that they put on other beds and on finds.
-import ./chains { Link, Way, leads, reaches }
+import ./chains { Link, Way, leads, needs_steps, reaches }
 import ./search { Graph }
 
 // Millions of years ago, to the nearest thousand years. The Earth is younger than 4,600.
@@ -53,6 +53,20 @@ pub spec fn Survey.is_open(self, side: Side, bed: Int) -> Bool {
   }
 }
 
+// Says that `ma` is the tightest limit that the records give `bed`.
+spec fn Survey.ends_at(self, side: Side, bed: Int, ma: Ma) -> Bool {
+  every other: Ma { @bounds(side, bed, other) == not side.is_tighter(other, ma) }
+}
+
+// Says that no shorter chain than a limit's joins `bed` to any age that has the same figure.
+spec fn Survey.has_no_nearer(self, side: Side, bed: Int, limit: Limit) -> Bool {
+  every age in @ages {
+    if age.figure(side) == limit.ma {
+      needs_steps(@graph.links, side.way(), bed, age.bed, limit.chain.size)
+    }
+  }
+}
+
 // Returns the tightest limit on one side of a bed's age, if any record gives one.
 pub fn Survey.limit(self, side: Side, bed: Int) -> Limit? {
   claim if result is some(limit) { limit.bed == bed and @supports(side, limit) }
@@ -61,6 +75,7 @@ pub fn Survey.limit(self, side: Side, bed: Int) -> Limit? {
   }
 
   claim (result is none) == @is_open(side, bed)
+  claim if result is some(limit) { @has_no_nearer(side, bed, limit) }
 
   reach = @graph.search(side.way(), bed)
   var best: (Ma, KnownAge)? = none
@@ -71,7 +86,9 @@ pub fn Survey.limit(self, side: Side, bed: Int) -> Limit? {
 
     invariant every seen in @ages[..at] {
       if seen.figure(side) is some(figure) and reach.has(seen.bed) {
-        best is some((ma, _)) and not side.is_tighter(figure, ma)
+        best is some((ma, source))
+          and not side.is_tighter(figure, ma)
+          and (figure != ma or reach.distance(source.bed) <= reach.distance(seen.bed))
       }
     }
 
@@ -92,6 +109,11 @@ pub fn Survey.limit(self, side: Side, bed: Int) -> Limit? {
 // A find has no limit on a side if any of its candidate beds has none. `open` lists those beds.
 pub type FindLimit = known(Limit) | open(List<Int>)
 
+// A find shows the looser of two candidates' limits, or if they're equal, the shorter chain.
+fn Limit.replaces(self, side: Side, other: Limit) -> Bool {
+  side.is_tighter(other.ma, @ma) or (@ma == other.ma and @chain.size < other.chain.size)
+}
+
 // Returns the loosest of the candidates' limits, since the find may have come from any of them.
 pub fn Survey.find_limit(self, side: Side, candidates: [Int]) -> FindLimit {
   require not candidates.is_empty()
@@ -109,6 +131,13 @@ pub fn Survey.find_limit(self, side: Side, candidates: [Int]) -> FindLimit {
     :open(beds) => not beds.is_empty() and beds == candidates.filter(bed => @is_open(side, bed))
   }
 
+  // The bed that's shown sets the limit, and no other that does has a shorter chain.
+  claim if result is :known(limit) {
+    @ends_at(side, limit.bed, limit.ma) and every bed in candidates {
+      if @ends_at(side, bed, limit.ma) { @has_no_nearer(side, bed, limit) }
+    }
+  }
+
   var loosest: Limit? = none, open = List<Int>()
   for at, bed in candidates {
     invariant open == candidates[..at].filter(seen => @is_open(side, seen))
@@ -117,9 +146,18 @@ pub fn Survey.find_limit(self, side: Side, candidates: [Int]) -> FindLimit {
         == (open.is_empty() and not (loosest is some(limit) and side.is_tighter(ma, limit.ma)))
     }
 
+    invariant every seen in candidates[..at] {
+      @is_open(side, seen)
+        or (loosest is some(limit)
+          and @bounds(side, seen, limit.ma)
+          and (not @ends_at(side, seen, limit.ma) or @has_no_nearer(side, seen, limit)))
+    }
+
+    invariant if loosest is some(limit) { @ends_at(side, limit.bed, limit.ma) }
+
     match take @limit(side, bed) {
       none => open.push(bed)
-      some(limit) => if not (loosest is some(other) and not side.is_tighter(other.ma, limit.ma)) {
+      some(limit) => if not (loosest is some(other) and not limit.replaces(side, other)) {
         loosest = limit
       }
     }

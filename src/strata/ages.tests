@@ -48,6 +48,13 @@ test "a loose find's bracket covers all its candidates, in any order" {
     and low == 190
 }
 
+test "of candidates with equal limits, the one with the shortest chain is shown" {
+  survey = survey_of([beneath(1, 2), beneath(2, 3)], [dated(1, 200, none), dated(3, none, 190)])
+  candidates = each([1, 2, 3], [3, 2, 1], [2, 1, 3])
+  expect survey.find_limit(:oldest, candidates) is :known(Limit { bed: 1, .. })
+  expect survey.find_limit(:youngest, candidates) is :known(Limit { bed: 3, .. })
+}
+
 test "one candidate with no limit leaves that side of the find open" {
   expect two_cliffs().find_limit(each(Side.all), [98, 2, 99]) == :open([98, 99])
 }
