@@ -63,7 +63,7 @@ fn add_observation(member: Member, edit tx: Tx, new: NewObservation) -> Created<
   )
 }
 
-// Taking a record away can't bring a contradiction.
+// This needs no check, as strata/changes proves.
 fn remove_observation(member: Member, edit tx: Tx, id: Int) {
   tx.must_change("delete from {access.writable_observations(member)} where id = {id}")
 }
