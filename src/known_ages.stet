@@ -53,12 +53,17 @@ fn add_age(geologist: Geologist, edit tx: Tx, new: NewAge) -> Created<Age> {
 
   _ = cliffs.cliff_of(edit tx, new.bed_id)  // This fails if there's no such bed.
   quotas.check_room(tx.one<Int>("select count(*) from {access.known_ages()}"), quotas.known_ages)
-  survey.refuse_contradiction(edit tx, :age(KnownAge { bed: new.bed_id, oldest, youngest }))
-  Created(row.required(tx.execute_one<Age>("""
+  age = KnownAge { bed: new.bed_id, oldest, youngest }
+  survey.refuse_contradiction(edit tx, :age(age))
+  Created(save(geologist, edit tx, age, new.source))
+}
+
+fn save(geologist: Geologist, edit tx: Tx, age: KnownAge, source: Str) -> Age {
+  row.required(tx.execute_one<Age>("""
     insert into {access.writable_known_ages(geologist)} (bed_id, oldest_ma, youngest_ma, source, added_by)
-    values ({new.bed_id}, {oldest}, {youngest}, {new.source}, {access.id_of_geologist(geologist)})
+    values ({age.bed}, {age.oldest}, {age.youngest}, {source}, {access.id_of_geologist(geologist)})
     returning *
-    """)))
+    """))
 }
 
 fn remove_age(geologist: Geologist, edit tx: Tx, id: Int) {

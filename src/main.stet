@@ -20,6 +20,36 @@ import ./survey
 import ./observations
 import ./cliffs
 
+// No route saves a fact that counts unless that same fact has just passed its check, in the same
+// transaction. strata/changes proves that such writes never bring a contradiction.
+claim before observations.save(_, _, _, link, _) inside db.change {
+  link.kind == :beneath
+    and last survey.refuse_contradiction(_, fact) returned _
+    and fact == :link(link)
+}
+
+claim before known_ages.save(_, _, age, _) inside db.change {
+  last survey.refuse_contradiction(_, fact) returned _ and fact == :age(age)
+}
+
+claim before matches.decide(_, _, id, status) inside db.change {
+  status == :rejected
+    or (last survey.refuse_contradiction(_, fact) returned _
+      and any matches.load_fact(_, loaded_id) returned loaded {
+        loaded_id == id and loaded == fact
+      })
+}
+
+// The only other writes to those tables remove a record or propose a match.
+claim never uses access.writable_observations except [
+  observations.save,
+  observations.remove_observation,
+]
+
+claim never uses access.writable_known_ages except [known_ages.save, known_ages.remove_age]
+claim never uses access.writable_matches except [matches.propose, matches.remove_match]
+claim never uses access.matches_to_decide except [matches.decide]
+
 fn add_routes(edit router: http.Router<Text>) {
   accounts.add_routes(edit router)
   cliffs.add_routes(edit router)

@@ -42,8 +42,10 @@ data Match is Row {
 
 Match is Json { writes_null = true }
 
-fn Match.as_fact(self) -> Fact {
-  :link(Link { kind: :same_bed, lower: @bed_id, upper: @other_bed_id, id: @id.value })
+// Returns what a match says, whatever its status. Fails with 404 if there's no such match.
+fn load_fact(edit tx: Tx, id: Int) -> Fact {
+  found = error.found(tx.find<Match>(access.matches(), id))
+  :link(Link { kind: :same_bed, lower: found.bed_id, upper: found.other_bed_id, id })
 }
 
 data Filter is http.Query { status: Status? = none }
@@ -61,8 +63,8 @@ Preview is Json { writes_null = true }
 
 // Shows anyone what a geologist would be told on accepting the match now.
 fn preview(_: Member, edit tx: Tx, id: Int) -> Preview {
-  found = error.found(tx.find<Match>(access.matches(), id))
-  Preview { conflict: survey.conflict_with(edit tx, found.as_fact()) }
+  fact = load_fact(edit tx, id)
+  Preview { conflict: survey.conflict_with(edit tx, fact) }
 }
 
 data Proposal is Json { bed_id: Int, other_bed_id: Int, note: Note = "" }
@@ -84,8 +86,8 @@ fn propose(member: Member, edit tx: Tx, new: Proposal) -> Created<Match> {
 }
 
 fn accept(geologist: Geologist, edit tx: Tx, id: Int) -> Match {
-  found = error.found(tx.find<Match>(access.matches(), id))
-  survey.refuse_contradiction(edit tx, found.as_fact())
+  fact = load_fact(edit tx, id)
+  survey.refuse_contradiction(edit tx, fact)
   decide(geologist, edit tx, id, :accepted)
 }
 

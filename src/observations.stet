@@ -52,15 +52,18 @@ fn add_observation(member: Member, edit tx: Tx, new: NewObservation) -> Created<
     tx.one<Int>("select count(*) from {access.observations()}"),
     quotas.observations,
   )
-  survey.refuse_contradiction(edit tx, :link(Link { kind: :beneath, lower, upper }))
-  Created(
-    tx.execute_one<Observation>("""
-      insert into {access.writable_observations(member)} (cliff_id, lower_bed_id, upper_bed_id, note, added_by)
-      values ({cliff_id}, {lower}, {upper}, {new.note}, {access.id_of(member)})
-      on conflict do nothing returning *
-      """)
-      else fail error.conflict("You've already recorded that.", code: "duplicate")
-  )
+  link = Link { kind: :beneath, lower, upper }
+  survey.refuse_contradiction(edit tx, :link(link))
+  Created(save(member, edit tx, cliff_id, link, new.note))
+}
+
+fn save(member: Member, edit tx: Tx, cliff_id: Int, link: Link, note: Str) -> Observation {
+  tx.execute_one<Observation>("""
+    insert into {access.writable_observations(member)} (cliff_id, lower_bed_id, upper_bed_id, note, added_by)
+    values ({cliff_id}, {link.lower}, {link.upper}, {note}, {access.id_of(member)})
+    on conflict do nothing returning *
+    """)
+    else fail error.conflict("You've already recorded that.", code: "duplicate")
 }
 
 // This needs no check, as strata/changes proves.

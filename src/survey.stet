@@ -46,9 +46,24 @@ pub fn conflict_with(edit tx: Tx, new: Fact) -> ShownConflict? {
 // Call this before saving an observation or an age, or accepting a match, in the same transaction.
 // Transactions are serializable, so two facts that are each fine alone can't both get in.
 pub fn refuse_contradiction(edit tx: Tx, new: Fact) {
-  conflict = conflict_with(edit tx, new) else return
+  claim if succeeds {
+    last load returned records and conflicts.conflict_with(records, new) is none
+  }
+
+  // A refusal shows the conflict that was found in those records.
+  claim before contradiction(shown) {
+    last load returned records
+      and last evidence.show_conflict(_, found) returned named
+      and conflicts.conflict_with(records, new) == found
+      and named == shown
+  }
+
+  if conflict_with(edit tx, new) is some(conflict) { fail contradiction(conflict) }
+}
+
+fn contradiction(conflict: ShownConflict) -> error.Error {
   refusal = error.conflict("That contradicts what has been recorded.", code: "contradiction")
-  fail error.with_attachment(refusal, "conflict", json.encode(conflict).into_bytes())
+  error.with_attachment(refusal, "conflict", json.encode(conflict).into_bytes())
 }
 
 // Writes a failure as JSON, with the conflict if it's a contradiction.
