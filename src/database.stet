@@ -1,4 +1,5 @@
 // The tables.
+import sql
 import server/db
 import server/db_rules
 import server/idempotency_sql
@@ -108,5 +109,82 @@ pub Migrations is db.Schema {
       "find",
       "exists (select 1 from candidate where find_id = find.id)",
     ),
+    db.step(
+      "index_steps",
+      """
+        create index observation_by_upper on observation (upper_bed_id, lower_bed_id);
+        create index accepted_by_bed on bed_match (bed_id, other_bed_id) where status = 'accepted';
+        create index accepted_by_other on bed_match (other_bed_id, bed_id) where status = 'accepted'
+        """,
+    ),
+    db.step("refuse_contradictions", refuse_contradictions).ignorable(),
   ]
 }
+
+// At each commit, a new record that counts has to be the very one that `survey.mark_checked` named.
+// Any other, from a route's bug or written by hand, is searched from for a contradiction. Searching
+// from every record would more than double the time that a write takes at full size.
+//
+// It's a trigger, since db_rules would need a copy of the search for each kind of write. The
+// settings and each `offset 0` keep a step of the search to a lookup by index, whatever the planner
+// believes about the tables' sizes.
+const refuse_contradictions: Sql = """
+  create view chain_step (lower_bed_id, upper_bed_id, climbs) as
+    select lower_bed_id, upper_bed_id, true from observation
+    union all select bed_id, other_bed_id, false from bed_match where status = 'accepted'
+    union all select other_bed_id, bed_id, false from bed_match where status = 'accepted';
+
+  create function check_no_contradiction() returns trigger language plpgsql
+  set search_path from current set enable_seqscan = off set enable_bitmapscan = off set jit = off
+  as $$
+  declare
+    -- A new contradiction has to pass through the new record's bed.
+    origin bigint := to_jsonb(new) ->> tg_argv[0];
+    beds_above bigint[];
+    is_beneath_itself boolean;
+    youngest numeric;
+  begin
+    if current_setting('transaction_isolation') <> 'serializable' then
+      raise 'no_contradiction: this write has to be in a serializable transaction';
+    end if;
+
+    if to_jsonb(new) @> nullif(current_setting('survey.checked', true), '')::jsonb then
+      return null;
+    end if;
+
+    with recursive above (bed_id, has_climbed) as (
+      select origin, false
+      union
+      select step.upper_bed_id, above.has_climbed or step.climbs
+      from above, lateral (select * from chain_step where lower_bed_id = above.bed_id offset 0) step)
+    select array_agg(bed_id), bool_or(bed_id = origin and has_climbed)
+    into beds_above, is_beneath_itself from above;
+    if is_beneath_itself then
+      raise 'no_contradiction: bed % would lie beneath itself', origin;
+    end if;
+
+    select max(youngest_ma) into youngest from known_age where bed_id = any(beds_above);
+    if youngest is not null and exists (
+      with recursive below (bed_id) as (
+        select origin
+        union
+        select step.lower_bed_id
+        from below, lateral (select * from chain_step where upper_bed_id = below.bed_id offset 0) step)
+      select from known_age where bed_id = any(array(select bed_id from below)) and oldest_ma < youngest
+    ) then
+      raise 'no_contradiction: the ages beneath and above bed % would be reversed', origin;
+    end if;
+
+    return null;
+  end $$;
+
+  create constraint trigger no_contradiction
+    after insert or update of lower_bed_id, upper_bed_id on observation initially deferred
+    for each row execute function check_no_contradiction('lower_bed_id');
+  create constraint trigger no_contradiction
+    after insert or update of bed_id, other_bed_id, status on bed_match initially deferred
+    for each row when (new.status = 'accepted') execute function check_no_contradiction('bed_id');
+  create constraint trigger no_contradiction
+    after insert or update of bed_id, oldest_ma, youngest_ma on known_age initially deferred
+    for each row execute function check_no_contradiction('bed_id')
+  """

@@ -50,6 +50,8 @@ claim never uses access.writable_known_ages except [known_ages.save, known_ages.
 claim never uses access.writable_matches except [matches.propose, matches.remove_match]
 claim never uses access.matches_to_decide except [matches.decide]
 
+claim never uses survey.mark_checked except [survey.refuse_contradiction]
+
 fn add_routes(edit router: http.Router<Text>) {
   accounts.add_routes(edit router)
   cliffs.add_routes(edit router)

@@ -50,6 +50,10 @@ pub fn refuse_contradiction(edit tx: Tx, new: Fact) {
     last load returned records and conflicts.conflict_with(records, new) is none
   }
 
+  claim before mark_checked(_, fact) {
+    last load returned records and conflicts.conflict_with(records, fact) is none
+  }
+
   // A refusal shows the conflict that was found in those records.
   claim before contradiction(shown) {
     last load returned records
@@ -59,6 +63,23 @@ pub fn refuse_contradiction(edit tx: Tx, new: Fact) {
   }
 
   if conflict_with(edit tx, new) is some(conflict) { fail contradiction(conflict) }
+  mark_checked(edit tx, new)
+}
+
+// Tells the database's check at the commit which row it needn't search from again.
+fn mark_checked(edit tx: Tx, fact: Fact) {
+  columns = match fact {
+    :link(Link { kind: :beneath, lower, upper, .. }) =>
+      json.object().put("lower_bed_id", lower).put("upper_bed_id", upper)
+    :link(Link { kind: :same_bed, lower, upper, .. }) =>
+      json.object().put("bed_id", lower).put("other_bed_id", upper)
+    :age(age) => json.object()
+      .put("bed_id", age.bed)
+      .put("oldest_ma", age.oldest)
+      .put("youngest_ma", age.youngest)
+  }
+
+  tx.execute("select set_config('survey.checked', {columns.finish()}, true)")
 }
 
 fn contradiction(conflict: ShownConflict) -> error.Error {

@@ -12,8 +12,12 @@ TOKEN = "the-admin-token-for-this-script"
 
 # Two cliffs of 5,000 beds each, with the top of the first matched to the bottom of the second. So
 # one chain runs through all 10,000. Names are as long as they can be. There's room for 16 more
-# observations, two more finds, one more match and one more age.
+# observations, two more finds, one more match and one more age. The database's check for
+# contradictions is off while they load, since it would search the whole chain for each of them.
 RECORDS = """
+alter table observation disable trigger no_contradiction;
+alter table bed_match disable trigger no_contradiction;
+alter table known_age disable trigger no_contradiction;
 insert into cliff (name, added_by)
   select rpad(n::text, 80, '𝄞'), 1 from generate_series(1, 10000) n;
 insert into bed (cliff_id, name, added_by)
@@ -35,6 +39,9 @@ with added as (
   insert into find (name, note, added_by)
     select 'Belemnite', '', 1 from generate_series(1, 49998) returning id)
 insert into candidate select id, 1 + id % 10000 from added;
+alter table observation enable trigger no_contradiction;
+alter table bed_match enable trigger no_contradiction;
+alter table known_age enable trigger no_contradiction;
 analyze cliff, bed, observation, bed_match, known_age, find, candidate;
 """
 
@@ -138,6 +145,33 @@ def check_database_rules():
         assert rule in (run_sql(statement) or ""), statement
 
 
+def check_writes_by_hand():
+    def commit(statement, level="serializable"):
+        return run_sql(f"begin isolation level {level}; {statement}; commit") or "saved"
+
+    observe = (
+        "insert into observation (cliff_id, lower_bed_id, upper_bed_id, note, added_by)"
+        " values (1, %d, %d, '', 1)"
+    )
+    accept = "update bed_match set status = 'accepted', decided_by = 1 where id = 10000"
+    for statement, answer in [
+        (observe % (5000, 1), "beneath itself"),
+        (accept, "beneath itself"),
+        ("update observation set lower_bed_id = 9 where id = 3", "beneath itself"),
+        ("update bed_match set other_bed_id = 1 where id = 1", "beneath itself"),
+        ("update known_age set youngest_ma = 201.401 where bed_id = 9999", "reversed"),
+        ("update known_age set oldest_ma = 65.999 where bed_id = 1", "reversed"),
+        ("update known_age set bed_id = 1, oldest_ma = 1 where bed_id = 2", "reversed"),
+        ("update known_age set youngest_ma = 201.4 where bed_id = 9999", "saved"),
+        (observe % (1, 5000), "saved"),
+        # Only the records at the commit count, and by then the other match has gone.
+        (accept + "; delete from bed_match where id = 1", "saved"),
+    ]:
+        assert answer in commit(statement), statement
+
+    assert "serializable" in commit(observe % (1, 4000), level="read committed")
+
+
 server = subprocess.Popen([os.environ["PROGRAM"]], env={**os.environ, "ADMIN_TOKEN": TOKEN})
 try:
     wait_until_up()
@@ -147,6 +181,7 @@ try:
     check_writers_at_once()
     check_quotas()
     check_database_rules()
+    check_writes_by_hand()
 finally:
     server.terminate()
     server.wait()

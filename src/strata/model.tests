@@ -1,4 +1,5 @@
 // A slow, plain model of the spec, for a coast of six beds. It shares no code with the real one.
+import random { Rng }
 import ./ages { Survey }
 import ./conflicts { Fact }
 import ./samples { beneath, dated, same, survey_of }
@@ -12,6 +13,17 @@ pub type Entry =
   | matched(Bed, Bed)
   | no_older(Bed, Figure)
   | no_younger(Bed, Figure)
+
+// Observations are the commonest, so that there are long chains.
+pub fn draw_entry(edit rng: Rng) -> Entry {
+  (bed, other, figure) = (rng.below(6), rng.below(6), 1 + rng.below(5))
+  match rng.below(6) {
+    0 => :matched(bed, other)
+    1 => :no_older(bed, figure)
+    2 => :no_younger(bed, figure)
+    else => :under(bed, other)
+  }
+}
 
 pub data Model { entries: List<Entry> = [] }
 
@@ -83,7 +95,7 @@ pub fn Model.add(edit self, entry: Entry) -> Bool {
 
 fn ma(figure: Figure) -> ages.Ma { ages.Ma.units(figure * 1_000) }
 
-fn fact_of(entry: Entry) -> Fact {
+pub fn fact_of(entry: Entry) -> Fact {
   match entry {
     :under(a, b) => :link(beneath(a, b))
     :matched(a, b) => :link(same(a, b))

@@ -1,0 +1,89 @@
+// Writes rows as a route would if it had a bug, to try the database's own check at the commit.
+import fake_net
+import random
+import server/db { Schema }
+import server/test_db
+import ./database
+import ./strata/model { Entry, Model, fact_of }
+
+with fake_net.Network = test_db.network(),
+  Net = fake_net.FakeNet {},
+  test_db.TestDb = test_db.new(database.Migrations.steps)
+
+// Adds the model's six beds. They're all at one cliff, so that any two may be observed.
+fn add_beds(edit tx: Tx) {
+  tx.execute("insert into cliff (id, name, added_by) values (1, 'Lyme', 1)")
+  tx.execute("insert into bed select n, 1, n::text, 1 from generate_series(0, 5) n")
+}
+
+fn insert(edit tx: Tx, fact: Fact) {
+  match fact {
+    :link(Link { kind: :beneath, lower, upper, .. }) => tx.execute("""
+      insert into observation (cliff_id, lower_bed_id, upper_bed_id, note, added_by)
+      values (1, {lower}, {upper}, '', 1) on conflict do nothing
+      """)
+    :link(Link { kind: :same_bed, lower, upper, .. }) => tx.execute("""
+      insert into bed_match (bed_id, other_bed_id, note, status, added_by, decided_by)
+      values ({lower}, {upper}, '', 'accepted', 1, 1) on conflict do nothing
+      """)
+    :age(age) => tx.execute("""
+      insert into known_age (bed_id, oldest_ma, youngest_ma, source, added_by)
+      values ({age.bed}, {age.oldest}, {age.youngest}, '', 1)
+      """)
+  }
+}
+
+// Returns false if the check for contradictions stopped the commit.
+fn commits(saved: Entry, marked: Entry? = none) -> Bool {
+  db.transaction(tx => {
+    if marked is some(entry) { mark_checked(edit tx, fact_of(entry)) }
+    insert(edit tx, fact_of(saved))
+  }) catch e {
+    expect e.status == 500 and e.code == "P0001"  // The schema has no other `raise`.
+    return false
+  }
+
+  true
+}
+
+// Draws so many entries that most runs have contradictions of every kind.
+test "with no check before it, a commit is refused exactly when it's a contradiction" (seed: Int) {
+  test_db.connect(connection => with db.Pool = db.new_pool(), db.Db = connection {
+    db.transaction(tx => add_beds(edit tx))
+    var expected = Model {}, rng = random.new(seed)
+    for _ in 0..30 {
+      entry = model.draw_entry(edit rng)
+
+      // A constraint refuses a link from a bed to itself, before the commit.
+      if entry is :under(a, b) | :matched(a, b) and a == b { continue }
+      expect commits(entry) == expected.add(entry)
+    }
+  })
+}
+
+test "a commit is spared the search only for the very fact that was checked" {
+  (contradiction, other) = each(
+    (Entry.under(2, 0), Entry.under(0, 2)),
+    (Entry.under(2, 0), Entry.matched(2, 0)),
+    (Entry.matched(0, 2), Entry.matched(0, 3)),
+    (Entry.no_younger(2, 4), Entry.no_younger(2, 3)),
+    (Entry.no_younger(2, 4), Entry.no_older(2, 4)),
+    (Entry.no_older(0, 1), Entry.no_older(3, 1)),
+  )
+
+  test_db.connect(connection => with db.Pool = db.new_pool(), db.Db = connection {
+    db.transaction(tx => add_beds(edit tx))
+    for entry in [Entry.under(0, 1), :under(1, 2), :no_older(1, 3), :no_younger(1, 2)] {
+      expect commits(entry, marked: entry)
+    }
+
+    expect not commits(contradiction, marked: other)
+
+    // A mark ends with its transaction.
+    db.transaction(tx => mark_checked(edit tx, fact_of(contradiction)))
+    expect not commits(contradiction)
+
+    // No route can mark a contradiction. That this gets in shows that the search was skipped.
+    expect commits(contradiction, marked: contradiction)
+  })
+}
