@@ -25,6 +25,15 @@ pub fn draw_entry(edit rng: Rng) -> Entry {
   }
 }
 
+// Returns the bed that an age is for, with its oldest and its youngest figure.
+pub fn Entry.as_age(self) -> (Int, Int?, Int?)? {
+  match self {
+    :no_older(bed, figure) => (Int(bed), some(Int(figure)), none)
+    :no_younger(bed, figure) => (Int(bed), none, some(Int(figure)))
+    :under(_, _) | :matched(_, _) => none
+  }
+}
+
 pub data Model { entries: List<Entry> = [] }
 
 // Returns every (lower, upper, is strictly beneath) that follows from the entries.
@@ -46,6 +55,21 @@ fn Model.relations(self) -> Set<(Int, Int, Bool)> {
 
     if known.size == before.size { return known }
   }
+}
+
+// Returns how many links the shortest chain has from one bed up to another, if there's any.
+pub fn Model.distance(self, bottom: Int, top: Int) -> Int? {
+  var reached = Set.of([bottom])
+  for count in 0..6 {
+    if reached.has(top) { return count }
+    before = copy reached
+    for entry in @entries {
+      if entry is :under(a, b) | :matched(a, b) and before.has(a) { reached.add(b) }
+      if entry is :matched(a, b) and before.has(b) { reached.add(a) }
+    }
+  }
+
+  none
 }
 
 // Returns the oldest and the youngest that a bed can be.
