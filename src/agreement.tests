@@ -1,23 +1,37 @@
 // Runs the whole server beside the model, and checks its answers and their evidence at each step.
 import keys
-import random
+import random { Rng }
 import server/scenarios { Reply, TestClient }
 import ./club { join, with_server }
 import ./ledger { Ledger, Record, bed_names, cliff_names, figure_json }
-import ./strata/model { Candidates, Entry }
+import ./strata/model { Bed, Candidates, Entry }
 
 with scenarios
 with keys.Keys, keys.KeyChecks = club.test_keys()
 
-type Action = add(Entry) | remove_earliest
+// Counts through the records that an action can apply to, and starts again after the last.
+type Pick = Int where 0 <= it < 12
+
+// `add` also tries to accept a match, and `propose` leaves it as it is.
+type Action =
+  | add(Entry)
+  | propose(Bed, Bed)
+  | accept(Pick)
+  | reject(Pick)
+  | remove(Pick)
+  | replace_find(Pick, Candidates)
 
 // The geologists come first.
 const member_names: List<Text> = ["Gwen", "Huw", "Ann"]
+
+// A match is also in the ledger while it's accepted.
+data Match { record: Record, status: Literal }
 
 data Run {
   members: List<TestClient>,
   finds: List<List<Int>>,
   ledger: Ledger = Ledger {},
+  matches: List<Match> = [],
   turn: Int = 0,
 }
 
@@ -48,10 +62,14 @@ fn path_of(record: Record) -> Text {
   "/{kind}/{record.id else panic("only a saved record has a path")}"
 }
 
+fn Run.fits(self, entry: Entry) -> Bool {
+  var expected = @ledger.model()
+  expected.add(entry)
+}
+
 // Checks that a write was refused just if the model refuses it, and returns whether it got in.
 fn Run.is_let_in(self, reply: Reply, new: Record) -> Bool {
-  var expected = @ledger.model()
-  if expected.add(new.entry) {
+  if @fits(new.entry) {
     expect reply.status() == if new.entry is :matched(_, _) { 200 } else { 201 }
     return true
   }
@@ -61,7 +79,7 @@ fn Run.is_let_in(self, reply: Reply, new: Record) -> Bool {
   false
 }
 
-fn Run.observe(edit self, lower: model.Bed, upper: model.Bed) {
+fn Run.observe(edit self, lower: Bed, upper: Bed) {
   ((by, member), entry) = (@member(), Entry.under(lower, upper))
   reply = club.observe(member, lower + 1, upper + 1)
   if @ledger.records.any(record => record.entry == entry and record.by == by) {
@@ -81,27 +99,56 @@ fn Run.enter_age(edit self, entry: Entry) {
   }
 }
 
-fn Run.add_match(edit self, bed: model.Bed, other: model.Bed) {
+// Returns the place in `matches` of the match between two beds, whether it's new or not.
+fn Run.propose(edit self, bed: Bed, other: Bed) -> Int? {
   (by, member) = @member()
   reply = club.propose(member, bed + 1, other + 1)
-  if @ledger.records.any(
-    record => record.entry == :matched(bed, other) or record.entry == :matched(other, bed)
-  ) {
-    expect reply.text_at("code") == "duplicate"
-    return
+  if bed / 3 == other / 3 {
+    expect reply.text_at("code") == "same_cliff"
+    return none
   }
 
-  record = Record { entry: :matched(bed, other), id: reply.int_at("id"), by }
+  entries = [Entry.matched(bed, other), :matched(other, bed)]
+  if @matches.find_where(known => entries.has(known.record.entry)) is some(at) {
+    expect reply.text_at("code") == "duplicate"
+    return at
+  }
+
+  record = Record { entry: entries[0], id: reply.int_at("id"), by }
+  @matches.push(Match { record, status: "proposed" })
+  @matches.size - 1
+}
+
+fn Run.accept(edit self, at: Int) {
+  record = @matches[at].record
   if @is_let_in(@geologist().1.post("{path_of(record)}/accept", ""), record) {
-    @ledger.records.push(record)
-  } else {
-    @remove(record)
+    @matches[at].status = "accepted"
+    @ledger.records.push_unique(record)
   }
 }
 
-fn Run.remove(edit self, record: Record) {
+fn Run.reject(edit self, at: Int) {
+  record = @matches[at].record
+  expect @geologist().1.post("{path_of(record)}/reject", "").status() == 200
+  @matches[at].status = "rejected"
+  @ledger.records.retain(kept => kept != record)
+}
+
+fn Run.remove(edit self, pick: Pick) {
+  saved = @ledger.records
+    + @matches.filter(known => known.status != "accepted").map(known => known.record)
+  if saved.is_empty() { return }
+
+  record = saved[pick % saved.size]
   expect @geologist().1.delete(path_of(record)).status() == 204
   @ledger.records.retain(kept => kept != record)
+  @matches.retain(known => known.record != record)
+}
+
+fn Run.replace_find(edit self, at: Int, beds: Candidates) {
+  body = club.find_json(beds.map(bed => bed + 1))
+  expect @member().1.put("/finds/{at + 1}", body).status() == 200
+  @finds[at] = beds.map(bed => Int(bed))
 }
 
 fn Run.act(edit self, action: Action) {
@@ -110,11 +157,15 @@ fn Run.act(edit self, action: Action) {
     // A link is an observation or a match, as its beds' cliffs require.
     :add(:under(a, b) | :matched(a, b)) => if a / 3 == b / 3 {
       @observe(a, b)
-    } else {
-      @add_match(a, b)
+    } else if @propose(a, b) is some(at) {
+      @accept(at)
     }
     :add(age) => @enter_age(age)
-    :remove_earliest => if @ledger.records.first() is some(record) { @remove(record) }
+    :propose(a, b) => _ = @propose(a, b)
+    :accept(pick) => if not @matches.is_empty() { @accept(pick % @matches.size) }
+    :reject(pick) => if not @matches.is_empty() { @reject(pick % @matches.size) }
+    :remove(pick) => @remove(pick)
+    :replace_find(pick, beds) => @replace_find(pick % 2, beds)
   }
 }
 
@@ -127,13 +178,37 @@ fn Run.check_finds(self) {
   @ledger.expect_find_verdict(@get("/finds/1/compare/2"), @finds[0], @finds[1])
 }
 
+fn Run.check_bed(self, bed: Int, others: [Int]) {
+  @ledger.expect_bracket(@get("/beds/{bed + 1}/age"), [bed])
+  for other in others {
+    @ledger.expect_bed_verdict(@get("/beds/{bed + 1}/compare/{other + 1}"), bed, other)
+  }
+}
+
+fn Run.check_matches(self) {
+  expect @get("/matches").int_at("items.size") == @matches.size
+  for Match { record, status } in @matches {
+    expect @get(path_of(record)).text_at("status") == status
+    preview = @get("{path_of(record)}/conflict")
+    if @fits(record.entry) {
+      expect preview.json_at("conflict") == "null"
+    } else {
+      @ledger.expect_conflict(preview, record)
+    }
+  }
+}
+
 fn expect_agreement(actions: [Action], one: Candidates, two: Candidates) {
   with_server(() => {
     var run = Run(one, two)
     for action in actions {
       run.act(action)
       run.check_finds()
+      run.check_bed(run.finds[0][0], run.finds[1])
+      run.check_matches()
     }
+
+    for bed in 0..6 { run.check_bed(bed, [0, 1, 2, 3, 4, 5]) }
   })
 }
 
@@ -146,6 +221,17 @@ test "the server agrees with the model" (actions: Actions, one: Candidates, two:
   expect_agreement(actions, one, two)
 }
 
+fn draw_action(edit rng: Rng) -> Action {
+  match rng.below(10) {
+    0 => :propose(rng.below(3), 3 + rng.below(3))
+    1 => :accept(rng.below(12))
+    2 => :reject(rng.below(12))
+    3 => :remove(rng.below(12))
+    4 => :replace_find(rng.below(2), List.filled_by(1 + rng.below(3), _ => Bed(rng.below(6))))
+    else => :add(model.draw_entry(edit rng))
+  }
+}
+
 // The lists above shrink well, but are mostly too short to have long chains or many conflicts.
 test "the server agrees with the model on a long run" (
   seed: Int,
@@ -154,11 +240,38 @@ test "the server agrees with the model on a long run" (
 ) {
   set_time_limit(5m)
   var rng = random.new(seed), actions = List<Action>()
-  for _ in 0..40 {
-    actions.push(
-      if rng.below(6) == 0 { :remove_earliest } else { :add(model.draw_entry(edit rng)) }
-    )
-  }
-
+  for _ in 0..40 { actions.push(draw_action(edit rng)) }
   expect_agreement(actions, one, two)
+}
+
+// This has each kind of action, conflict and verdict, whatever the two tests above happen to draw.
+test "the server agrees with the model as two crossing matches are decided and reversed" {
+  expect_agreement(
+    [
+      :add(:under(0, 1)),
+      :add(:under(3, 4)),
+      :add(:between(3, 5, 4)),
+      :add(:between(5, 3, 2)),  // Only their ages order beds 3 and 5.
+      :propose(1, 3),
+      :propose(4, 0),
+      :accept(0),
+      :accept(1),  // This would put bed 4 beneath itself.
+      :add(:under(4, 3)),
+      :reject(0),
+      :accept(1),
+      :accept(0),  // A refusal leaves it rejected.
+      :replace_find(0, [3, 4]),
+      :add(:no_older(0, 3)),
+      :add(:between(1, 5, 4)),  // It can't be older than bed 0, beneath it.
+      :add(:no_younger(1, 3)),
+      :add(:matched(3, 2)),
+      :add(:matched(2, 5)),  // This would match beds 3 and 5.
+      :remove(3),
+      :accept(3),
+      :replace_find(0, [1, 4]),
+      :replace_find(1, [2, 2, 3]),
+    ],
+    [0, 1],
+    [4, 5],
+  )
 }

@@ -8,8 +8,12 @@ import ./strata/model { Entry, Model }
 pub const cliff_names: List<Text> = ["Lyme", "Kilve"]
 pub const bed_names: List<Text> = ["A", "B", "C", "X", "Y", "Z"]
 
+// The model only compares its figures, 1 to 5, so any in the same order can stand for them. These
+// have both ends of the range, and three that would be equal if they were rounded.
+const figures: List<Text> = ["0.000", "65.999", "66.000", "66.001", "4600.000"]
+
 pub fn figure_json(figure: Int?) -> Text {
-  if figure is some(ma) { "{ma}.000" } else { "null" }
+  if figure is some(rank) { figures[rank - 1] } else { "null" }
 }
 
 // An observation or an age that's being refused has no id, recorder or source.
@@ -152,6 +156,21 @@ pub fn Ledger.expect_find_verdict(self, reply: Reply, beds: [Int], others: [Int]
   for word in ["older", "younger"] {
     (bed, other) = (bed_at(reply, "not_{word}.bed"), bed_at(reply, "not_{word}.other_bed"))
     expect beds.has(bed) and others.has(other) and @verdict([bed], [other]) != word
+  }
+}
+
+pub fn Ledger.expect_bed_verdict(self, reply: Reply, bed: Int, other: Int) {
+  verdict = @verdict([bed], [other])
+  expect reply.text_at("verdict") == verdict
+  (older, younger) = if verdict == "older" { (bed, other) } else { (other, bed) }
+  if verdict == "undecided" {
+    expect reply.body == `{"verdict":"undecided"}`
+  } else if reply.contains("older_is_at_least") {
+    at_least = @limit_at(reply, "older_is_at_least", :youngest, [older])
+    at_most = @limit_at(reply, "younger_is_at_most", :oldest, [younger])
+    expect at_least is some(a) and at_most is some(b) and a > b
+  } else {
+    expect climbs(@chain_at(reply, "chain", older, younger))
   }
 }
 

@@ -13,14 +13,16 @@ pub type Entry =
   | matched(Bed, Bed)
   | no_older(Bed, Figure)
   | no_younger(Bed, Figure)
+  | between(Bed, Figure, Figure)  // The figures may come in either order.
 
 // Observations are the commonest, so that there are long chains.
 pub fn draw_entry(edit rng: Rng) -> Entry {
   (bed, other, figure) = (rng.below(6), rng.below(6), 1 + rng.below(5))
-  match rng.below(6) {
+  match rng.below(7) {
     0 => :matched(bed, other)
     1 => :no_older(bed, figure)
     2 => :no_younger(bed, figure)
+    3 => :between(bed, figure, 1 + rng.below(5))
     else => :under(bed, other)
   }
 }
@@ -30,6 +32,7 @@ pub fn Entry.as_age(self) -> (Int, Int?, Int?)? {
   match self {
     :no_older(bed, figure) => (Int(bed), some(Int(figure)), none)
     :no_younger(bed, figure) => (Int(bed), none, some(Int(figure)))
+    :between(bed, a, b) => (Int(bed), some(Int(max(a, b))), some(Int(min(a, b))))
     :under(_, _) | :matched(_, _) => none
   }
 }
@@ -77,9 +80,10 @@ fn Model.bed_bracket(self, bed: Int) -> (Int?, Int?) {
   known = @relations()
   var oldest = List<Int>(), youngest = List<Int>()
   for entry in @entries {
+    (at, at_most, at_least) = entry.as_age() else continue
     for (a, b, _) in known {
-      if entry is :no_older(at, figure) and a == at and b == bed { oldest.push(figure) }
-      if entry is :no_younger(at, figure) and a == bed and b == at { youngest.push(figure) }
+      if at_most is some(figure) and a == at and b == bed { oldest.push(figure) }
+      if at_least is some(figure) and a == bed and b == at { youngest.push(figure) }
     }
   }
 
@@ -125,6 +129,7 @@ pub fn fact_of(entry: Entry) -> Fact {
     :matched(a, b) => :link(same(a, b))
     :no_older(bed, figure) => :age(dated(bed, ma(figure), none))
     :no_younger(bed, figure) => :age(dated(bed, none, ma(figure)))
+    :between(bed, a, b) => :age(dated(bed, ma(max(a, b)), ma(min(a, b))))
   }
 }
 
