@@ -251,7 +251,7 @@ test "the server agrees with the model as two crossing matches are decided and r
       :add(:under(0, 1)),
       :add(:under(3, 4)),
       :add(:between(3, 5, 4)),
-      :add(:between(5, 3, 2)),  // Only their ages order beds 3 and 5.
+      :add(:between(5, 2, 1)),  // Only their ages order beds 3 and 5.
       :propose(1, 3),
       :propose(4, 0),
       :accept(0),
