@@ -78,3 +78,38 @@ test "when two geologists accept crossing matches at once, only one gets in" {
     expect geologists[0].get("/matches?status=accepted").int_at("items.size") == 1
   })
 }
+
+test "when a match is accepted just as an observation contradicts it, only one gets in" {
+  with_server(() => {
+    (ann, gwen) = (join("Ann"), join("Gwen", "geologist"))
+    (lyme, kilve) = (log_cliff(ann, "Lyme", ["A", "B"]), club.add_cliff(ann, "Kilve"))
+    (x, y) = (club.add_bed(ann, kilve, "X"), club.add_bed(ann, kilve, "Y"))
+    expect propose_and_accept(gwen, lyme[0], x).status() == 200
+    expect club.propose(ann, lyme[1], y).int_at("id") == 2
+
+    statuses = simulate(only: [], () => tasks.map_index(2, i => {
+      if i == 0 { gwen.post("/matches/2/accept", "").status() } else { observe(ann, y, x).status() }
+    }))
+
+    expect statuses == [200, 409] or statuses == [409, 201]
+    expect (ann.get("/matches/2").text_at("status") == "accepted") == (statuses[0] == 200)
+    expect ann.get("/observations").int_at("items.size") == if statuses[1] == 201 { 2 } else { 1 }
+  })
+}
+
+test "a collector who takes back a proposal just as it's accepted can't undo the decision" {
+  with_server(() => {
+    (ann, gwen) = (join("Ann"), join("Gwen", "geologist"))
+    _ = club.propose(ann, log_cliff(ann, "Lyme", ["A"])[0], log_cliff(ann, "Kilve", ["X"])[0])
+    statuses = simulate(only: [], () => tasks.map_index(2, i => {
+      if i == 0 {
+        gwen.post("/matches/1/accept", "").status()
+      } else {
+        ann.delete("/matches/1").status()
+      }
+    }))
+
+    expect statuses == [200, 404] or statuses == [404, 204]
+    expect ann.get("/matches/1").status() == statuses[0]
+  })
+}
