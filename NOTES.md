@@ -19,7 +19,7 @@
 ## Other rules
 - A figure is 0 to 4,600 million years, with up to three decimal places. One with more is refused, never rounded. Replies always show three places.
 - A known age covers the whole bed. A bed may have several, if they overlap.
-- Of equally tight figures, a limit shows the one with the shortest chain.
+- Of equally tight figures, a limit shows the one with the shortest chain. Where several of a find's candidates have that same limit, it shows the candidate with the shortest chain.
 - A refusal shows one conflict. There may be others behind it.
 - Several collectors may record the same observation, once each. It counts until all of them are removed.
 - Two beds have one match between them, in either order. A proposal that would be contradictory is kept, and a refused acceptance leaves its status as it was.

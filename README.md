@@ -67,18 +67,31 @@ Every route but `GET /healthz` needs a bearer token. A *collector* may read ever
 - **A contradiction** gets 409, with the code `contradiction` and a `conflict`. Its `kind` is `beneath_itself`, with a `chain` that ends where it starts, or `ages_reversed`, with a `lower` and an `upper` age and the `chain` between them. An observation or an age that's being refused has a null `id`.
 - **A write can be retried safely** if it has an `Idempotency-Key` header.
 
-## What's proved, and what's tested
-The reasoning is in src/strata, and these are proved of it, for any records:
+## What's proved, checked and tested
+### Proved
+These are proved of the reasoning in src/strata, for any records:
 - If the records have no contradiction, a new observation, match or age is refused exactly when it would put a bed beneath itself or reverse two ages. The conflict that's given is a real one, made of those records.
-- Every age limit is exactly a recorded figure, with a real chain to it. It holds for all of a find's candidate beds, and no tighter limit follows from the chains. A side is left open only if some candidate has no limit there.
-- A find is called older or younger only if that holds for every pair of candidate beds. If the records have no contradiction, an undecided verdict names pairs that really aren't known to be in order.
-- Whatever the beds' real ages are, if the records are true of them, then no find is put in the wrong order or outside its bracket, and no true record is refused as a contradiction.
+- Records that start empty never have a contradiction, so long as each write only takes records away or adds one that has passed that check. So removing a record or rejecting a match is always safe.
+- Every age limit is exactly a recorded figure, with a real chain to it. It holds for all of a find's candidate beds, and no tighter limit follows from the chains.
+- The bed that's shown with a limit is one that sets it. No candidate that sets it has a shorter chain to an age with that figure.
+- A side is left open exactly when some candidate has no limit there, and the beds that are listed are exactly those.
+- A find is called older or younger only if that holds for every pair of candidate beds. A bed is called so only with a real chain, or two real limits, that order the two.
+- If the records have no contradiction, neither verdict misses an order that follows from them, and an undecided verdict on finds names pairs that really aren't known to be in order.
+- Whatever the beds' real ages are, if the records are true of them, then no find or bed is put in the wrong order or outside its bracket, and no true record is refused as a contradiction.
 
-The proofs cover calls that return. The service around them is only tested:
-- That each route loads the right records, checks before it saves, and writes the answer and its names as JSON. Tests compare the whole server with a slow, plain model.
-- That contradictory writes which arrive together can't all get in. This rests on Postgres's serializable transactions. The database doesn't look for contradictions itself, so don't add rows to it by hand.
+This is proved of every route, including any that's added later (src/main.stet and src/survey.stet):
+- An observation or an age is saved, or a match accepted, only after that same fact has passed the check, against records that were loaded in the same transaction. The only other functions that can write those tables are the four that remove a record or propose a match.
+
+The proofs cover calls that return, and they stop at SQL and at JSON. They know which functions are called and with what, but not which rows a statement reads or writes. So they don't show that the loaded records are the saved ones, or that a reply says what the reasoning found.
+
+### Checked at run time
+At each commit, the database looks at every observation, accepted match and age that's new or changed. If it's the very one that the route has just checked, it's let through. Otherwise the database searches for a contradiction itself, and refuses the commit if there's one. That stops a route that saves the wrong row, and a row that's written by hand, but not a route that loaded the wrong records for its check. To write such a row by hand, use `begin isolation level serializable`, since any other level is refused.
+
+The database also checks that a find has a candidate bed, that an observation's beds share a cliff, and that an age's figures are in order.
+
+### Only tested
+- That each route loads the right records, and writes its answer as JSON. src/agreement.tests runs the whole server beside a slow, plain model, with every kind of write that can change an answer. It checks each refusal, age, verdict and match's conflict, and that every chain joins up and is made of the saved records, with their ids, names and recorders.
+- That contradictory writes which arrive together can't all get in. This rests on Postgres's serializable transactions.
+- That the database's own search agrees with the model.
 - Who may do what, and the quotas.
-- That a limit's chain is a shortest one, and which beds are listed as having no limit.
 - That it works at full size. test/full_size.py, which needs Python and psql, fills every quota and makes a chain of 10,000 beds. On four cores, the slowest request there took about half a second by itself.
-
-The database checks at run time that a find has a candidate bed, that an observation's beds share a cliff, and that an age's figures are in order.
