@@ -80,7 +80,7 @@ These are proved of the reasoning in src/strata, for any records:
 - Whatever the beds' real ages are, if the records are true of them, then no find or bed is put in the wrong order or outside its bracket, and no true record is refused as a contradiction.
 
 This is proved of every route, including any that's added later (src/main.stet and src/survey.stet):
-- An observation or an age is saved, or a match accepted, only after that same fact has passed the check, against records that were loaded in the same transaction. The only other functions that can write those tables are the four that remove a record or propose a match.
+- An observation or an age is saved, or a match accepted, only after that same fact has passed the check, against records that were loaded in the same transaction. Only four other functions are given those tables to write, and they remove a record or propose a match. A new way to get at them that's added to src/access.stet would need a claim of its own.
 
 The proofs cover calls that return, and they stop at SQL and at JSON. They know which functions are called and with what, but not which rows a statement reads or writes. So they don't show that the loaded records are the saved ones, or that a reply says what the reasoning found.
 

@@ -140,7 +140,7 @@ pub fn Survey.find_limit(self, side: Side, candidates: [Int]) -> FindLimit {
 
   var loosest: Limit? = none, open = List<Int>()
   for at, bed in candidates {
-    invariant open == candidates[..at].filter(seen => @is_open(side, seen))
+    // The loosest limit so far holds for every candidate so far, unless one of them is open.
     invariant every ma: Ma {
       (every seen in candidates[..at] { @bounds(side, seen, ma) })
         == (open.is_empty() and not (loosest is some(limit) and side.is_tighter(ma, limit.ma)))
@@ -152,8 +152,6 @@ pub fn Survey.find_limit(self, side: Side, candidates: [Int]) -> FindLimit {
           and @bounds(side, seen, limit.ma)
           and (not @ends_at(side, seen, limit.ma) or @has_no_nearer(side, seen, limit)))
     }
-
-    invariant if loosest is some(limit) { @ends_at(side, limit.bed, limit.ma) }
 
     match take @limit(side, bed) {
       none => open.push(bed)

@@ -88,7 +88,5 @@ proof fn chain_was_there(before: Survey, after: Survey, chain: [Link], bottom: I
     }
 
     chains.is_transitive(links, bottom, step.upper, top)
-  } else {
-    chains.by_chain(links, [], bottom, top)
   }
 }

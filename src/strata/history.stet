@@ -77,7 +77,7 @@ pub proof fn no_bed_is_misordered(history: History, survey: Survey, bed: Int, ot
   }
 
   older_is_true(history, survey, bed, other)
-  older_is_true(history, survey, other, bed)
+  older_is_true(history, survey, other, bed)  // This is for `younger`.
 }
 
 // A find's real age is inside its bracket, whichever bed it came from.

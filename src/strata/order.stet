@@ -77,7 +77,6 @@ fn why_older(survey: Survey, bed: Int, other: Int) -> Reason? {
 
   proof is_one_way(survey, bed, other)
   (youngest, oldest) = (try survey.limit(:youngest, bed), try survey.limit(:oldest, other))
-  prove survey.bounds(:youngest, bed, youngest.ma) and survey.bounds(:oldest, other, oldest.ma)
   if youngest.ma > oldest.ma { :ages(youngest, oldest) } else { none }
 }
 

@@ -91,6 +91,6 @@ pub proof fn bounds_are_in_order(survey: Survey, bottom: Int, top: Int) {
     }
   } by {
     chains.is_transitive(links, lower.bed, bottom, top)
-    chains.is_transitive(links, lower.bed, top, upper.bed)
+    chains.is_transitive(links, lower.bed, top, upper.bed)  // The chain goes on to the upper age.
   }
 }

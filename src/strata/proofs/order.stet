@@ -60,7 +60,7 @@ proof fn is_asymmetric(survey: Survey, bed: Int, other: Int) {
     chains.by_chain(survey.graph.links, [], bed, bed)
     chains.by_chain(survey.graph.links, [], other, other)
     conflicts.bounds_are_in_order(survey, bed, other)
-    conflicts.bounds_are_in_order(survey, other, bed)
+    conflicts.bounds_are_in_order(survey, other, bed)  // Either bed may be the lower one.
     conflicts.bounds_are_in_order(survey, bed, bed)
     conflicts.bounds_are_in_order(survey, other, other)
   }

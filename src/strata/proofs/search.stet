@@ -49,15 +49,6 @@ proof fn stays_breadth_first(before: Reach, after: Reach, queue: [Int], at: Int,
   require 0 <= at < queue.size and before.is_breadth_first(queue, at)
   require after.is_grown_from(before, queue[at], found)
   claim after.is_breadth_first(queue + found, at + 1)
-
-  spec all = queue + found
-  spec near = before.distance(queue[at])
-  prove after.is_all_within(near + 1)
-  prove every i in 0..all.size {
-    after.has(all[i])
-      and after.distance(all[i])
-        == if i < queue.size { before.distance(queue[i]) } else { near + 1 }
-  }
 }
 
 proof fn stays_closed(before: Reach, after: Reach, queue: [Int], at: Int, found: [Int]) {
@@ -72,8 +63,6 @@ proof fn stays_closed(before: Reach, after: Reach, queue: [Int], at: Int, found:
   claim after.is_closed((queue + found)[at + 1..])
 
   prove after.is_all_within(before.distance(queue[at]) + 1)
-  prove every bed in queue[at..] { bed == queue[at] or (queue + found)[at + 1..].has(bed) }
-  prove every bed in found { (queue + found)[at + 1..].has(bed) }
 }
 
 // A search misses no bed that a chain leads to, and takes no more steps than that chain does.
