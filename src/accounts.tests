@@ -1,5 +1,6 @@
 import keys
-import server/scenarios { anonymous }
+import tasks
+import server/scenarios { anonymous, wait }
 import ./club { admin, with_server, with_token }
 
 with scenarios
@@ -37,5 +38,18 @@ test "members can look up who recorded something" {
   with_server(() => {
     expect club.join("Ann").get("/accounts").json_at("items")
       == `[{"id":1,"name":"admin","role":"admin"},{"id":2,"name":"Ann","role":"collector"}]`
+  })
+}
+
+test "an admin whose token is ended can't get a new one from a request that they had begun" {
+  with_server(() => {
+    eve = club.join("Eve", "admin").with_slow_body(2s)
+    statuses = tasks.map_index(2, i => {
+      if i == 0 { return eve.post("/accounts/2/token", "\{}").status() }
+      wait(500ms)
+      admin().delete("/accounts/2/token").status()
+    })
+
+    expect statuses == [401, 204]
   })
 }
