@@ -9,6 +9,9 @@ limits src/main.stet
   only src/access may use server/tables
   nobody may use db.unchecked
 
+  // The library's callers trust a token that has since been ended, so routes take src/access's.
+  nobody may use http.SignedIn.admit, http.MaybeStaff.admit, http.Staff.admit, verbs.HasRole.admit
+
   // These are the writes that can bring a contradiction, and each of these modules checks for one.
   only src/observations may use src/access.writable_observations
   only src/matches may use src/access.writable_matches, src/access.matches_to_decide

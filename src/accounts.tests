@@ -53,3 +53,21 @@ test "an admin whose token is ended can't get a new one from a request that they
     expect statuses == [401, 204]
   })
 }
+
+// This finds each route by itself, including any that are added later.
+test "no write that was begun before its token was ended or replaced is let in afterward" {
+  (verb, status) = each(("DELETE", 204), ("POST", 201))
+  with_server(() => {
+    eve = club.join("Eve", "admin").with_slow_body(2s)
+    writes = scenarios.served_routes().filter(((method, _)) => method != "GET")
+    expect writes.has(("POST", "/ages"))
+
+    _ = tasks.map_index(writes.size + 1, i => if writes.get(i) is some((method, pattern)) {
+      reply = eve.call(method, pattern.replace(":id", "2"), "\{}")
+      expect (method, pattern, reply.status()) == (method, pattern, 401)
+    } else {
+      wait(500ms)
+      expect admin().call(verb, "/accounts/2/token", "").status() == status
+    })
+  })
+}
