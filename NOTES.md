@@ -15,6 +15,7 @@
 5. A find's age bracket covers all of its candidate beds, and is as narrow as the chains allow.
 6. Only a geologist accepts a match or enters an age, and a match counts only while it's accepted.
 7. No collector changes or removes what another has recorded.
+8. Once a token is ended or replaced, no request with it starts a write, even one that was already being sent. A write that the database has begun may still finish.
 
 ## Other rules
 - A figure is 0 to 4,600 million years, with up to three decimal places. One with more is refused, never rounded. Replies always show three places.

@@ -1,10 +1,12 @@
 // Who is calling, and which rows they may reach. Every statement takes its tables from here.
 
+import error
 import json { Json }
 import keys
 import sql { Row }
 import server/auth
-import server/http
+import server/db { Tx }
+import server/http { SignedIn }
 import server/row_ids
 import server/tables
 import server/verbs
@@ -16,48 +18,68 @@ pub type Role = collector | geologist | admin
 pub Role is Json
 pub Role is Row
 
-// Any member of the club. `staff` is set for a geologist or an admin.
-pub type Member = http.MaybeStaff<Text>
-
-pub type Geologist = http.Staff<Text>
-pub type Admin = verbs.HasRole<Text, 2>
-expect Int(Role.admin) == 2
-
 // The first migration adds this account.
-const admin_id: Str = "1"
+const first_admin_id = 1
 
-pub fn id_of(member: Member) -> Int { account_id(member.caller.id) }
-pub fn id_of_geologist(geologist: Geologist) -> Int { account_id(geologist.id) }
+// Whose token a request had when it arrived. There's no hash for ADMIN_TOKEN.
+pub type Bearer { account_id: Int, token_hash: [u8; 32]? }
 
-fn account_id(caller_id: Str) -> Int {
-  caller_id.to_int() else panic("sign_in gives each caller their account's id")
-}
+fn Bearer.account(self) -> Text { "{@account_id}" }
 
 data TokenOwner is Row { id: Int, role: Role }
 
 // The first admin's token is a setting. Every other is stored, as its hash.
-pub fn sign_in(request: http.SignInRequest, admin_token: keys.Key) -> auth.SignIn<Text> {
+pub fn sign_in(request: http.SignInRequest, admin_token: keys.Key) -> auth.SignIn<Bearer> {
   proof = auth.verify_key("ADMIN_TOKEN", request.bearer(), admin_token) catch e {
     return auth.key_unavailable(e)
   }
 
   if proof is not none {
-    return auth.by_proof_lookup(proof, _ => :found(copy admin_id, Int(Role.admin)))
+    first_admin = Bearer { account_id: first_admin_id, token_hash: none }
+    return auth.by_proof_lookup_with_id(
+      proof,
+      _ => :found(first_admin, Int(Role.admin)),
+      Bearer.account,
+    )
   }
 
-  auth.by_hash(request.bearer(), hash => {
+  auth.by_hash_with_id(request.bearer(), hash => {
     owner = Accounts.whole().find_by_token<TokenOwner>("token_hash", hash) else return :unknown
-    :found("{owner.id}", Int(owner.role))
-  })
+    :found(Bearer { account_id: owner.id, token_hash: hash }, Int(owner.role))
+  }, Bearer.account)
 }
+
+// Returns the caller's account, unless their token has been ended or replaced since `sign_in`. A
+// caller can stretch that time out, by sending the body slowly.
+fn Bearer.confirm(self, edit tx: Tx) -> Int {
+  hash = @token_hash else return @account_id
+  tx.one<Int>("select id from {Accounts.rows()} where token_hash = {hash}")
+    else fail error.new(401, "That token has been ended.")
+}
+
+// A member whose role is at least `least`, and whose token is good in the handler's transaction.
+pub check Ranked<least> { pub readonly id: Int, is_geologist: Bool }
+
+pub Ranked<least> is verbs.Caller<Bearer> {
+  checks = ["current_token"]
+  role = least
+  fn admit(take by: SignedIn<Bearer>, _given: (), edit tx: Tx) -> Ranked<least> {
+    Ranked { id: by.id.confirm(edit tx), is_geologist: by.role >= Int(Role.geologist) }
+  }
+}
+
+pub type Member = Ranked<0>
+pub type Geologist = Ranked<1>
+pub type Admin = Ranked<2>
+expect Role.all == [:collector, :geologist, :admin]
 
 // ## Tables
 // Every member may read all of the club's records.
 
 // A collector may write only the rows that they've added, and a geologist may write anyone's.
 fn writable<T: tables.Shared>(member: Member) -> sql.Writable<T, sql.Everyone> {
-  if member.staff is not none { return T.rows() }
-  T.rows().restrict_to("added_by = {id_of(member)}")
+  if member.is_geologist { return T.rows() }
+  T.rows().restrict_to("added_by = {member.id}")
 }
 
 pub type Accounts {}
@@ -137,7 +159,7 @@ pub fn matches() -> sql.Rows<Matches> { Matches.rows().read_only() }
 // A collector can't decide a match, or remove one that has been decided.
 pub fn writable_matches(member: Member) -> sql.Writable<Matches, sql.Everyone> {
   rows = writable<Matches>(member)
-  if member.staff is none { rows.restrict_to("status = 'proposed'") } else { rows }
+  if member.is_geologist { rows } else { rows.restrict_to("status = 'proposed'") }
 }
 
 pub fn matches_to_decide(_: Geologist) -> sql.Writable<Matches, sql.Everyone> { Matches.rows() }

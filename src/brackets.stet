@@ -11,7 +11,7 @@ import ./finds
 import ./strata/ages { FindLimit }
 import ./survey
 
-pub fn add_routes(edit router: http.Router<Text>) {
+pub fn add_routes(edit router: http.Router<access.Bearer>) {
   router.query("GET /finds/:id/age", bracket_find)
   router.query("GET /beds/:id/age", bracket_bed)
 }

@@ -10,7 +10,7 @@ import ./access { Beds, Cliffs, Member }
 import ./fields { Name, Paging }
 import ./quotas
 
-pub fn add_routes(edit router: http.Router<Text>) {
+pub fn add_routes(edit router: http.Router<access.Bearer>) {
   router.read("GET /cliffs", list_cliffs)
   router.change("POST /cliffs", add_cliff)
   router.change("DELETE /cliffs/:id", remove_cliff)
@@ -31,7 +31,7 @@ fn add_cliff(member: Member, edit tx: Tx, new: NewCliff) -> Created<Cliff> {
   Created(
     tx.execute_one<Cliff>("""
       insert into {access.writable_cliffs(member)} (name, added_by)
-      values ({new.name}, {access.id_of(member)}) on conflict do nothing returning *
+      values ({new.name}, {member.id}) on conflict do nothing returning *
       """)
       else fail error.conflict("Another cliff has that name.", code: "name_taken")
   )
@@ -61,7 +61,7 @@ fn add_bed(member: Member, edit tx: Tx, new: NewBed) -> Created<Bed> {
   Created(
     tx.execute_one<Bed>("""
       insert into {access.writable_beds(member)} (cliff_id, name, added_by)
-      values ({new.cliff_id}, {new.name}, {access.id_of(member)}) on conflict do nothing returning *
+      values ({new.cliff_id}, {new.name}, {member.id}) on conflict do nothing returning *
       """)
       else fail error.conflict("Another bed at that cliff has that name.", code: "name_taken")
   )

@@ -10,7 +10,7 @@ import ./finds
 import ./strata/order { Pair, Reason }
 import ./survey
 
-pub fn add_routes(edit router: http.Router<Text>) {
+pub fn add_routes(edit router: http.Router<access.Bearer>) {
   router.query("GET /finds/:id/compare/:other", compare_finds)
   router.query("GET /beds/:id/compare/:other", compare_beds)
 }

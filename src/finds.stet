@@ -12,7 +12,7 @@ import ./cliffs
 import ./fields { Name, Note, Paging }
 import ./quotas
 
-pub fn add_routes(edit router: http.Router<Text>) {
+pub fn add_routes(edit router: http.Router<access.Bearer>) {
   router.read("GET /finds", list_finds)
   router.query("GET /finds/:id", show_find)
   router.change("POST /finds", add_find)
@@ -53,13 +53,12 @@ type BedIds = List<Int> where 1 <= it.size <= quotas.candidates_of_one_find
 data NewFind is Json { name: Name, note: Note = "", bed_ids: BedIds }
 
 fn add_find(member: Member, edit tx: Tx, new: NewFind) -> Created<Find> {
-  me = access.id_of(member)
-  stored = tx.one<Int>("select count(*) from {access.finds()} where added_by = {me}")
+  stored = tx.one<Int>("select count(*) from {access.finds()} where added_by = {member.id}")
   quotas.check_room(stored, quotas.finds_of_one_member)
 
   id = row.required(tx.execute_one<Int>("""
     insert into {access.writable_finds(member)} (name, note, added_by)
-    values ({new.name}, {new.note}, {me}) returning id
+    values ({new.name}, {new.note}, {member.id}) returning id
     """))
 
   add_candidates(member, edit tx, id, new.bed_ids)

@@ -14,7 +14,7 @@ import ./quotas
 import ./strata/ages { KnownAge, Ma }
 import ./survey
 
-pub fn add_routes(edit router: http.Router<Text>) {
+pub fn add_routes(edit router: http.Router<access.Bearer>) {
   router.read("GET /ages", list_ages)
   router.change("POST /ages", add_age)
   router.change("DELETE /ages/:id", remove_age)
@@ -61,7 +61,7 @@ fn add_age(geologist: Geologist, edit tx: Tx, new: NewAge) -> Created<Age> {
 fn save(geologist: Geologist, edit tx: Tx, age: KnownAge, source: Str) -> Age {
   row.required(tx.execute_one<Age>("""
     insert into {access.writable_known_ages(geologist)} (bed_id, oldest_ma, youngest_ma, source, added_by)
-    values ({age.bed}, {age.oldest}, {age.youngest}, {source}, {access.id_of_geologist(geologist)})
+    values ({age.bed}, {age.oldest}, {age.youngest}, {source}, {geologist.id})
     returning *
     """))
 }

@@ -8,7 +8,7 @@ import system
 import server/config
 import server/db { Db }
 import server/http
-import ./access { Role }
+import ./access
 import ./accounts
 import ./database
 import ./comparisons
@@ -52,7 +52,7 @@ claim never uses access.matches_to_decide except [matches.decide]
 
 claim never uses survey.mark_checked except [survey.refuse_contradiction]
 
-fn add_routes(edit router: http.Router<Text>) {
+fn add_routes(edit router: http.Router<access.Bearer>) {
   accounts.add_routes(edit router)
   cliffs.add_routes(edit router)
   finds.add_routes(edit router)
@@ -80,7 +80,7 @@ fn main() {
     fail config.invalid("ADMIN_TOKEN", "it's under 16 bytes, so it could be guessed")
   }
 
-  http_config = http.Config { max_body: 65_536, staff_role: Int(Role.geologist) }
+  http_config = http.Config { max_body: 65_536 }
 
   // Check the settings first, since a migration can't be undone.
   http_config.validate(host)

@@ -16,7 +16,7 @@ import ./strata/chains { Link }
 import ./strata/conflicts { Fact }
 import ./survey
 
-pub fn add_routes(edit router: http.Router<Text>) {
+pub fn add_routes(edit router: http.Router<access.Bearer>) {
   router.read("GET /matches", list_matches)
   router.read("GET /matches/:id", show_match)
   router.query("GET /matches/:id/conflict", preview)
@@ -78,7 +78,7 @@ fn propose(member: Member, edit tx: Tx, new: Proposal) -> Created<Match> {
   Created(
     tx.execute_one<Match>("""
       insert into {access.writable_matches(member)} (bed_id, other_bed_id, note, added_by)
-      values ({new.bed_id}, {new.other_bed_id}, {new.note}, {access.id_of(member)})
+      values ({new.bed_id}, {new.other_bed_id}, {new.note}, {member.id})
       on conflict do nothing returning *
       """)
       else fail error.conflict("That match has already been proposed.", code: "duplicate")
@@ -99,7 +99,7 @@ fn reject(geologist: Geologist, edit tx: Tx, id: Int) -> Match {
 fn decide(geologist: Geologist, edit tx: Tx, id: Int, status: Status) -> Match {
   error.found(tx.execute_one<Match>("""
     update {access.matches_to_decide(geologist)}
-    set status = {status}, decided_by = {access.id_of_geologist(geologist)}
+    set status = {status}, decided_by = {geologist.id}
     where id = {id} returning *
     """))
 }

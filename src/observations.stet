@@ -13,7 +13,7 @@ import ./quotas
 import ./strata/chains { Link }
 import ./survey
 
-pub fn add_routes(edit router: http.Router<Text>) {
+pub fn add_routes(edit router: http.Router<access.Bearer>) {
   router.read("GET /observations", list_observations)
   router.read("GET /observations/:id", show_observation)
   router.change("POST /observations", add_observation)
@@ -60,7 +60,7 @@ fn add_observation(member: Member, edit tx: Tx, new: NewObservation) -> Created<
 fn save(member: Member, edit tx: Tx, cliff_id: Int, link: Link, note: Str) -> Observation {
   tx.execute_one<Observation>("""
     insert into {access.writable_observations(member)} (cliff_id, lower_bed_id, upper_bed_id, note, added_by)
-    values ({cliff_id}, {link.lower}, {link.upper}, {note}, {access.id_of(member)})
+    values ({cliff_id}, {link.lower}, {link.upper}, {note}, {member.id})
     on conflict do nothing returning *
     """)
     else fail error.conflict("You've already recorded that.", code: "duplicate")
