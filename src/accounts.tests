@@ -71,3 +71,10 @@ test "no write that was begun before its token was ended or replaced is let in a
     })
   })
 }
+
+test "the first admin's token is a setting, so no request claims to have ended it" {
+  with_server(() => {
+    refusal = club.join("Eve", "admin").delete("/accounts/1/token")
+    expect refusal.status() == 409 and refusal.text_at("code") == "token_is_setting"
+  })
+}
