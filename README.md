@@ -45,7 +45,7 @@ Every route but `GET /healthz` needs a bearer token. A *collector* may read ever
 | Route | Body or filter | What it does |
 |-|-|-|
 | `POST /accounts` | `name`, `role` | Adds a member (admin) |
-| `POST`, `DELETE /accounts/:id/token` | | Replaces or ends their token (admin) |
+| `POST`, `DELETE /accounts/:id/token` | | Replaces or ends their token (admin). Account 1 gets 409 `token_is_setting`: to replace its token, restart with a new ADMIN_TOKEN |
 | `POST /cliffs` | `name` | Adds a cliff |
 | `POST /beds` | `cliff_id`, `name` | Adds a bed |
 | `POST /observations` | `lower_bed_id`, `upper_bed_id`, `note`? | Records that one bed is somewhere beneath another at the same cliff |

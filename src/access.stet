@@ -19,7 +19,7 @@ pub Role is Json
 pub Role is Row
 
 // The first migration adds this account.
-const first_admin_id = 1
+pub const first_admin_id = 1
 
 // Whose token a request had when it arrived. There's no hash for ADMIN_TOKEN.
 pub type Bearer { account_id: Int, token_hash: [u8; 32]? }

@@ -1,4 +1,5 @@
 // The club's members, whom an admin adds and gives tokens to.
+import error
 import json { Json }
 import sql { Row }
 import server/auth
@@ -35,12 +36,18 @@ fn add_account(admin: Admin, edit tx: Tx, new: NewAccount) -> Created<Added> {
 // The account's last token stops working.
 fn replace_token(admin: Admin, edit tx: Tx, id: Int) -> http.Response {
   token = auth.new_token()
-  accounts = access.accounts_to_manage(admin)
-  tx.must_change("update {accounts} set token_hash = {token.hash} where id = {id}")
+  set_token(admin, edit tx, id, token.hash)
   http.json_with_token(201, "token", token)
 }
 
 // This is for a member who leaves. What they've recorded stays.
-fn end_token(admin: Admin, edit tx: Tx, id: Int) {
-  tx.must_change("update {access.accounts_to_manage(admin)} set token_hash = null where id = {id}")
+fn end_token(admin: Admin, edit tx: Tx, id: Int) { set_token(admin, edit tx, id, none) }
+
+fn set_token(admin: Admin, edit tx: Tx, id: Int, hash: [u8; 32]?) {
+  if id == access.first_admin_id {
+    fail error.conflict("Restart the server with a new ADMIN_TOKEN.", code: "token_is_setting")
+  }
+
+  accounts = access.accounts_to_manage(admin)
+  tx.must_change("update {accounts} set token_hash = {hash} where id = {id}")
 }

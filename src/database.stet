@@ -118,6 +118,8 @@ pub Migrations is db.Schema {
         """,
     ),
     db.step("refuse_contradictions", refuse_contradictions).ignorable(),
+    db.step("end_first_admins_stored_token", "update account set token_hash = null where id = 1")
+      .ignorable(),
   ]
 }
 
