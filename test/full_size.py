@@ -2,6 +2,7 @@
 """Runs the built server with every quota filled, and the longest chains that they allow."""
 import json
 import os
+import signal
 import subprocess
 import time
 import urllib.error
@@ -122,6 +123,27 @@ def check_writers_at_once():
         assert list(pool.map(observe, range(1, 17))) == [201] * 16
 
 
+def check_held_up_search():
+    """Pauses the server in mid-search, as a queue of other searches would on any machine."""
+    wait_for_search = """do $$ begin
+      for _ in 1..2000 loop
+        perform pg_sleep(0.005), pg_stat_clear_snapshot();
+        perform from pg_stat_activity
+          where datname = current_database() and state = 'idle in transaction';
+        if found then return; end if;
+      end loop;
+      raise 'no search began';
+    end $$"""
+    # The request waits a moment, so that psql is watching before it begins.
+    with ThreadPoolExecutor(1) as pool:
+        reply = pool.submit(lambda: time.sleep(1) or expect(200, "GET", "/finds/49999/age"))
+        assert (problem := run_sql(wait_for_search)) is None, problem
+        server.send_signal(signal.SIGSTOP)
+        time.sleep(4)
+        server.send_signal(signal.SIGCONT)
+        assert reply.result()["oldest"]["ma"] == 201.4
+
+
 def check_quotas():
     expect(201, "POST", "/ages", {"bed_id": 10000, "youngest_ma": 60})
     for path, body in [
@@ -179,6 +201,7 @@ try:
     check_answers()
     check_refusals()
     check_writers_at_once()
+    check_held_up_search()
     check_quotas()
     check_database_rules()
     check_writes_by_hand()
