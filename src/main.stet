@@ -88,6 +88,10 @@ fn main() {
   // Transactions behave as if they ran one at a time, across all copies of the server. So what a
   // handler has checked is still true when it commits.
   var opened = db.open_from_settings(db.all_serializable())
+
+  // A transaction sits idle while its search waits for a core, which takes more than the usual 3 s
+  // when many members ask at once.
+  opened.idle_transaction_timeout = 30s
   opened.migrate<database.Migrations>()
 
   // Up to four cores serve requests. They share what's created above, and the database's
