@@ -1,4 +1,5 @@
 import keys
+import tasks
 import server/scenarios
 import server/test_db
 import ./club { find_json, join, with_settings }
@@ -17,5 +18,23 @@ test "replacing a find again and again doesn't store replies without end" {
     }
 
     expect test_db.rows("select 1 from acted_once").size == 7
+  })
+}
+
+// This finds each route by itself, including any that are added later.
+test "a member who has used up the day's writes can use no route that writes, until the next day" {
+  with_settings(["WRITES_PER_DAY=10"], () => {
+    (eve, ann) = (join("Eve", "admin"), join("Ann"))
+    statuses = tasks.map_index(12, i => eve.post("/cliffs", "\{\"name\":\"{i}\"}").status())
+    expect statuses.sorted() == List.filled(10, 201) + [429, 429]
+
+    for (method, pattern) in scenarios.served_routes() {
+      status = eve.call(method, scenarios.fill_in_path(pattern, ["1"])[0], "").status()
+      expect (pattern, status == 429) == (pattern, method != "GET")
+    }
+
+    expect ann.post("/cliffs", `{"name":"Lyme"}`).status() == 201
+    scenarios.wait(25h)
+    expect eve.post("/cliffs", `{"name":"Kilve"}`).status() == 201
   })
 }
