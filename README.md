@@ -13,6 +13,8 @@ Build it with `stet release`, which writes out/main. It needs Postgres 14 or lat
 
 It listens on 127.0.0.1:8080, unless HOST and PORT say otherwise. Set HOSTS to the names that it's reached by.
 
+Each member may send 200,000 writes in any 24 hours, and then gets 429. Set WRITES_PER_DAY to change that. Refused writes count too. Each copy of the server keeps its own count, which a restart clears.
+
 ## A first find
 This uses the admin's token throughout, on an empty database. Two cliffs share a bed, and a fossil from one takes its oldest age from the other.
 

@@ -3,6 +3,7 @@
 import error
 import json { Json }
 import keys
+import settings
 import sql { Row }
 import server/auth
 import server/db { Tx }
@@ -10,6 +11,7 @@ import server/http { SignedIn }
 import server/row_ids
 import server/tables
 import server/verbs
+import ./quotas { WriteLimit }
 
 // ## Callers
 
@@ -63,6 +65,12 @@ pub check Ranked<least> { pub readonly id: Int, is_geologist: Bool }
 pub Ranked<least> is verbs.Caller<Bearer> {
   checks = ["current_token"]
   role = least
+
+  fn enter(by: SignedIn<Bearer>, request: http.Request) {
+    if request.method is "GET" | "HEAD" { return }
+    settings.Given<WriteLimit>.get().spend(by.id.account())
+  }
+
   fn admit(take by: SignedIn<Bearer>, _given: (), edit tx: Tx) -> Ranked<least> {
     Ranked { id: by.id.confirm(edit tx), is_geologist: by.role >= Int(Role.geologist) }
   }

@@ -19,6 +19,7 @@ import ./matches
 import ./survey
 import ./observations
 import ./cliffs
+import ./quotas { WriteLimit }
 
 // No route saves a fact that counts unless that same fact has just passed its check, in the same
 // transaction. strata/changes proves that such writes never bring a contradiction.
@@ -80,6 +81,10 @@ fn main() {
     fail config.invalid("ADMIN_TOKEN", "it's under 16 bytes, so it could be guessed")
   }
 
+  write_limit = WriteLimit {
+    per_day: settings.int("WRITES_PER_DAY", 1, 1_000_000_000) else quotas.default_writes_per_day,
+  }
+
   http_config = http.Config { max_body: 65_536 }
 
   // Check the settings first, since a migration can't be undone.
@@ -97,7 +102,7 @@ fn main() {
   // Up to four cores serve requests. They share what's created above, and the database's
   // connections. Each has its own copy of anything that's created inside this call.
   cores.each(config.core_count(port), _ => {
-    with Db = opened {
+    with Db = opened, settings.Given = settings.give(write_limit) {
       http.serve(
         host,
         port,
