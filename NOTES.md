@@ -7,7 +7,6 @@
 - **Can known ages make one find older, with no chain of beds between the two?** Yes, if the youngest that it can be is older than the oldest that the other can be.
 - **Who may see a find?** Every member of the club, and nobody else. The spec doesn't speak of private finds.
 - **Should each collector have a share of the club's quotas?** Today they don't, so one collector's script can use up all 10,000 cliffs in a minute, and nobody can add one until a geologist removes some. A share would stop that, but also one member's import of the club's records.
-- **Are names that only look alike the same name?** Not today: "Lyme" and "Lyme " are two cliffs, and two members may have one name, which is all that a chain shows of them. Refusing those would need a rule for the names that are already saved.
 - **Can a member's role change?** No. An admin ends their token and adds a new account, which doesn't own their earlier records. The alternative is a route that sets the role.
 
 ## Rules that must always hold
@@ -19,6 +18,7 @@
 6. Only a geologist accepts a match or enters an age, and a match counts only while it's accepted.
 7. No collector changes or removes what another has recorded.
 8. Once a token is ended or replaced, no request with it starts a write, even one that was already being sent. A write that the database has begun may still finish.
+9. No new cliff or member, and no new bed at a cliff, has a name that differs from another's only in case or in the white space that tidying changes.
 
 ## Other rules
 - A figure is 0 to 4,600 million years, with up to three decimal places. One with more is refused, never rounded. Replies always show three places.
@@ -33,7 +33,9 @@
 - Finds that may be from the same bed are undecided, as is a find that's compared with itself.
 - A cliff or a bed can't be removed while another record names it, and can't be renamed.
 - Trying to change or remove a record that isn't yours to change gets 404.
-- Cliffs' names are unique, and so are beds' names at one cliff, ignoring case. Which letters have a case is up to the database, and in the C locale it's only A to Z. A name has 1 to 80 characters, and a note or a source up to 2,000.
+- Which letters of a name have a case is up to the database, and in the C locale it's only A to Z.
+- Account 1 is named "admin", so no new member can be.
+- A note or a source has up to 2,000 characters.
 - The club may keep 10,000 each of cliffs, beds, matches and ages, and 30,000 observations. A member may keep 50,000 finds, each with up to 100 candidate beds. Past a quota, a write gets 409 `over_quota`, and too many candidates get 400.
 - A member whose token is ended keeps their name on what they recorded, and it still counts.
 - `GET /healthz` doesn't ask the database, so it still gets 200 while that's down.

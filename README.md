@@ -5,7 +5,7 @@ An HTTP service on Postgres that joins collectors' observations of rock layers, 
 Collectors record which bed lies beneath which at a cliff. A geologist accepts matches between cliffs and enters known ages. The service chains these to give each find its oldest and youngest possible age, and to say whether one find is older than another.
 
 ## Running it
-Build it with `stet release`, which writes out/main. It needs Postgres 14 or later, and creates its own tables.
+Build it with `stet release`, which writes out/main. It needs a UTF8 database on Postgres 14 or later, and creates its own tables.
 
     export DATABASE_URL=postgres://user:password@localhost/cliffs
     export ADMIN_TOKEN=$(openssl rand -hex 16)
@@ -63,6 +63,8 @@ Every route but `GET /healthz` needs a bearer token. A *collector* may read ever
 | `GET /observations/:id`, `/matches/:id`, `/finds/:id` | | Shows one |
 | `DELETE /cliffs/:id`, and likewise for beds, observations, matches, ages and finds | | Removes one |
 
+- **A name** of a cliff, bed, member or find is tidied before it's saved. White space at either end goes, and each run of it inside becomes one space. That's all of Unicode's white space, including tabs, line breaks and no-break spaces. The name then needs 1 to 80 characters, with no control character, U+200B or U+FEFF, or it gets 400. Notes and sources aren't tidied.
+- **A name is taken,** with 409 `name_taken`, if another cliff, another bed at that cliff or another member has it, ignoring case. That includes a member whose token was ended. Finds may share a name. Names that were saved untidied stay as they are, even if two clash, and each takes the name that it would tidy to. Other look-alikes, such as letters of another alphabet, are different names.
 - **A chain** lists observations and matches from the bottom up. Each step has its `kind`, `id`, `lower` and `upper` beds, and who it was `recorded_by`.
 - **A limit** has its figure `ma`, the candidate `bed` that sets it, the `known_age` that it comes from, and the `chain` between their beds. It's null while any candidate has no limit on that side, and `beds_without_oldest` or `beds_without_youngest` lists those.
 - **An undecided comparison** of finds names a pair of candidate beds that's `not_older`, and one that's `not_younger`, as far as the records show.
@@ -96,5 +98,6 @@ The database also checks that a find has a candidate bed, that an observation's 
 - That contradictory writes which arrive together can't all get in. This rests on Postgres's serializable transactions.
 - That the database's own search agrees with the model.
 - Who may do what, and that an ended token is refused even partway through a request.
+- That names are tidied, and that a clash is refused, even with an untidied name or one that arrives at the same time. The routes see to that, so it doesn't cover a row that's written by hand.
 - The quotas, and the limit on a day's writes.
 - That it works at full size. test/full_size.py, which needs Python and psql, fills every quota and makes a chain of 10,000 beds. On four cores, the slowest request there took under a second by itself. Eighty requests for an age at once took 17 s and over 1 GB of memory, and one that takes more than 30 s gets 504.

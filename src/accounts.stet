@@ -27,6 +27,10 @@ data NewAccount is Json { name: Name, role: Role }
 data Added is Json, Row { id: Int }
 
 fn add_account(admin: Admin, edit tx: Tx, new: NewAccount) -> Created<Added> {
+  if new.name.is_taken_in(edit tx, access.accounts()) {
+    fail error.conflict("Another member has that name.", code: "name_taken")
+  }
+
   Created(row.required(tx.execute_one<Added>("""
     insert into {access.accounts_to_manage(admin)} (name, role) values ({new.name}, {new.role})
     returning id

@@ -86,7 +86,8 @@ test "the first admin's token is a setting, so no request claims to have ended i
 test "any member's token stops working exactly when the reply says that it has" {
   (verb, at) = (each("DELETE", "POST"), each(0..4))
   with_server(() => {
-    members = [admin()] + ["collector", "geologist", "admin"].map(role => club.join(role, role))
+    members =
+      [admin()] + ["collector", "geologist", "admin"].map(role => club.join("A {role}", role))
     is_done = members[3].call(verb, "/accounts/{at + 1}/token", "").status() < 300
     for i, member in members {
       expect member.get("/accounts").status() == if is_done and i == at { 401 } else { 200 }

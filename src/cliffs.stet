@@ -28,12 +28,14 @@ fn list_cliffs(_: Member, paging: Paging) -> Page<Cliff> {
 
 fn add_cliff(member: Member, edit tx: Tx, new: NewCliff) -> Created<Cliff> {
   quotas.check_room(tx.one<Int>("select count(*) from {access.cliffs()}"), quotas.cliffs)
+  taken = error.conflict("Another cliff has that name.", code: "name_taken")
+  if new.name.is_taken_in(edit tx, access.cliffs()) { fail taken }
   Created(
     tx.execute_one<Cliff>("""
       insert into {access.writable_cliffs(member)} (name, added_by)
       values ({new.name}, {member.id}) on conflict do nothing returning *
       """)
-      else fail error.conflict("Another cliff has that name.", code: "name_taken")
+      else fail taken
   )
 }
 
@@ -58,12 +60,14 @@ fn add_bed(member: Member, edit tx: Tx, new: NewBed) -> Created<Bed> {
   }
 
   quotas.check_room(tx.one<Int>("select count(*) from {access.beds()}"), quotas.beds)
+  taken = error.conflict("Another bed at that cliff has that name.", code: "name_taken")
+  if new.name.is_taken_in(edit tx, access.beds().where("cliff_id = {new.cliff_id}")) { fail taken }
   Created(
     tx.execute_one<Bed>("""
       insert into {access.writable_beds(member)} (cliff_id, name, added_by)
       values ({new.cliff_id}, {new.name}, {member.id}) on conflict do nothing returning *
       """)
-      else fail error.conflict("Another bed at that cliff has that name.", code: "name_taken")
+      else fail taken
   )
 }
 

@@ -120,8 +120,29 @@ pub Migrations is db.Schema {
     db.step("refuse_contradictions", refuse_contradictions).ignorable(),
     db.step("end_first_admins_stored_token", "update account set token_hash = null where id = 1")
       .ignorable(),
+    db.step("create_name_key", create_name_key).ignorable(),
+    db.step(
+      "index_cliff_name_key",
+      "create index concurrently if not exists cliff_by_name_key on cliff (name_key(name))",
+    ),
+    db.step(
+      "index_bed_name_key",
+      "create index concurrently if not exists bed_by_name_key on bed (cliff_id, name_key(name))",
+    ),
+    db.step(
+      "index_account_name_key",
+      "create index concurrently if not exists account_by_name_key on account (name_key(name))",
+    ),
   ]
 }
+
+// Two names clash if they have the same key. It tidies white space as `fields.Name` does, for names
+// that were saved untidied. The characters are listed, since Postgres's `\s` depends on the locale.
+const create_name_key: Sql = """
+  create function name_key(name text) returns text language sql immutable parallel safe
+  return lower(btrim(regexp_replace(
+    name, '[\\u0009-\\u000d \\u0085\\u00a0\\u1680\\u2000-\\u200a\\u2028\\u2029\\u202f\\u205f\\u3000]+', ' ', 'g')))
+  """
 
 // At each commit, a new record that counts has to be the very one that `survey.mark_checked` named.
 // Any other, from a route's bug or written by hand, is searched from for a contradiction. Searching

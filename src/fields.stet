@@ -1,9 +1,34 @@
 // The kinds of input that several routes take.
+import sql
 import unicode
+import server/db { Tx }
 import server/owned
 
-pub type Name = Text
-  where it.char_count() <= 80 and not unicode.trim(it).is_empty(), "must have 1 to 80 characters"
+// A name is tidied as it's read, so no route sees what was typed.
+pub type Name { tidied: Text }
+
+pub Name is Shown, FromText {
+  misfit = "must have 1 to 80 characters, with no control character or zero-width space"
+  fn text(self) -> Text { @tidied }
+
+  fn read(text: Str) -> Name? {
+    tidied = unicode.words(text).join(" ")
+    if tidied.is_empty() or tidied.char_count() > 80 { return none }
+    if tidied.char_list().any(is_banned_in_name) { return none }
+    Name { tidied }
+  }
+}
+
+fn is_banned_in_name(char: Char) -> Bool {
+  unicode.category(char) == :control or char is '\u{200b}' | '\u{feff}'
+}
+
+// No unique index can refuse these, since names that were saved untidied may clash with each other.
+// Transactions are serializable, so the answer still holds at the commit.
+pub fn Name.is_taken_in<T: sql.Named>(self, edit tx: Tx, rows: sql.Rows<T>) -> Bool {
+  tx.one<Int>("select id from {rows} saved where name_key(name) = name_key({self}) limit 1")
+    is not none
+}
 
 pub type Note = Text where it.char_count() <= 2_000
 

@@ -2,10 +2,12 @@
 import json
 import keys
 import tasks
-import server/db
+import server/db { Schema }
 import server/scenarios { Reply }
 import server/test_db
 import ./club { admin, join, with_server }
+import ./database
+import ./main
 
 with scenarios
 with keys.Keys, keys.KeyChecks = club.test_keys()
@@ -50,6 +52,81 @@ test "a member's name is taken, even once their token is ended" {
     expect admin().delete("/accounts/2/token").status() == 204
     expect is_taken(add(:member, "ann "))
     expect add(:member, "Ann B").status() == 201
+  })
+}
+
+test "a name's length is counted once it's tidy, and it may have no hidden characters" {
+  named = each(Named.cliff, :bed(1), :member, :find)
+  with_two_cliffs(() => {
+    for letter in ["a", "é"] {
+      expect add(named, " {letter.repeat(80)} ").status() == 201
+      expect saved_names(named).has(letter.repeat(80))
+    }
+
+    expect add(named, "b{" ".repeat(100)}{"b".repeat(78)}").status() == 201
+    for name in ["a".repeat(81), "", " \t\u{a0}\n"] { expect add(named, name).status() == 400 }
+    for hidden in "\u{0}\u{1b}\u{1c}\u{1f}\u{7f}\u{84}\u{9f}\u{200b}\u{feff}".chars {
+      for name in ["{hidden}Lyme", "Ly{hidden}me", "Lyme{hidden}"] {
+        expect add(named, name).status() == 400
+      }
+    }
+
+    // Other invisible characters, such as this joiner, are allowed.
+    expect add(named, "Ly\u{200d}me").status() == 201
+  })
+}
+
+test "finds may share a name, and notes and sources aren't tidied" {
+  with_two_cliffs(() => {
+    find = `{"name":" Ammonite ","note":" two\nlines ","bed_ids":[1]}`
+    replies = [
+      admin().post("/finds", find),
+      admin().post("/finds", find),
+      admin().put("/finds/1", find),
+    ]
+    expect replies.map(reply => reply.status()) == [201, 201, 200]
+    for reply in replies {
+      expect reply.text_at("name") == "Ammonite" and reply.text_at("note") == " two\nlines "
+    }
+
+    age = admin().post("/ages", `{"bed_id":1,"oldest_ma":200,"source":" two\nlines "}`)
+    expect age.text_at("source") == " two\nlines "
+  })
+}
+
+test "an upgrade keeps the names that clash, and the answers that rest on them" {
+  inserts: [Sql] = [
+    "insert into account (name, role, token_hash) values ('Ann', 'collector', sha256('the token of the first Ann'))",
+    "insert into account (name, role, token_hash) values ('Ann', 'collector', sha256('the token of the second Ann'))",
+    "insert into cliff (name, added_by) values ('Lyme', 2), ('Lyme ', 3), (' Kilve', 2)",
+    "insert into bed (cliff_id, name, added_by) values (3, 'Grey', 2), (3, 'Table', 2), (3, 'Grey ', 3)",
+    "insert into observation (cliff_id, lower_bed_id, upper_bed_id, note, added_by) values (3, 1, 2, '', 2), (3, 2, 3, '', 3)",
+    "insert into known_age (bed_id, oldest_ma, source, added_by) values (1, 199.5, '', 1)",
+  ]
+
+  // This stops short of `refuse_contradictions`, which only takes serializable writes.
+  test_db.run(main.main, database.Migrations.steps[..10], inserts: inserts, () => {
+    expect admin().get("/cliffs").json_at("items")
+      == `[{"id":1,"name":"Lyme","added_by":2},{"id":2,"name":"Lyme ","added_by":3},{"id":3,"name":" Kilve","added_by":2}]`
+    for which in ["first", "second"] {
+      expect club.with_token("Ann", "the token of the {which} Ann")
+          .get("/accounts")
+          .json_at("items")
+        == `[{"id":1,"name":"admin","role":"admin"},{"id":2,"name":"Ann","role":"collector"},{"id":3,"name":"Ann","role":"collector"}]`
+    }
+
+    age = admin().get("/beds/3/age")
+    expect age.json_at("oldest.ma") == "199.500"
+    expect club.chain_at(age, "oldest.chain") == "Grey<Table Table<Grey "
+    expect admin().get("/beds/1/compare/3").text_at("verdict") == "older"
+    expect is_taken(add(:cliff, "Kilve")) and is_taken(add(:member, "Ann"))
+
+    // A name is free only once every cliff that had it has gone.
+    for id in [1, 2] {
+      expect is_taken(add(:cliff, "Lyme")) and admin().delete("/cliffs/{id}").status() == 204
+    }
+
+    expect add(:cliff, "Lyme").status() == 201
   })
 }
 
