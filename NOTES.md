@@ -1,13 +1,7 @@
 # Notes
 
 ## Open questions about the spec
-- **What if a match fits the order of the beds, but not their known ages?** The spec only names a bed beneath itself. We refuse this too, and show both ages with the chain between them, since a find would otherwise have an oldest age that is younger than its youngest.
-- **What if a collector's observation is what contradicts an accepted match?** It's refused in the same way, though the match may be what's wrong. A geologist can reject the match, and the collector can then try again.
-- **May a bed have the same age as one beneath it?** Yes, since figures are rounded. For the same reason, two brackets that only touch, as 200 to 199 and 199 to 198 do, don't make one find older.
-- **Can known ages make one find older, with no chain of beds between the two?** Yes, if the youngest that it can be is older than the oldest that the other can be.
-- **Who may see a find?** Every member of the club, and nobody else. The spec doesn't speak of private finds.
-- **Should each collector have a share of the club's quotas?** Today they don't, so one collector's script can use up all 10,000 cliffs in a minute, and nobody can add one until a geologist removes some. A share would stop that, but also one member's import of the club's records.
-- **Can a member's role change?** No. An admin ends their token and adds a new account, which doesn't own their earlier records. The alternative is a route that sets the role.
+None.
 
 ## Rules that must always hold
 1. No bed ever lies beneath itself, and no bed is dated younger than one that lies above it or is matched with it.
@@ -19,8 +13,16 @@
 7. No collector changes or removes what another has recorded.
 8. Once a token is ended or replaced, no request with it starts a write, even one that was already being sent. A write that the database has begun may still finish.
 9. No new cliff or member, and no new bed at a cliff, has a name that differs from another's only in case or in the white space that tidying changes.
+10. Once a member's role is lowered, no request of theirs starts a write that the new role doesn't allow, even one that was already being sent. A write that the database has begun may still finish.
+11. Neither an upgrade nor a change of role alters any age, verdict or chain.
+12. Account 1 is always an admin.
 
 ## Other rules
+- A match that fits the order of the beds, but not their known ages, is refused.
+- An observation that contradicts an accepted match is refused. A geologist can reject the match, and the collector can then try again.
+- A bed may have the same age as one beneath it. Two brackets that only touch, as 200 to 199 and 199 to 198 do, give no order.
+- Known ages alone make one find older, if the youngest that it can be is older than the oldest that the other can be.
+- Every member sees every find, and nobody else does.
 - A figure is 0 to 4,600 million years, with up to three decimal places. One with more is refused, never rounded. Replies always show three places.
 - A known age covers the whole bed. A bed may have several, if they overlap.
 - Of equally tight figures, a limit shows the one with the shortest chain. Where several of a find's candidates have that same limit, it shows the candidate with the shortest chain.
@@ -37,5 +39,7 @@
 - Account 1 is named "admin", so no new member can be.
 - A note or a source has up to 2,000 characters.
 - The club may keep 10,000 each of cliffs, beds, matches and ages, and 30,000 observations. A member may keep 50,000 finds, each with up to 100 candidate beds. Past a quota, a write gets 409 `over_quota`, and too many candidates get 400.
+- Collectors have no share of the club's quotas, so one may use them up.
+- A member whose role changes keeps their token and their records, and an ended token stays ended. The matches that they decided and the ages that they entered still count, but as a collector they can't decide a match or remove an age, even their own.
 - A member whose token is ended keeps their name on what they recorded, and it still counts.
 - `GET /healthz` doesn't ask the database, so it still gets 200 while that's down.
