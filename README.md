@@ -47,6 +47,7 @@ Every route but `GET /healthz` needs a bearer token. A *collector* may read ever
 | Route | Body or filter | What it does |
 |-|-|-|
 | `POST /accounts` | `name`, `role` | Adds a member (admin) |
+| `PUT /accounts/:id/role` | `role` | Sets their role, which counts at once, and gives their `id`, `name` and `role` (admin). Account 1 gets 409 `first_admin` for any role but `admin` |
 | `POST`, `DELETE /accounts/:id/token` | | Replaces or ends their token (admin). Account 1 gets 409 `token_is_setting`: to replace its token, restart with a new ADMIN_TOKEN |
 | `POST /cliffs` | `name` | Adds a cliff |
 | `POST /beds` | `cliff_id`, `name` | Adds a bed |
@@ -69,7 +70,7 @@ Every route but `GET /healthz` needs a bearer token. A *collector* may read ever
 - **A limit** has its figure `ma`, the candidate `bed` that sets it, the `known_age` that it comes from, and the `chain` between their beds. It's null while any candidate has no limit on that side, and `beds_without_oldest` or `beds_without_youngest` lists those.
 - **An undecided comparison** of finds names a pair of candidate beds that's `not_older`, and one that's `not_younger`, as far as the records show.
 - **A contradiction** gets 409, with the code `contradiction` and a `conflict`. Its `kind` is `beneath_itself`, with a `chain` that ends where it starts, or `ages_reversed`, with a `lower` and an `upper` age and the `chain` between them. An observation or an age that's being refused has a null `id`.
-- **A write can be retried safely** for a day, if it has an `Idempotency-Key` header. A retry for a token gets a new one, which replaces the first.
+- **A write can be retried safely** for a day, if it has an `Idempotency-Key` header. A retry for a token gets a new one, which replaces the first. If the member's role has been lowered since the write was saved, a retry gets 403 from a route that they've lost, and 409 `role_lowered` from any other.
 
 ## What's proved, checked and tested
 ### Proved
@@ -97,7 +98,7 @@ The database also checks that a find has a candidate bed, that an observation's 
 - That each route loads the right records, and writes its answer as JSON. src/agreement.tests runs the whole server beside a slow, plain model, with every kind of write that can change an answer. It checks each refusal, age, verdict and match's conflict, and that every chain joins up and is made of the saved records, with their ids, names and recorders.
 - That contradictory writes which arrive together can't all get in. This rests on Postgres's serializable transactions.
 - That the database's own search agrees with the model.
-- Who may do what, and that an ended token is refused even partway through a request.
+- Who may do what, and that an ended token or a lowered role counts even partway through a request.
 - That names are tidied, and that a clash is refused, even with an untidied name or one that arrives at the same time. The routes see to that, so it doesn't cover a row that's written by hand.
 - The quotas, and the limit on a day's writes.
 - That it works at full size. test/full_size.py, which needs Python and psql, fills every quota and makes a chain of 10,000 beds. On four cores, the slowest request there took under a second by itself. Eighty requests for an age at once took 17 s and over 1 GB of memory, and one that takes more than 30 s gets 504.

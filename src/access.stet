@@ -8,7 +8,7 @@ import sql { Row }
 import server/auth
 import server/db { Tx }
 import server/http { SignedIn }
-import server/row_ids
+import server/row_ids { Id }
 import server/tables
 import server/verbs
 import ./quotas { WriteLimit }
@@ -20,7 +20,7 @@ pub type Role = collector | geologist | admin
 pub Role is Json
 pub Role is Row
 
-// The first migration adds this account.
+// The first migration adds this account, which is always an admin.
 pub const first_admin_id = 1
 
 // Whose token a request had when it arrived. There's no hash for ADMIN_TOKEN.
@@ -51,19 +51,19 @@ pub fn sign_in(request: http.SignInRequest, admin_token: keys.Key) -> auth.SignI
   }, Bearer.account)
 }
 
-// Returns the caller's account, unless their token has been ended or replaced since `sign_in`. A
-// caller can stretch that time out, by sending the body slowly.
-fn Bearer.confirm(self, edit tx: Tx) -> Int {
-  hash = @token_hash else return @account_id
-  tx.one<Int>("select id from {Accounts.rows()} where token_hash = {hash}")
+// Returns the role that the caller has now, or fails if their token has been ended or replaced.
+// Either may have changed since `sign_in`, and a caller can stretch that time out with a slow body.
+fn Bearer.current_role(self, edit tx: Tx) -> Role {
+  hash = @token_hash else return :admin
+  tx.one<Role>("select role from {Accounts.rows()} where token_hash = {hash}")
     else fail error.new(401, "That token has been ended.")
 }
 
-// A member whose role is at least `least`, and whose token is good in the handler's transaction.
+// A member whose token is good, and whose role is at least `least`, in the handler's transaction.
 pub check Ranked<least> { pub readonly id: Int, is_geologist: Bool }
 
 pub Ranked<least> is verbs.Caller<Bearer> {
-  checks = ["current_token"]
+  checks = ["current_token", "current_role"]
   role = least
 
   fn enter(by: SignedIn<Bearer>, request: http.Request) {
@@ -72,7 +72,16 @@ pub Ranked<least> is verbs.Caller<Bearer> {
   }
 
   fn admit(take by: SignedIn<Bearer>, _given: (), edit tx: Tx) -> Ranked<least> {
-    Ranked { id: by.id.confirm(edit tx), is_geologist: by.role >= Int(Role.geologist) }
+    // Every power comes from the role that was just read, whatever role the request arrived with.
+    claim if succeeds {
+      last Bearer.current_role(by.id, _) returned current
+        and Int(current) >= least
+        and result.is_geologist == (current != :collector)
+    }
+
+    role = by.id.current_role(edit tx)
+    if Int(role) < least { fail error.forbidden() }
+    Ranked { id: by.id.account_id, is_geologist: Int(role) >= Int(Role.geologist) }
   }
 }
 
@@ -93,8 +102,13 @@ fn writable<T: tables.Shared>(member: Member) -> sql.Writable<T, sql.Everyone> {
 pub type Accounts {}
 Accounts is tables.Shared { name = "account" }
 
+pub Accounts is row_ids.Table {
+  Key = Int
+  fn column() -> row_ids.Column { Accounts.whole().ids_in("id") }
+}
+
 // This leaves out the hashes of their tokens.
-pub data Account is Json, Row { id: Int, name: Text, role: Role }
+pub data Account is Json, Row { id: Id<Accounts>, name: Text, role: Role }
 pub fn accounts() -> sql.Rows<Account> { "select id, name, role from {Accounts.rows()}" }
 
 pub fn accounts_to_manage(_: Admin) -> sql.Writable<Accounts, sql.Everyone> { Accounts.rows() }

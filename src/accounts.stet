@@ -1,4 +1,4 @@
-// The club's members, whom an admin adds and gives tokens to.
+// The club's members, whom an admin adds, and gives roles and tokens to.
 import error
 import json { Json }
 import sql { Row }
@@ -13,6 +13,7 @@ import ./fields { Name, Paging }
 pub fn add_routes(edit router: http.Router<access.Bearer>) {
   router.read("GET /accounts", list_accounts)
   router.change("POST /accounts", add_account)
+  router.change("PUT /accounts/:id/role", set_role)
   router.change("DELETE /accounts/:id/token", end_token)
 
   // A token is never stored, so a retry can't be sent the same one. It gets a new one.
@@ -35,6 +36,19 @@ fn add_account(admin: Admin, edit tx: Tx, new: NewAccount) -> Created<Added> {
     insert into {access.accounts_to_manage(admin)} (name, role) values ({new.name}, {new.role})
     returning id
     """)))
+}
+
+data NewRole is Json { role: Role }
+
+fn set_role(admin: Admin, edit tx: Tx, id: Int, new: NewRole) -> Account {
+  if id == access.first_admin_id and new.role != :admin {
+    fail error.conflict("The first account is always an admin.", code: "first_admin")
+  }
+
+  error.found(tx.execute_one<Account>("""
+    update {access.accounts_to_manage(admin)} set role = {new.role} where id = {id}
+    returning id, name, role
+    """))
 }
 
 // The account's last token stops working.

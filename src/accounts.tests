@@ -1,9 +1,9 @@
 import keys
 import tasks
 import server/db { Schema }
-import server/scenarios { anonymous, wait }
+import server/scenarios { Reply, anonymous, wait }
 import server/test_db
-import ./club { admin, with_server, with_token }
+import ./club { admin, put_role, with_server, with_token }
 import ./database
 import ./main
 
@@ -107,5 +107,166 @@ test "an upgrade ends a token that was stored for the first admin, and nobody el
     expect with_token("admin", "a second token for the admin").get("/accounts").status() == 401
     expect with_token("Eve", "the token that Eve was given").get("/accounts").status() == 200
     expect admin().get("/accounts").status() == 200
+  })
+}
+
+// ## Changing a role
+
+test "only an admin sets a role, and the member's token has it at once" {
+  with_server(() => {
+    (ann, gwen) = (club.join("Ann"), club.join("Gwen", "geologist"))
+    (lyme, kilve) = (club.log_cliff(ann, "Lyme", ["A"]), club.log_cliff(ann, "Kilve", ["X"]))
+    _ = club.propose(ann, lyme[0], kilve[0])
+    expect ann.post("/matches/1/accept", "").status() == 403
+    for member in [ann, gwen] { expect put_role(member, 2, "geologist").status() == 403 }
+
+    // The second time, she already has the role.
+    for _ in 0..2 {
+      reply = put_role(admin(), 2, "geologist")
+      expect reply.status() == 200 and reply.body == `{"id":2,"name":"Ann","role":"geologist"}`
+    }
+
+    expect ann.post("/matches/1/accept", "").status() == 200
+  })
+}
+
+test "the first account stays an admin, and an unknown account or role is refused" {
+  with_server(() => {
+    for role in ["collector", "geologist"] {
+      refusal = put_role(admin(), 1, role)
+      expect refusal.status() == 409 and refusal.text_at("code") == "first_admin"
+    }
+
+    expect admin().get("/accounts").text_at("items.0.role") == "admin"
+    expect put_role(admin(), 1, "admin").status() == 200
+    expect put_role(admin(), 2, "admin").status() == 404
+    _ = club.join("Ann")
+    expect put_role(admin(), 2, "chair").status() == 400
+  })
+}
+
+test "an admin may step down, and no change of role brings back an ended token" {
+  with_server(() => {
+    eve = club.join("Eve", "admin")
+    expect put_role(eve, 2, "geologist").status() == 200
+    expect put_role(eve, 2, "admin").status() == 403
+
+    expect admin().delete("/accounts/2/token").status() == 204
+    expect put_role(admin(), 2, "admin").status() == 200
+    expect eve.get("/accounts").status() == 401
+  })
+}
+
+test "a geologist who steps down keeps her finds, and her decisions still count" {
+  with_server(() => {
+    (ann, gwen) = (club.join("Ann"), club.join("Gwen", "geologist"))
+    lyme = club.log_cliff(ann, "Lyme", ["Grey Ledge"])
+    kilve = club.log_cliff(ann, "Kilve", ["Shale"])
+    expect club.enter_age(gwen, kilve[0], "199.5", "null").status() == 201
+    expect club.propose_and_accept(gwen, kilve[0], lyme[0]).status() == 200
+    (hers, anns) = (club.record_find(gwen, lyme), club.record_find(ann, lyme))
+    before = gwen.get("/finds/{hers}/age")
+    expect before.json_at("oldest.ma") == "199.500"
+    expect club.chain_at(before, "oldest.chain") == "Shale=Grey Ledge"
+
+    expect put_role(admin(), 3, "collector").status() == 200
+    expect gwen.put("/finds/{hers}", club.find_json(lyme)).status() == 200
+    expect gwen.delete("/ages/1").status() == 403
+    expect gwen.post("/matches/1/reject", "").status() == 403
+    expect gwen.delete("/matches/1").status() == 404
+    expect gwen.delete("/finds/{anns}").status() == 404
+    expect gwen.get("/finds/{hers}/age").body == before.body
+  })
+}
+
+// Begins `count` slow requests, sets account 2's role before their bodies have arrived, and returns
+// their statuses.
+fn while_role_changes(role: Str, count: Size, send: concurrent fn(Int) -> Reply) -> List<Int> {
+  statuses = tasks.map_index(count + 1, i => {
+    if i < count { return send(i).status() }
+    wait(500ms)
+    put_role(admin(), 2, role).status()
+  })
+
+  expect statuses[count] == 200
+  statuses[..count]
+}
+
+test "a geologist who is made a collector saves nothing by the requests that she had begun" {
+  with_server(() => {
+    (gwen, ann) = (club.join("Gwen", "geologist").with_slow_body(2s), club.join("Ann"))
+    lyme = club.log_cliff(ann, "Lyme", ["A", "B"])
+    path = "/finds/{club.record_find(ann, lyme)}"
+    before = ann.get(path).body
+    statuses = while_role_changes("collector", 2, i => {
+      if i == 0 { return club.enter_age(gwen, lyme[0], "200", "199") }
+      gwen.put(path, club.find_json([lyme[0]]))
+    })
+
+    expect statuses == [403, 404]
+    expect ann.get("/ages").int_at("items.size") == 0 and ann.get(path).body == before
+  })
+}
+
+test "an admin who is made a collector can't undo it by a request that she had begun" {
+  with_server(() => {
+    eve = club.join("Eve", "admin").with_slow_body(2s)
+    expect while_role_changes("collector", 1, _ => put_role(eve, 2, "admin")) == [403]
+    expect admin().get("/accounts").text_at("items.1.role") == "collector"
+  })
+}
+
+// This finds each route by itself, including any that are added later.
+test "a write that was begun before its role was lowered is answered like one sent afterward" {
+  (was, now) = each(("admin", "geologist"), ("admin", "collector"), ("geologist", "collector"))
+  with_server(() => {
+    eve = club.join("Eve", was)
+    writes = scenarios.served_routes()
+      .filter(((method, _)) => method != "GET")
+      .map(((method, pattern)) => (method, pattern.replace(":id", "2")))
+
+    statuses = while_role_changes(now, writes.size, i => {
+      eve.with_slow_body(2s).call(writes[i].0, writes[i].1, "\{}")
+    })
+
+    expect statuses.has(403)
+    for i, (method, path) in writes {
+      expect (method, path, statuses[i]) == (method, path, eve.call(method, path, "\{}").status())
+    }
+  })
+}
+
+test "when two admins demote each other at once, only one succeeds" {
+  with_server(() => {
+    admins = [club.join("Eve", "admin"), club.join("Flo", "admin")]
+    statuses = simulate(only: [], () => {
+      tasks.map_index(2, i => put_role(admins[i], 3 - i, "collector").status())
+    })
+
+    expect statuses.sorted() == [200, 403]
+    for i, status in statuses {
+      expect (admin().get("/accounts").text_at("items.{i + 1}.role") == "admin") == (status == 200)
+    }
+  })
+}
+
+test "a retry neither restores a role nor uses one that has been lost" {
+  with_server(() => {
+    ann = club.join("Ann")
+    lyme = club.log_cliff(ann, "Lyme", ["A"])
+    promoter = admin().with_header("idempotency-key", "role")
+    dater = ann.with_header("idempotency-key", "age")
+    finder = ann.with_header("idempotency-key", "find")
+    expect put_role(promoter, 2, "geologist").status() == 200
+    expect club.enter_age(dater, lyme[0], "200", "199").status() == 201
+    expect finder.post("/finds", club.find_json(lyme)).status() == 201
+    expect put_role(admin(), 2, "collector").status() == 200
+
+    expect put_role(promoter, 2, "geologist").status() == 200
+    expect ann.get("/accounts").text_at("items.1.role") == "collector"
+    expect club.enter_age(dater, lyme[0], "200", "199").status() == 403
+    refusal = finder.post("/finds", club.find_json(lyme))
+    expect refusal.status() == 409 and refusal.text_at("code") == "role_lowered"
+    expect ann.get("/finds").int_at("items.size") == 1
   })
 }

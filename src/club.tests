@@ -33,6 +33,10 @@ pub fn join(name: Str, role: Str = "collector") -> TestClient {
   with_token(name, admin().post("/accounts/{id}/token", "").text_at("token"))
 }
 
+pub fn put_role(member: TestClient, id: Int, role: Str) -> Reply {
+  member.put("/accounts/{id}/role", json.object().put("role", role).finish())
+}
+
 pub fn add_cliff(member: TestClient, name: Str) -> Int {
   member.post("/cliffs", json.object().put("name", name).finish()).int_at("id")
 }

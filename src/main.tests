@@ -23,6 +23,7 @@ fn set_up(name: Str) -> Customer {
   author_id = club.propose(author, one[1], two[1]).int_at("added_by")
   _ = enter_age(geologist, one[0], "200", "199")
   _ = club.record_find(author, one)
+  _ = club.put_role(club.admin(), author_id, "collector")
 
   other = join("{name} other")
   Customer {
