@@ -60,7 +60,9 @@ fn Bearer.current_role(self, edit tx: Tx) -> Role {
 }
 
 // A member whose token is good, and whose role is at least `least`, in the handler's transaction.
-pub check Ranked<least> { pub readonly id: Int, is_geologist: Bool }
+pub check Ranked<least> { pub readonly id: Int, role: Role }
+
+fn Ranked.is_geologist(self) -> Bool { Int(@role) >= Int(Role.geologist) }
 
 pub Ranked<least> is verbs.Caller<Bearer> {
   checks = ["current_token", "current_role"]
@@ -76,13 +78,16 @@ pub Ranked<least> is verbs.Caller<Bearer> {
     claim if succeeds {
       last Bearer.current_role(by.id, _) returned current
         and Int(current) >= least
-        and result.is_geologist == (current != :collector)
+        and result.is_geologist() == (current != :collector)
     }
 
     role = by.id.current_role(edit tx)
     if Int(role) < least { fail error.forbidden() }
-    Ranked { id: by.id.account_id, is_geologist: Int(role) >= Int(Role.geologist) }
+    Ranked { id: by.id.account_id, role }
   }
+
+  // A retry is refused if this has fallen since its write was saved.
+  fn rank(self) -> Int { Int(@role) }
 }
 
 pub type Member = Ranked<0>
@@ -95,7 +100,7 @@ expect Role.all == [:collector, :geologist, :admin]
 
 // A collector may write only the rows that they've added, and a geologist may write anyone's.
 fn writable<T: tables.Shared>(member: Member) -> sql.Writable<T, sql.Everyone> {
-  if member.is_geologist { return T.rows() }
+  if member.is_geologist() { return T.rows() }
   T.rows().restrict_to("added_by = {member.id}")
 }
 
@@ -181,7 +186,7 @@ pub fn matches() -> sql.Rows<Matches> { Matches.rows().read_only() }
 // A collector can't decide a match, or remove one that has been decided.
 pub fn writable_matches(member: Member) -> sql.Writable<Matches, sql.Everyone> {
   rows = writable<Matches>(member)
-  if member.is_geologist { rows } else { rows.restrict_to("status = 'proposed'") }
+  if member.is_geologist() { rows } else { rows.restrict_to("status = 'proposed'") }
 }
 
 pub fn matches_to_decide(_: Geologist) -> sql.Writable<Matches, sql.Everyone> { Matches.rows() }

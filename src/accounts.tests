@@ -270,3 +270,18 @@ test "a retry neither restores a role nor uses one that has been lost" {
     expect ann.get("/finds").int_at("items.size") == 1
   })
 }
+
+test "a retry that was begun before its role was lowered isn't given the first reply" {
+  with_server(() => {
+    (gwen, ann) = (club.join("Gwen", "geologist"), club.join("Ann"))
+    lyme = club.log_cliff(ann, "Lyme", ["A"])
+    path = "/finds/{club.record_find(ann, lyme)}"
+    keyed = gwen.with_header("idempotency-key", "correction")
+    expect keyed.put(path, club.find_json(lyme)).status() == 200
+    statuses = while_role_changes("collector", 1, _ => {
+      keyed.with_slow_body(2s).put(path, club.find_json(lyme))
+    })
+
+    expect statuses == [409]
+  })
+}
