@@ -12,7 +12,8 @@ with keys.Keys, keys.KeyChecks = club.test_keys()
 // Counts through the records that an action can apply to, and starts again after the last.
 type Pick = Int where 0 <= it < 12
 
-// `add` also tries to accept a match, and `propose` leaves it as it is.
+// `add` also tries to accept a match, and `propose` leaves it as it is. In `hand_over`, a geologist
+// swaps roles with the collector, which changes no answer.
 type Action =
   | add(Entry)
   | propose(Bed, Bed)
@@ -20,8 +21,9 @@ type Action =
   | reject(Pick)
   | remove(Pick)
   | replace_find(Pick, Candidates)
+  | hand_over
 
-// The geologists come first.
+// One is a collector and the others are geologists. Ann starts as the collector, and has the finds.
 const member_names: List<Text> = ["Gwen", "Huw", "Ann"]
 
 // A match is also in the ledger while it's accepted.
@@ -33,6 +35,7 @@ data Run {
   ledger: Ledger = Ledger {},
   matches: List<Match> = [],
   turn: Int = 0,
+  collector: Int = 2,
 }
 
 fn Run.new(one: Candidates, two: Candidates) -> Run {
@@ -48,7 +51,11 @@ fn Run.new(one: Candidates, two: Candidates) -> Run {
 
 // Members take turns, so that a reply which names the wrong recorder is noticed.
 fn Run.member(self) -> (Text, TestClient) { (member_names[@turn % 3], @members[@turn % 3]) }
-fn Run.geologist(self) -> (Text, TestClient) { (member_names[@turn % 2], @members[@turn % 2]) }
+
+fn Run.geologist(self) -> (Text, TestClient) {
+  at = (@collector + 1 + @turn % 2) % 3
+  (member_names[at], @members[at])
+}
 
 // ## Writes
 
@@ -146,9 +153,18 @@ fn Run.remove(edit self, pick: Pick) {
 }
 
 fn Run.replace_find(edit self, at: Int, beds: Candidates) {
-  body = club.find_json(beds.map(bed => bed + 1))
-  expect @member().1.put("/finds/{at + 1}", body).status() == 200
-  @finds[at] = beds.map(bed => Int(bed))
+  (by, member) = @member()
+  is_allowed = by == "Ann" or by != member_names[@collector]
+  reply = member.put("/finds/{at + 1}", club.find_json(beds.map(bed => bed + 1)))
+  expect reply.status() == if is_allowed { 200 } else { 404 }
+  if is_allowed { @finds[at] = beds.map(bed => Int(bed)) }
+}
+
+// The members' accounts start at 2.
+fn Run.hand_over(edit self) {
+  expect club.put_role(club.admin(), @collector + 2, "geologist").status() == 200
+  @collector = (@collector + 1) % 3
+  expect club.put_role(club.admin(), @collector + 2, "collector").status() == 200
 }
 
 fn Run.act(edit self, action: Action) {
@@ -166,6 +182,7 @@ fn Run.act(edit self, action: Action) {
     :reject(pick) => if not @matches.is_empty() { @reject(pick % @matches.size) }
     :remove(pick) => @remove(pick)
     :replace_find(pick, beds) => @replace_find(pick % 2, beds)
+    :hand_over => @hand_over()
   }
 }
 
@@ -222,12 +239,13 @@ test "the server agrees with the model" (actions: Actions, one: Candidates, two:
 }
 
 fn draw_action(edit rng: Rng) -> Action {
-  match rng.below(10) {
+  match rng.below(11) {
     0 => :propose(rng.below(3), 3 + rng.below(3))
     1 => :accept(rng.below(12))
     2 => :reject(rng.below(12))
     3 => :remove(rng.below(12))
     4 => :replace_find(rng.below(2), List.filled_by(1 + rng.below(3), _ => Bed(rng.below(6))))
+    5 => :hand_over
     else => :add(model.draw_entry(edit rng))
   }
 }
@@ -270,6 +288,11 @@ test "the server agrees with the model as two crossing matches are decided and r
       :accept(3),
       :replace_find(0, [1, 4]),
       :replace_find(1, [2, 2, 3]),
+      :hand_over,
+      :replace_find(0, [5]),  // Gwen is now the collector, and it isn't her find.
+      :hand_over,
+      :reject(1),  // Ann is now a geologist.
+      :hand_over,
     ],
     [0, 1],
     [4, 5],
