@@ -157,6 +157,35 @@ def check_quotas():
         assert expect(409, "POST", path, body)["code"] == "over_quota"
 
 
+def check_names():
+    """Sends the longest names, with as much white space as a body has room for."""
+    def padded(name):
+        return " " * 30000 + name + "\t" * 15000
+
+    expect(204, "DELETE", "/cliffs/10000")
+    taken = expect(409, "POST", "/cliffs", {"name": padded("9999".ljust(80, "𝄞"))})
+    assert taken["code"] == "name_taken"
+    assert expect(201, "POST", "/cliffs", {"name": padded("𝄞" * 80)})["name"] == "𝄞" * 80
+    expect(400, "POST", "/accounts", {"name": "a " * 32000, "role": "collector"})
+
+    def add_member(n):
+        name = f"Member{' ' * (1 + n // 8)}{n % 8}"
+        return call("POST", "/accounts", {"name": padded(name), "role": "collector"})[0]
+
+    # Eight names arrive at once, each in four spellings.
+    with ThreadPoolExecutor(32) as pool:
+        statuses = list(pool.map(add_member, range(32)))
+    assert all(sorted(statuses[n::8]) == [201, 409, 409, 409] for n in range(8)), statuses
+
+
+def check_roles():
+    """Account 2 recorded every observation in the longest chain."""
+    before = expect(200, "GET", "/beds/1/age")
+    for role in ["admin", "geologist", "collector"]:
+        assert expect(200, "PUT", "/accounts/2/role", {"role": role})["role"] == role
+        assert expect(200, "GET", "/beds/1/age") == before
+
+
 def check_database_rules():
     for statement, rule in [
         ("delete from candidate where find_id = 1", "find_has_candidate"),
@@ -203,6 +232,8 @@ try:
     check_writers_at_once()
     check_held_up_search()
     check_quotas()
+    check_names()
+    check_roles()
     check_database_rules()
     check_writes_by_hand()
 finally:
