@@ -6,6 +6,7 @@ import server/owned
 
 // A name is tidied as it's read, so no route sees what was typed.
 pub type Name { tidied: Text }
+  claim @tidied.char_count() <= 80 and not unicode.trim(@tidied).is_empty()
 
 pub Name is Shown, FromText {
   misfit = "must have 1 to 80 characters, with no control character or zero-width space"
@@ -13,7 +14,7 @@ pub Name is Shown, FromText {
 
   fn read(text: Str) -> Name? {
     tidied = unicode.words(text).join(" ")
-    if tidied.is_empty() or tidied.char_count() > 80 { return none }
+    if unicode.trim(tidied).is_empty() or tidied.char_count() > 80 { return none }
     if tidied.char_list().any(is_banned_in_name) { return none }
     Name { tidied }
   }
