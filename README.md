@@ -87,6 +87,9 @@ These are proved of the reasoning in src/strata, for any records:
 This is proved of every route, including any that's added later (src/main.stet and src/survey.stet):
 - An observation or an age is saved, or a match accepted, only after that same fact has passed the check, against records that were loaded in the same transaction. Only four other functions are given those tables to write, and they remove a record or propose a match. A new way to get at them that's added to src/access.stet would need a claim of its own.
 
+This is proved of letting a caller in (src/access.stet):
+- Their role is read again, and they get in only if that role is as high as the route asks for. They're counted as a geologist exactly when it's geologist or admin, whatever role the request arrived with. Reading the right role, and keeping a collector to their own records, are only tested.
+
 The proofs cover calls that return, and they stop at SQL and at JSON. They know which functions are called and with what, but not which rows a statement reads or writes. So they don't show that the loaded records are the saved ones, or that a reply says what the reasoning found.
 
 ### Checked at run time
@@ -99,6 +102,7 @@ The database also checks that a find has a candidate bed, that an observation's 
 - That contradictory writes which arrive together can't all get in. This rests on Postgres's serializable transactions.
 - That the database's own search agrees with the model.
 - Who may do what, and that an ended token or a lowered role counts even partway through a request.
+- That neither a change of role nor an upgrade alters an age, a verdict or a chain.
 - That names are tidied, and that a clash is refused, even with an untidied name or one that arrives at the same time. The routes see to that, so it doesn't cover a row that's written by hand.
 - The quotas, and the limit on a day's writes.
 - That it works at full size. test/full_size.py, which needs Python and psql, fills every quota and makes a chain of 10,000 beds. On four cores, the slowest request there took under a second by itself. Eighty requests for an age at once took 17 s and over 1 GB of memory, and one that takes more than 30 s gets 504.
