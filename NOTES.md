@@ -7,7 +7,7 @@ None.
 1. No bed ever lies beneath itself, and no bed is dated younger than one that lies above it or is matched with it.
 2. A match, an observation or an age is refused as a contradiction only if it is one, and the refusal shows the records that conflict.
 3. One find is called older than another only if that holds whichever of their candidate beds they came from.
-4. Every age limit is exactly a recorded figure, and is shown with the chain that leads to it.
+4. Every age limit is exactly a recorded figure, and is shown with the chain that leads to it. A section shows that chain a step at a time.
 5. A find's age bracket covers all of its candidate beds, and is as narrow as the chains allow.
 6. Only a geologist accepts a match or enters an age, and a match counts only while it's accepted.
 7. No collector changes or removes what another has recorded.
@@ -16,6 +16,9 @@ None.
 10. Once a member's role is lowered, no request of theirs starts a write that the new role doesn't allow, even one that was already being sent. A write that the database has begun may still finish.
 11. Neither an upgrade nor a change of role alters any age, verdict or chain.
 12. Account 1 is always an admin.
+13. A log is saved whole or not at all, and is refused as a contradiction exactly when its pairs, recorded in turn, would be.
+14. A section never disagrees with comparing its beds or asking their ages.
+15. Every figure in a section leads, step by step within that reply, to the known age that recorded it.
 
 ## Other rules
 - A match that fits the order of the beds, but not their known ages, is refused.
@@ -27,6 +30,10 @@ None.
 - A known age covers the whole bed. A bed may have several, if they overlap.
 - Of equally tight figures, a limit shows the one with the shortest chain. Where several of a find's candidates have that same limit, it shows the candidate with the shortest chain.
 - A refusal shows one conflict. There may be others behind it.
+- A log with several faults gets the first of these: 400 for its body, 404 for its cliff, 400 for naming a bed twice, `ambiguous_name`, `over_quota`, `contradiction`.
+- A log's `position` counts the pairs that it reuses too.
+- A log's name is ambiguous even if it's spelled exactly as one of the clashing beds is.
+- Where chains are equally short, a section's steps follow the very one that asking the bed's age gives.
 - Several collectors may record the same observation, once each. It counts until all of them are removed.
 - Two beds have one match between them, in either order. A proposal that would be contradictory is kept, and a refused acceptance leaves its status as it was.
 - A collector can remove their proposal only until it's decided.
