@@ -164,3 +164,37 @@ test "refusals, brackets and verdicts agree with the model" (
   expect (bed_verdict is :older(_)) == model.is_older(beds[..1], others[..1])
   expect (bed_verdict is :younger(_)) == model.is_older(others[..1], beds[..1])
 }
+
+// Returns the entries that get in, in the model and as the real code has them.
+fn recorded(entries: [Entry]) -> (Model, Survey) {
+  var model = Model {}, survey = survey_of([])
+  for entry in entries {
+    if model.add(entry) { survey = conflicts.plus(survey, fact_of(entry)) }
+  }
+
+  (model, survey)
+}
+
+// Adds the pairs of a log in turn, and returns the position of the first that's refused, from 1.
+pub fn Model.add_log(edit self, beds: [Bed]) -> Int? {
+  for position in 1..beds.size {
+    if not @add(:under(beds[position - 1], beds[position])) { return position }
+  }
+
+  none
+}
+
+test "a log is refused at the pair where the model refuses it" (entries: Entries, seed: Int) {
+  var beds: List<Bed> = [0, 1, 2, 3, 4, 5], rng = random.new(seed)
+  rng.shuffle(edit beds)
+  links = List.filled_by(5, at => beneath(beds[at], beds[at + 1]))
+
+  (before, survey) = recorded(entries)
+  var model = copy before
+  refusal = conflicts.first_refusal(survey, links)
+  expect refusal.map(found => found.at + 1) == model.add_log(beds)
+  if refusal is some(found) {
+    earlier = survey_of(survey.graph.links + links[..found.at], survey.ages)
+    expect conflicts.conflict_with(earlier, :link(links[found.at])) == found.conflict
+  }
+}

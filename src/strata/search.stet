@@ -31,6 +31,14 @@ pub fn Graph.new(take links: List<Link>) -> Graph {
   Graph { links, exits }
 }
 
+pub fn Graph.add(edit self, link: Link) {
+  claim @links == old @links + [link]
+
+  add_step(edit @exits, link)
+  if link.kind == :same_bed { add_step(edit @exits, link.turned()) }
+  @links.push(link)
+}
+
 fn add_step(edit exits: Map<(Way, Int), List<Link>>, new: Link) {
   claim every way: Way, bed: Int, step: Link {
     is_exit(exits, way, bed, step)
