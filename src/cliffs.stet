@@ -39,12 +39,17 @@ fn add_cliff(member: Member, edit tx: Tx, new: NewCliff) -> Created<Cliff> {
   )
 }
 
+// Fails with 404 unless a cliff that a request's path names exists.
+pub fn check_cliff_exists(edit tx: Tx, id: Int) {
+  _ = error.found(tx.find<Cliff>(access.cliffs(), id))
+}
+
 // A foreign key refuses this while the cliff has beds.
 fn remove_cliff(member: Member, edit tx: Tx, id: Int) {
   tx.must_change("delete from {access.writable_cliffs(member)} where id = {id}")
 }
 
-data Bed is Json, Row { id: Id<Beds>, cliff_id: Int, name: Text, added_by: Int }
+pub data Bed is Json, Row { id: Id<Beds>, cliff_id: Int, name: Text, added_by: Int }
 data NewBed is Json { cliff_id: Int, name: Name }
 pub data AtCliff is http.Query { cliff_id: Int? = none }
 
@@ -60,15 +65,17 @@ fn add_bed(member: Member, edit tx: Tx, new: NewBed) -> Created<Bed> {
   }
 
   quotas.check_room(tx.one<Int>("select count(*) from {access.beds()}"), quotas.beds)
+  Created(save_bed(member, edit tx, new.cliff_id, new.name))
+}
+
+pub fn save_bed(member: Member, edit tx: Tx, cliff_id: Int, name: Name) -> Bed {
   taken = error.conflict("Another bed at that cliff has that name.", code: "name_taken")
-  if new.name.is_taken_in(edit tx, access.beds().where("cliff_id = {new.cliff_id}")) { fail taken }
-  Created(
-    tx.execute_one<Bed>("""
-      insert into {access.writable_beds(member)} (cliff_id, name, added_by)
-      values ({new.cliff_id}, {new.name}, {member.id}) on conflict do nothing returning *
-      """)
-      else fail taken
-  )
+  if name.is_taken_in(edit tx, access.beds().where("cliff_id = {cliff_id}")) { fail taken }
+  tx.execute_one<Bed>("""
+    insert into {access.writable_beds(member)} (cliff_id, name, added_by)
+    values ({cliff_id}, {name}, {member.id}) on conflict do nothing returning *
+    """)
+    else fail taken
 }
 
 // Fails with 404 unless a bed that a request's path names exists.

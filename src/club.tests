@@ -66,6 +66,12 @@ pub fn log_cliff(member: TestClient, name: Str, bed_names: [Str]) -> List<Int> {
   beds
 }
 
+pub fn post_log(member: TestClient, cliff_id: Int, beds: [Str], note: Str? = none) -> Reply {
+  var body = json.object().put("beds", beds)
+  if note is some(text) { body = body.put("note", text) }
+  member.post("/cliffs/{cliff_id}/log", body.finish())
+}
+
 pub fn propose(member: TestClient, bed: Int, other: Int) -> Reply {
   member.post("/matches", json.object().put("bed_id", bed).put("other_bed_id", other).finish())
 }

@@ -7,7 +7,9 @@ import ./strata/ages { KnownAge, Limit, Ma }
 import ./strata/chains { Kind, Link }
 import ./strata/conflicts { Conflict }
 
-pub data NamedBed is Json, Row { id: Int, name: Text, cliff_id: Int, cliff: Text }
+// A bed that a refused log would have added has no id.
+pub data NamedBed is Row { id: Int?, name: Text, cliff_id: Int, cliff: Text }
+pub NamedBed is Json { writes_null = true }
 
 fn name_beds(edit tx: Tx, ids: [Int]) -> Map<Int, NamedBed> {
   beds = tx.all<NamedBed>("""
@@ -16,7 +18,7 @@ fn name_beds(edit tx: Tx, ids: [Int]) -> Map<Int, NamedBed> {
     where bed.id = any({ids})
     """)
 
-  Map.of(beds, bed => (bed.id, bed))
+  Map.of(beds, bed => (bed.id else panic("a saved bed has an id"), bed))
 }
 
 // `recorded_by` made the observation or proposed the match. An observation that's being refused has
@@ -124,5 +126,23 @@ pub fn show_conflict(edit tx: Tx, conflict: Conflict) -> ShownConflict {
       upper: show_age(edit tx, upper),
       chain: show_chain(edit tx, chain),
     })
+  }
+}
+
+// Takes out the ids of beds that are about to be rolled back. Only a chain can have those, since
+// they have no ages.
+pub fn ShownConflict.without_ids_of(take self, unsaved: [Int]) -> ShownConflict {
+  match edit self {
+    :beneath_itself(found) => hide_ids(edit found.chain, unsaved)
+    :ages_reversed(found) => hide_ids(edit found.chain, unsaved)
+  }
+
+  self
+}
+
+fn hide_ids(edit chain: List<Step>, unsaved: [Int]) {
+  for edit step in chain {
+    if step.lower.id is some(id) and unsaved.has(id) { step.lower.id = none }
+    if step.upper.id is some(id) and unsaved.has(id) { step.upper.id = none }
   }
 }

@@ -15,6 +15,7 @@ import ./comparisons
 import ./brackets
 import ./finds
 import ./known_ages
+import ./logs
 import ./matches
 import ./survey
 import ./observations
@@ -25,8 +26,10 @@ import ./quotas { WriteLimit }
 // transaction. strata/changes proves that such writes never bring a contradiction.
 claim before observations.save(_, _, _, link, _) inside db.change {
   link.kind == :beneath
-    and last survey.refuse_contradiction(_, fact) returned _
-    and fact == :link(link)
+    and ((last survey.refuse_contradiction(_, fact) returned _ and fact == :link(link))
+      or (last survey.refuse_contradictory_log(_, pairs, _) returned _
+        and pairs.has(link)
+        and not survey.refuse_contradiction called))
 }
 
 claim before known_ages.save(_, _, age, _) inside db.change {
@@ -62,6 +65,7 @@ fn add_routes(edit router: http.Router<access.Bearer>) {
   // full.
   router.with(http.Options { cpu: 5s }, group => {
     observations.add_routes(edit group)
+    logs.add_routes(edit group)
     matches.add_routes(edit group)
     known_ages.add_routes(edit group)
     brackets.add_routes(edit group)

@@ -20,7 +20,7 @@ pub fn add_routes(edit router: http.Router<access.Bearer>) {
   router.change("DELETE /observations/:id", remove_observation)
 }
 
-data Observation is Json, Row {
+pub data Observation is Json, Row {
   id: Id<Observations>,
   cliff_id: Int,
   lower_bed_id: Int,
@@ -57,7 +57,7 @@ fn add_observation(member: Member, edit tx: Tx, new: NewObservation) -> Created<
   Created(save(member, edit tx, cliff_id, link, new.note))
 }
 
-fn save(member: Member, edit tx: Tx, cliff_id: Int, link: Link, note: Str) -> Observation {
+pub fn save(member: Member, edit tx: Tx, cliff_id: Int, link: Link, note: Str) -> Observation {
   tx.execute_one<Observation>("""
     insert into {access.writable_observations(member)} (cliff_id, lower_bed_id, upper_bed_id, note, added_by)
     values ({cliff_id}, {link.lower}, {link.upper}, {note}, {member.id})

@@ -10,11 +10,12 @@ pub const matches = 10_000
 pub const known_ages = 10_000
 pub const finds_of_one_member = 50_000
 pub const candidates_of_one_find = 100
+pub const beds_of_one_log = 200
 
-// Fails unless there's room for one more. `stored` is what a `select count(*)` returned.
-pub fn check_room(stored: Int?, quota: Int) {
+// Fails unless there's room for `adding` more. `stored` is what a `select count(*)` returned.
+pub fn check_room(stored: Int?, quota: Int, adding: Size = 1) {
   count = stored else panic("a count always has a row")
-  if count >= quota {
+  if adding > 0 and count + adding > quota {
     fail error.conflict("There's no room for more of these.", code: "over_quota")
   }
 }

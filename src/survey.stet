@@ -66,6 +66,15 @@ pub fn refuse_contradiction(edit tx: Tx, new: Fact) {
   mark_checked(edit tx, new)
 }
 
+// The same for the pairs of a log, each after those before it. `new_beds` are the ones that the log
+// has added.
+pub fn refuse_contradictory_log(edit tx: Tx, pairs: [Link], new_beds: [Int]) {
+  if conflicts.first_refusal(load(edit tx), pairs) is some(refusal) {
+    shown = evidence.show_conflict(edit tx, refusal.conflict).without_ids_of(new_beds)
+    fail contradiction_at(refusal.at + 1, shown)
+  }
+}
+
 // Tells the database's check at the commit which row it needn't search from again.
 fn mark_checked(edit tx: Tx, fact: Fact) {
   columns = match fact {
@@ -87,15 +96,18 @@ fn contradiction(conflict: ShownConflict) -> error.Error {
   error.with_attachment(refusal, "conflict", json.encode(conflict).into_bytes())
 }
 
-// Writes a failure as JSON, with the conflict if it's a contradiction.
+fn contradiction_at(position: Int, conflict: ShownConflict) -> error.Error {
+  error.with_attachment(contradiction(conflict), "position", json.encode(position).into_bytes())
+}
+
+// Writes a failure as JSON, with what's attached if it's a contradiction.
 pub fn render_error(request: http.Request, failure: error.Error) -> http.Response {
-  [(_, conflict)] = failure.attachments() else return http.json_errors(request, failure)
-  body = json.object()
-    .put("error", failure.public_message())
-    .put("code", failure.client_code())
-    .put("conflict", json.decode<json.RawJson>(conflict) catch _ {
-      panic("it was attached as JSON")
-    })
+  if failure.attachments().is_empty() { return http.json_errors(request, failure) }
+  var body = json.object().put("error", failure.public_message()).put("code", failure.client_code())
+  for (name, value) in failure.attachments() {
+    body =
+      body.put(name, json.decode<json.RawJson>(value) catch _ { panic("it was attached as JSON") })
+  }
 
   http.json(failure.status, body.finish())
 }

@@ -1,0 +1,194 @@
+import keys
+import tasks
+import server/db { Schema }
+import server/scenarios { Reply, TestClient }
+import server/test_db
+import ./club { add_cliff, admin, chain_at, join, post_log, with_server }
+import ./database
+import ./main
+
+with scenarios
+with keys.Keys, keys.KeyChecks = club.test_keys()
+
+fn saved() -> List<List<Text?>> {
+  test_db.rows("select bed::text from bed order by id")
+    + test_db.rows("select observation::text from observation order by id")
+}
+
+fn is_refused(reply: Reply, code: Str) -> Bool {
+  reply.status() == 409 and reply.text_at("code") == code
+}
+
+// Ann and Bob are accounts 2 and 3, and Lyme is cliff 1.
+fn with_lyme(scene: fn(TestClient, TestClient)) {
+  with_server(() => {
+    (ann, bob) = (join("Ann"), join("Bob"))
+    _ = add_cliff(ann, "Lyme")
+    scene(ann, bob)
+  })
+}
+
+test "a log reuses the cliff's beds and the member's own observations, and adds the rest" {
+  with_lyme((ann, bob) => {
+    first = post_log(ann, 1, ["A", "B", "C"], "low tide")
+    expect first.status() == 201
+    expect first.body == `{"bed_ids":[1,2,3],"new_bed_ids":[1,2,3],"observation_ids":[1,2]}`
+
+    before = saved()
+    again = post_log(ann, 1, ["a", " B", "C"], "high tide")
+    expect again.status() == 201 and saved() == before
+    expect again.body == `{"bed_ids":[1,2,3],"new_bed_ids":[],"observation_ids":[1,2]}`
+
+    expect post_log(bob, 1, ["B", "X", "C"]).body
+      == `{"bed_ids":[2,4,3],"new_bed_ids":[4],"observation_ids":[3,4]}`
+    expect post_log(bob, 1, [" Grey\tLedge", "A", "B", "X"], " a\nb ").body
+      == `{"bed_ids":[5,1,2,4],"new_bed_ids":[5],"observation_ids":[5,6,3]}`
+    expect saved().map(row => row[0] else "null") == [
+      "(1,1,A,2)",
+      "(2,1,B,2)",
+      "(3,1,C,2)",
+      "(4,1,X,3)",
+      `(5,1,"Grey Ledge",3)`,
+      `(1,1,1,2,"low tide",2)`,
+      `(2,1,2,3,"low tide",2)`,
+      `(3,1,2,4,"",3)`,
+      `(4,1,4,3,"",3)`,
+      "(5,1,5,1,\" a\nb \",3)",
+      "(6,1,1,2,\" a\nb \",3)",
+    ]
+
+    // A name at another cliff is another bed.
+    expect post_log(ann, add_cliff(ann, "Kilve"), ["B", "A"]).json_at("new_bed_ids") == "[6,7]"
+  })
+}
+
+test "a log that contradicts itself or the records shows where, and saves nothing" {
+  with_lyme((ann, bob) => {
+    _ = post_log(ann, 1, ["A", "B", "C"])
+    _ = post_log(bob, 1, ["B", "X", "C"])
+    before = saved()
+    refusal = post_log(bob, 1, ["A", "B", "C", "Y", "X"])
+    expect is_refused(refusal, "contradiction") and saved() == before
+    expect refusal.int_at("position") == 4 and refusal.text_at("conflict.kind") == "beneath_itself"
+
+    (c, x, y) = (
+      `{"id":3,"name":"C","cliff_id":1,"cliff":"Lyme"}`,
+      `{"id":4,"name":"X","cliff_id":1,"cliff":"Lyme"}`,
+      `{"id":null,"name":"Y","cliff_id":1,"cliff":"Lyme"}`,
+    )
+
+    steps = [("null", y, x, "null"), ("4", x, c, `"Bob"`), ("null", c, y, "null")].map(
+      ((
+        id,
+        lower,
+        upper,
+        by,
+      )) => "\{\"kind\":\"observation\",\"id\":{id},\"lower\":{lower},\"upper\":{upper},\"recorded_by\":{by}}"
+    )
+
+    expect refusal.json_at("conflict.chain") == "[{steps.join(",")}]"
+
+    // A pair that's reused keeps its id, and counts toward the position.
+    refusal_after_reuse = post_log(bob, 1, ["X", "C", "B", "A"])
+    expect refusal_after_reuse.int_at("position") == 2
+    expect chain_at(refusal_after_reuse, "conflict.chain") == "C<B B<C"
+    expect not club.observe(bob, 3, 2).contains("position")
+  })
+}
+
+fn numbered(count: Size) -> List<Text> { List.filled_by(count, at => "Bed {count - at}") }
+
+test "a log needs a cliff, and 2 to 200 different names" {
+  with_lyme((ann, _) => {
+    expect post_log(ann, 1, ["N"]).status() == 400
+    expect post_log(ann, 1, numbered(201).map(name => name[..])).status() == 400
+    expect post_log(ann, 1, ["A", "N", "a "]).status() == 400
+    expect post_log(ann, 1, ["N", "Ly\u{200b}me"]).status() == 400
+    expect post_log(ann, 1, ["A", "B"], "a".repeat(2_001)).status() == 400
+    expect post_log(ann, 1, ["A", "B{" ".repeat(65_536)}"]).status() == 413
+    expect post_log(ann, 2, ["A", "B"]).status() == 404
+    expect saved().is_empty()
+
+    longest = post_log(ann, 1, numbered(200).map(name => name[..]))
+    expect longest.status() == 201 and longest.int_at("observation_ids.size") == 199
+    expect longest.json_at("new_bed_ids") == json.encode(List.filled_by(200, at => at + 1))
+    expect post_log(ann, 1, ["Bed 2", "Bed 1", "bed 2"]).status() == 400
+  })
+}
+
+test "a log can name an old, untidied bed, unless another clashes with it" {
+  inserts: [Sql] = [
+    "insert into cliff (name, added_by) values ('Lyme', 1)",
+    "insert into bed (cliff_id, name, added_by) values (1, 'Grey Ledge', 1), (1, 'Grey Ledge ', 1), (1, ' Table  Ledge', 1)",
+  ]
+
+  test_db.run(main.main, database.Migrations.steps, inserts: inserts, () => {
+    before = saved()
+    expect is_refused(post_log(admin(), 1, ["N", "Grey Ledge"]), "ambiguous_name")
+    expect saved() == before
+    expect post_log(admin(), 1, ["N", "table ledge"]).json_at("bed_ids") == "[4,3]"
+  })
+}
+
+test "only what's new counts toward the quotas, which come before a contradiction" {
+  set_time_limit(2m)
+
+  // That's 9,999 beds and 29,998 observations. The steps stop short of `refuse_contradictions`,
+  // which only takes serializable writes.
+  inserts: [Sql] = [
+    "insert into cliff (name, added_by) values ('Lyme', 1)",
+    "insert into bed (cliff_id, name, added_by) select 1, n::text, 1 from generate_series(1, 9999) n",
+    """
+      insert into observation (cliff_id, lower_bed_id, upper_bed_id, note, added_by)
+      select 1, 1 + n % 4, 5 + n / 4, '', 1 from generate_series(0, 29997) n
+      """,
+  ]
+
+  test_db.run(main.main, database.Migrations.steps[..10], inserts: inserts, () => {
+    ann = join("Ann")
+    expect is_refused(post_log(ann, 1, ["M", "N"]), "over_quota")
+    expect is_refused(post_log(ann, 1, ["5", "1", "M", "N"]), "over_quota")
+    expect is_refused(post_log(ann, 1, ["5", "1", "M", "6"]), "over_quota")
+    expect is_refused(post_log(ann, 1, ["5", "1", "M"]), "contradiction")
+    expect test_db.rows("select count(*) from bed") == [[some("9999")]]
+
+    first = post_log(ann, 1, ["1", "N"])
+    expect first.status() == 201 and first.int_at("new_bed_ids.size") == 1
+    expect post_log(ann, 1, ["1", "N", "2"]).status() == 201
+    expect test_db.rows("select count(*) from observation") == [[some("30000")]]
+
+    again = post_log(ann, 1, ["1", "N"])
+    expect again.status() == 201
+    for ids in ["bed_ids", "observation_ids"] { expect again.json_at(ids) == first.json_at(ids) }
+    expect is_refused(post_log(admin(), 1, ["1", "N"]), "over_quota")
+  })
+}
+
+test "a log is one write, and a retry gets its first reply" {
+  club.with_settings(["WRITES_PER_DAY=4"], () => {
+    ann = join("Ann").with_header("idempotency-key", "log")
+    _ = add_cliff(admin(), "Lyme")
+    first = post_log(ann, 1, ["A", "B", "C", "D", "E", "F"])
+    expect first.status() == 201
+    for _ in 0..3 {
+      expect post_log(ann, 1, ["A", "B", "C", "D", "E", "F"]).body == first.body
+    }
+
+    expect post_log(ann, 1, ["A", "B", "C", "D", "E", "F"]).status() == 429
+  })
+}
+
+test "of two opposite logs that are sent at once, one is saved whole and the other not at all" {
+  with_lyme((ann, bob) => {
+    replies = simulate(only: [], () => tasks.map_index(2, i => {
+      if i == 0 { post_log(ann, 1, ["M", "N", "O"]) } else { post_log(bob, 1, ["O", "N", "M"]) }
+    }))
+
+    winner = replies.find_where(reply => reply.status() == 201) else panic("neither got in")
+    expect is_refused(replies[1 - winner], "contradiction")
+    expect replies[1 - winner].int_at("position") == 1
+    expect test_db.rows("select added_by from bed") == List.filled(3, [some("{winner + 2}")])
+    expect test_db.rows("select added_by from observation")
+      == List.filled(2, [some("{winner + 2}")])
+  })
+}
