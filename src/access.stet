@@ -136,6 +136,12 @@ pub fn writable_cliffs(member: Member) -> sql.Writable<Cliffs, sql.Everyone> {
   writable<Cliffs>(member)
 }
 
+// Waits for any other transaction that has locked the cliff. It doesn't hold up those that only add
+// a bed there.
+pub fn lock_cliff(edit tx: Tx, id: Int) {
+  tx.execute("select id from {Cliffs.rows()} where id = {id} for no key update")
+}
+
 pub type Beds {}
 
 Beds is tables.Shared {

@@ -133,6 +133,7 @@ pub Migrations is db.Schema {
       "index_account_name_key",
       "create index concurrently if not exists account_by_name_key on account (name_key(name))",
     ),
+    db.step("spare_checked_logs", spare_checked_logs).ignorable(),
   ]
 }
 
@@ -210,4 +211,15 @@ const refuse_contradictions: Sql = """
   create constraint trigger no_contradiction
     after insert or update of bed_id, oldest_ma, youngest_ma on known_age initially deferred
     for each row execute function check_no_contradiction('bed_id')
+  """
+
+// The pairs that `survey.mark_log_checked` named aren't searched from either. At full size, a long
+// log's searches would take many seconds.
+const spare_checked_logs: Sql = """
+  drop trigger no_contradiction on observation;
+  create constraint trigger no_contradiction
+    after insert or update of lower_bed_id, upper_bed_id on observation initially deferred
+    for each row when ((nullif(current_setting('survey.checked_log', true), '')::jsonb
+      ? (new.lower_bed_id || '<' || new.upper_bed_id)) is not true)
+    execute function check_no_contradiction('lower_bed_id')
   """

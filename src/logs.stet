@@ -30,6 +30,9 @@ data Logged is Json {
 // New beds are saved before the check, so that a conflict can name them. A refusal rolls them back.
 fn add_log(member: Member, edit tx: Tx, id: Int, new: NewLog) -> Created<Logged> {
   cliffs.check_cliff_exists(edit tx, id)
+
+  // Logs at one cliff take turns. Two that add the same names in different orders would deadlock.
+  access.lock_cliff(edit tx, id)
   (beds, new_beds) = find_or_add_beds(member, edit tx, id, new.beds)
   pairs = pairs_of(member, edit tx, beds)
   quotas.check_room(

@@ -55,6 +55,7 @@ claim never uses access.writable_matches except [matches.propose, matches.remove
 claim never uses access.matches_to_decide except [matches.decide]
 
 claim never uses survey.mark_checked except [survey.refuse_contradiction]
+claim never uses survey.mark_log_checked except [survey.refuse_contradictory_log]
 
 fn add_routes(edit router: http.Router<access.Bearer>) {
   accounts.add_routes(edit router)

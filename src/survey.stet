@@ -73,6 +73,8 @@ pub fn refuse_contradictory_log(edit tx: Tx, pairs: [Link], new_beds: [Int]) {
     shown = evidence.show_conflict(edit tx, refusal.conflict).without_ids_of(new_beds)
     fail contradiction_at(refusal.at + 1, shown)
   }
+
+  mark_log_checked(edit tx, pairs)
 }
 
 // Tells the database's check at the commit which row it needn't search from again.
@@ -89,6 +91,11 @@ fn mark_checked(edit tx: Tx, fact: Fact) {
   }
 
   tx.execute("select set_config('survey.checked', {columns.finish()}, true)")
+}
+
+fn mark_log_checked(edit tx: Tx, pairs: [Link]) {
+  marks = pairs.map(pair => "{pair.lower}<{pair.upper}")
+  tx.execute("select set_config('survey.checked_log', {json.encode(marks)}, true)")
 }
 
 fn contradiction(conflict: ShownConflict) -> error.Error {

@@ -5,6 +5,7 @@ import server/db { Schema }
 import server/test_db
 import ./database
 import ./strata/model { Entry, Model, fact_of }
+import ./strata/samples { beneath }
 
 with fake_net.Network = test_db.network(),
   Net = fake_net.FakeNet {},
@@ -34,9 +35,10 @@ fn insert(edit tx: Tx, fact: Fact) {
 }
 
 // Returns false if the check for contradictions stopped the commit.
-fn commits(saved: Entry, marked: Entry? = none) -> Bool {
+fn commits(saved: Entry, marked: Entry? = none, marked_log: [Link] = []) -> Bool {
   db.transaction(tx => {
     if marked is some(entry) { mark_checked(edit tx, fact_of(entry)) }
+    if not marked_log.is_empty() { mark_log_checked(edit tx, marked_log) }
     insert(edit tx, fact_of(saved))
   }) catch e {
     expect e.status == 500 and e.code == "P0001"  // The schema has no other `raise`.
@@ -85,5 +87,20 @@ test "a commit is spared the search only for the very fact that was checked" {
 
     // No route can mark a contradiction. That this gets in shows that the search was skipped.
     expect commits(contradiction, marked: contradiction)
+  })
+}
+
+test "a commit is spared the search only for the very pairs of a log that was checked" {
+  test_db.connect(connection => with db.Pool = db.new_pool(), db.Db = connection {
+    db.transaction(tx => add_beds(edit tx))
+    for entry in [Entry.under(0, 1), :under(1, 2)] { expect commits(entry) }
+
+    others = [beneath(0, 2), beneath(2, 3), beneath(3, 0), beneath(12, 0), beneath(2, 10)]
+    expect not commits(:under(2, 0), marked_log: others)
+    expect not commits(:matched(2, 0), marked_log: [beneath(2, 0)])
+
+    db.transaction(tx => mark_log_checked(edit tx, [beneath(2, 0)]))
+    expect not commits(:under(2, 0))
+    expect commits(:under(2, 0), marked_log: [beneath(4, 2), beneath(2, 0)])
   })
 }

@@ -51,7 +51,7 @@ def call(method, path, body=None):
     request = urllib.request.Request(
         os.environ["URL"] + path,
         method=method,
-        data=None if body is None else json.dumps(body).encode(),
+        data=None if body is None else json.dumps(body, ensure_ascii=False).encode(),
         headers={"authorization": f"Bearer {TOKEN}", "content-type": "application/json"},
     )
     began = time.monotonic()
@@ -223,6 +223,47 @@ def check_writes_by_hand():
     assert "serializable" in commit(observe % (1, 4000), level="read committed")
 
 
+def expect_in_time(status, method, path, body=None):
+    began = time.monotonic()
+    reply = expect(status, method, path, body)
+    assert time.monotonic() - began < 10, (method, path)
+    return reply
+
+
+def check_logs():
+    """Logs beds from the middle of the longest chain, so that each pair's check crosses all of it."""
+    def log(beds):
+        return {"beds": [str(bed).ljust(80, "𝄞") for bed in beds]}
+
+    assert run_sql("delete from observation where id > 30000 - 199") is None
+    refusal = expect_in_time(409, "POST", "/cliffs/1/log", log([*range(4801, 5000), 1]))
+    assert (refusal["position"], len(refusal["conflict"]["chain"])) == (199, 4999)
+
+    first = expect_in_time(201, "POST", "/cliffs/1/log", log(range(4801, 5001)))
+    assert first["bed_ids"] == list(range(4801, 5001)) and len(first["observation_ids"]) == 199
+    assert expect_in_time(201, "POST", "/cliffs/1/log", log(range(4801, 5001))) == first
+    assert expect(409, "POST", "/cliffs/1/log", log([1, 3]))["code"] == "over_quota"
+
+
+def check_logs_at_once():
+    """Sends the same 200 new beds in eight orders, of which only one can get in."""
+    def send(turn):
+        names = [f"New {(n + 25 * turn) % 200}" for n in range(200)]
+        return call("POST", "/cliffs/3/log", {"beds": names})
+
+    problem = run_sql("""
+        delete from find;
+        delete from bed_match where other_bed_id > 9800;
+        delete from known_age where bed_id > 9800;
+        delete from observation where upper_bed_id > 9800;
+        delete from bed where id > 9800""")
+    assert problem is None, problem
+    with ThreadPoolExecutor(8) as pool:
+        replies = list(pool.map(send, range(8)))
+    assert sorted(status for status, _ in replies) == [201] + [409] * 7
+    assert all(reply["code"] == "contradiction" for status, reply in replies if status == 409)
+
+
 server = subprocess.Popen([os.environ["PROGRAM"]], env={**os.environ, "ADMIN_TOKEN": TOKEN})
 try:
     wait_until_up()
@@ -234,8 +275,10 @@ try:
     check_quotas()
     check_names()
     check_roles()
+    check_logs()
     check_database_rules()
     check_writes_by_hand()
+    check_logs_at_once()
 finally:
     server.terminate()
     server.wait()
