@@ -30,6 +30,10 @@ pub spec fn climbs(chain: [Link]) -> Bool {
 
 pub type Way = up | down
 
+pub fn Way.opposite(self) -> Way {
+  if self == :up { :down } else { :up }
+}
+
 // The ends of a step, as someone who is going this way meets them.
 pub fn Way.near(self, step: Link) -> Int {
   if self == :up { step.lower } else { step.upper }

@@ -49,6 +49,11 @@ fn add_step(edit exits: Map<(Way, Int), List<Link>>, new: Link) {
   exits.get_or_insert((:down, new.upper), []).push(new)
 }
 
+// Returns the steps that lead this way from a bed, in the order of their links.
+pub fn Graph.steps_from(self, way: Way, bed: Int) -> [Link] {
+  if @exits.get((way, bed)) is some(steps) { steps } else { [] }
+}
+
 // How a search first came to a bed. Only its start has no step.
 data Arrival { step: Link?, distance: Size }
 
