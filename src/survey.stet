@@ -9,6 +9,7 @@ import ./evidence { ShownConflict }
 import ./strata/ages { KnownAge, Ma, Survey }
 import ./strata/chains { Kind, Link }
 import ./strata/conflicts { Fact }
+import ./strata/runs
 import ./strata/search { Graph }
 
 data LinkRow is Row { id: Int, lower: Int, upper: Int }
@@ -69,7 +70,7 @@ pub fn refuse_contradiction(edit tx: Tx, new: Fact) {
 // The same for the pairs of a log, each after those before it. `new_beds` are the ones that the log
 // has added.
 pub fn refuse_contradictory_log(edit tx: Tx, pairs: [Link], new_beds: [Int]) {
-  if conflicts.first_refusal(load(edit tx), pairs) is some(refusal) {
+  if runs.first_refusal(load(edit tx), pairs) is some(refusal) {
     shown = evidence.show_conflict(edit tx, refusal.conflict).without_ids_of(new_beds)
     fail contradiction_at(refusal.at + 1, shown)
   }

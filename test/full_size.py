@@ -231,7 +231,7 @@ def expect_in_time(status, method, path, body=None):
 
 
 def check_logs():
-    """Logs beds from the middle of the longest chain, so that each pair's check crosses all of it."""
+    """Logs beds from the middle of the longest chain, where any search crosses all of it."""
     def log(beds):
         return {"beds": [str(bed).ljust(80, "𝄞") for bed in beds]}
 

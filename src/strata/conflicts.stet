@@ -59,7 +59,7 @@ pub fn conflict_with(survey: Survey, new: Fact) -> Conflict? {
 
   // A contradiction that wasn't there before has to pass through the new fact's bed.
   after = plus(survey, new)
-  conflict = conflict_through(after, new.bed())
+  conflict = loop_through(after, new.bed()) else reversal_through(after, new.bed())
   if conflict is some(found) {
     proof is_inconsistent(after, found)
   } else {
@@ -67,25 +67,6 @@ pub fn conflict_with(survey: Survey, new: Fact) -> Conflict? {
   }
 
   conflict
-}
-
-// `at` is the place in a list, from 0, of the link that brings the conflict.
-pub data Refusal { at: Size, conflict: Conflict }
-
-// Returns the first of `links` that can't be recorded after those before it, if there's one. It
-// adds them to one graph, where calling `conflict_with` for each would build a new one every time.
-pub fn first_refusal(survey: Survey, links: [Link]) -> Refusal? {
-  var after = copy survey
-  for at, link in links {
-    after.graph.add(link)
-    if conflict_through(after, link.lower) is some(conflict) { return Refusal { at, conflict } }
-  }
-
-  none
-}
-
-fn conflict_through(survey: Survey, bed: Int) -> Conflict? {
-  loop_through(survey, bed) else reversal_through(survey, bed)
 }
 
 // Either of a link's beds would do.

@@ -41,16 +41,3 @@ test "a bed may have the same figure as the one beneath it" {
   survey = survey_of([beneath(1, 2)], [dated(1, 190, 190)])
   expect conflict_with(survey, :age(dated(2, 190, 190))) is none
 }
-
-test "of several links, the first that can't follow those before it is refused" {
-  survey = survey_of([beneath(3, 1)], [dated(11, 190, none), dated(13, none, 200)])
-  expect first_refusal(survey, [beneath(1, 2), beneath(2, 3), beneath(3, 3)]) == Refusal {
-    at: 1,
-    conflict: :beneath_itself(2, [beneath(2, 3), beneath(3, 1), beneath(1, 2)]),
-  }
-
-  expect first_refusal(survey, [beneath(3, 1), beneath(11, 12), beneath(12, 13)])
-    is some(Refusal { at: 2, conflict: :ages_reversed(_, _, _) })
-  expect first_refusal(survey, [beneath(13, 12), beneath(12, 11), beneath(3, 1)]) is none
-  expect first_refusal(survey, []) is none
-}

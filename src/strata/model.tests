@@ -4,6 +4,7 @@ import ./ages { Survey }
 import ./conflicts { Fact }
 import ./samples { beneath, dated, same, survey_of }
 import ./order
+import ./runs
 
 pub type Bed = Int where 0 <= it < 6
 pub type Figure = Int where 1 <= it <= 5
@@ -191,7 +192,7 @@ test "a log is refused at the pair where the model refuses it" (entries: Entries
 
   (before, survey) = recorded(entries)
   var model = copy before
-  refusal = conflicts.first_refusal(survey, links)
+  refusal = runs.first_refusal(survey, links)
   expect refusal.map(found => found.at + 1) == model.add_log(beds)
   if refusal is some(found) {
     earlier = survey_of(survey.graph.links + links[..found.at], survey.ages)

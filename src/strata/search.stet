@@ -31,14 +31,6 @@ pub fn Graph.new(take links: List<Link>) -> Graph {
   Graph { links, exits }
 }
 
-pub fn Graph.add(edit self, link: Link) {
-  claim @links == old @links + [link]
-
-  add_step(edit @exits, link)
-  if link.kind == :same_bed { add_step(edit @exits, link.turned()) }
-  @links.push(link)
-}
-
 fn add_step(edit exits: Map<(Way, Int), List<Link>>, new: Link) {
   claim every way: Way, bed: Int, step: Link {
     is_exit(exits, way, bed, step)
@@ -52,6 +44,17 @@ fn add_step(edit exits: Map<(Way, Int), List<Link>>, new: Link) {
 // Returns the steps that lead this way from a bed, in the order of their links.
 pub fn Graph.steps_from(self, way: Way, bed: Int) -> [Link] {
   if @exits.get((way, bed)) is some(steps) { steps } else { [] }
+}
+
+// Adds to `seen` each bed that a chain leads to from `start`. It doesn't go through the beds that
+// earlier calls added, so any number of calls cost no more than one search.
+pub fn Graph.gather(self, way: Way, start: Int, edit seen: Set<Int>) {
+  var waiting: List<Int> = [start]
+  while waiting.pop() is some(bed) {
+    if seen.has(bed) { continue }
+    seen.add(bed)
+    waiting.append(@steps_from(way, bed).map(step => way.far(step)))
+  }
 }
 
 // How a search first came to a bed. Only its start has no step.
