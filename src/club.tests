@@ -96,13 +96,10 @@ pub fn record_find(member: TestClient, beds: [Int]) -> Int {
 
 // Writes the chain at `path` briefly, as in "A<B B=C" for an observation and then a match.
 pub fn chain_at(reply: Reply, path: Str) -> Text {
-  var steps = List<Text>()
-  for at in 0..reply.int_at("{path}.size") {
-    sign = if reply.text_at("{path}.{at}.kind") == "match" { "=" } else { "<" }
-    steps.push(
-      "{reply.text_at("{path}.{at}.lower.name")}{sign}{reply.text_at("{path}.{at}.upper.name")}"
-    )
-  }
+  List.filled_by(reply.int_at("{path}.size"), at => step_at(reply, "{path}.{at}")).join(" ")
+}
 
-  steps.join(" ")
+pub fn step_at(reply: Reply, path: Str) -> Text {
+  sign = if reply.text_at("{path}.kind") == "match" { "=" } else { "<" }
+  "{reply.text_at("{path}.lower.name")}{sign}{reply.text_at("{path}.upper.name")}"
 }

@@ -11,7 +11,7 @@ import ./strata/conflicts { Conflict }
 pub data NamedBed is Row { id: Int?, name: Text, cliff_id: Int, cliff: Text }
 pub NamedBed is Json { writes_null = true }
 
-fn name_beds(edit tx: Tx, ids: [Int]) -> Map<Int, NamedBed> {
+pub fn name_beds(edit tx: Tx, ids: [Int]) -> Map<Int, NamedBed> {
   beds = tx.all<NamedBed>("""
     select bed.id, bed.name, bed.cliff_id, cliff.name as cliff
     from {access.beds()} join {access.cliffs()} on cliff.id = bed.cliff_id
@@ -78,24 +78,28 @@ pub data ShownAge {
 
 pub ShownAge is Json { writes_null = true }
 
-data Citation is Row { source: Text, name: Text }
+data Citation is Row { id: Int, source: Text, name: Text }
 
-fn show_age(edit tx: Tx, age: KnownAge) -> ShownAge {
-  citation = tx.one<Citation>("""
-    select known_age.source, account.name from {access.known_ages()}
+pub fn show_ages(edit tx: Tx, ages: [KnownAge]) -> List<ShownAge> {
+  rows = tx.all<Citation>("""
+    select known_age.id, known_age.source, account.name from {access.known_ages()}
     join {access.accounts()} account on account.id = known_age.added_by
-    where known_age.id = {age.id}
+    where known_age.id = any({ages.filter_map(age => age.id)})
     """)
 
-  ShownAge {
+  citations = Map.of(rows, row => (row.id, row))
+  beds = name_beds(edit tx, ages.map(age => age.bed))
+  ages.map(age => ShownAge {
     id: age.id,
-    bed: show_bed(edit tx, age.bed),
+    bed: beds[age.bed],
     oldest_ma: age.oldest,
     youngest_ma: age.youngest,
-    source: citation?.source,
-    recorded_by: citation?.name,
-  }
+    source: age.id.map(id => citations[id].source),
+    recorded_by: age.id.map(id => citations[id].name),
+  })
 }
+
+fn show_age(edit tx: Tx, age: KnownAge) -> ShownAge { show_ages(edit tx, [age])[0] }
 
 // The chain joins `bed` and the bed of `known_age`, whose figure `ma` is.
 pub data ShownLimit is Json { ma: Ma, bed: NamedBed, known_age: ShownAge, chain: List<Step> }

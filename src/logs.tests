@@ -126,6 +126,8 @@ test "a log can name an old, untidied bed, unless another clashes with it" {
     before = saved()
     expect is_refused(post_log(admin(), 1, ["N", "Grey Ledge"]), "ambiguous_name")
     expect saved() == before
+    section = admin().get("/cliffs/1/section")
+    expect [0, 1].map(at => section.text_at("beds.{at}.name")) == ["Grey Ledge", "Grey Ledge "]
     expect post_log(admin(), 1, ["N", "table ledge"]).json_at("bed_ids") == "[4,3]"
   })
 }

@@ -17,6 +17,7 @@ import ./finds
 import ./known_ages
 import ./logs
 import ./matches
+import ./sections
 import ./survey
 import ./observations
 import ./cliffs
@@ -71,6 +72,7 @@ fn add_routes(edit router: http.Router<access.Bearer>) {
     known_ages.add_routes(edit group)
     brackets.add_routes(edit group)
     comparisons.add_routes(edit group)
+    sections.add_routes(edit group)
   })
 
   router.health("/healthz", () => true)

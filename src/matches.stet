@@ -9,7 +9,7 @@ import server/row_ids { Id }
 import server/verbs { Verbs }
 import ./access { Geologist, Matches, Member }
 import ./cliffs
-import ./evidence { ShownConflict }
+import ./evidence { NamedBed, ShownConflict }
 import ./fields { Note, Paging }
 import ./quotas
 import ./strata/chains { Link }
@@ -26,8 +26,8 @@ pub fn add_routes(edit router: http.Router<access.Bearer>) {
   router.change("DELETE /matches/:id", remove_match)
 }
 
-type Status = proposed | accepted | rejected
-Status is Json
+pub type Status = proposed | accepted | rejected
+pub Status is Json
 Status is Row
 
 data Match is Row {
@@ -57,6 +57,32 @@ fn list_matches(_: Member, filter: Filter, paging: Paging) -> Page<Match> {
 }
 
 fn show_match(_: Member, id: Int) -> Match { error.found(db.find<Match>(access.matches(), id)) }
+
+// A match as one of its beds sees it.
+pub data MatchOfBed is Json { id: Int, status: Status, other_bed: NamedBed }
+
+data MatchEnd is Row { id: Int, status: Status, bed_id: Int, other_bed_id: Int }
+
+// Returns the proposed and accepted matches of each bed at a cliff that has any, in order of id.
+pub fn at_cliff(edit tx: Tx, cliff_id: Int) -> Map<Int, List<MatchOfBed>> {
+  ends = tx.all<MatchEnd>("""
+    select * from (
+      select id, status, bed_id, other_bed_id from {access.matches()}
+      union all select id, status, other_bed_id, bed_id from {access.matches()}) ends
+    where status <> 'rejected'
+      and bed_id in (select bed.id from {access.beds()} where cliff_id = {cliff_id})
+    order by id
+    """)
+
+  others = evidence.name_beds(edit tx, ends.map(end => end.other_bed_id))
+  var by_bed = Map<Int, List<MatchOfBed>>()
+  for MatchEnd { id, status, bed_id, other_bed_id } in ends {
+    by_bed.get_or_insert(bed_id, [])
+      .push(MatchOfBed { id, status, other_bed: others[other_bed_id] })
+  }
+
+  by_bed
+}
 
 data Preview { conflict: ShownConflict? }
 Preview is Json { writes_null = true }
