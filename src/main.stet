@@ -72,8 +72,11 @@ fn add_routes(edit router: http.Router<access.Bearer>) {
     known_ages.add_routes(edit group)
     brackets.add_routes(edit group)
     comparisons.add_routes(edit group)
-    sections.add_routes(edit group)
   })
+
+  // A section isn't paged. At its largest it's about 270 MB of JSON, with a long source for every
+  // bed.
+  router.with(http.Options { cpu: 10s, memory: 1 << 30 }, group => sections.add_routes(edit group))
 
   router.health("/healthz", () => true)
 }

@@ -63,14 +63,14 @@ pub data MatchOfBed is Json { id: Int, status: Status, other_bed: NamedBed }
 
 data MatchEnd is Row { id: Int, status: Status, bed_id: Int, other_bed_id: Int }
 
-// Returns the proposed and accepted matches of each bed at a cliff that has any, in order of id.
-pub fn at_cliff(edit tx: Tx, cliff_id: Int) -> Map<Int, List<MatchOfBed>> {
+// Returns the proposed and accepted matches of each of these beds that has any, in order of id.
+pub fn of_beds(edit tx: Tx, beds: [Int]) -> Map<Int, List<MatchOfBed>> {
   ends = tx.all<MatchEnd>("""
-    select * from (
-      select id, status, bed_id, other_bed_id from {access.matches()}
-      union all select id, status, other_bed_id, bed_id from {access.matches()}) ends
-    where status <> 'rejected'
-      and bed_id in (select bed.id from {access.beds()} where cliff_id = {cliff_id})
+    select id, status, bed_id, other_bed_id from {access.matches()}
+    where status <> 'rejected' and bed_id = any({beds})
+    union all
+    select id, status, other_bed_id, bed_id from {access.matches()}
+    where status <> 'rejected' and other_bed_id = any({beds})
     order by id
     """)
 

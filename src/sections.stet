@@ -55,7 +55,7 @@ fn show_section(_: Member, edit tx: Tx, request: http.Request, id: Int) -> Shown
   names = evidence.name_beds(edit tx, shown)
   var oldest = show_leads(edit tx, found.oldest, shown)
   var youngest = show_leads(edit tx, found.youngest, shown)
-  var matches_by_bed = matches.at_cliff(edit tx, id)
+  var matches_by_bed = matches.of_beds(edit tx, here)
 
   var beds = List<BedHere>()
   for at, placed in found.beds {

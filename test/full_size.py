@@ -46,6 +46,28 @@ alter table known_age enable trigger no_contradiction;
 analyze cliff, bed, observation, bed_match, known_age, find, candidate;
 """
 
+# The largest section: one cliff with all but two of the beds, from the highest id up, and every
+# match. Each bed has its own age, whose source is as long in JSON as one can be, and is shown twice.
+LARGEST_SECTION = """
+alter table observation disable trigger no_contradiction;
+alter table known_age disable trigger no_contradiction;
+delete from find;
+truncate observation, bed_match, known_age;
+delete from bed;
+insert into bed (id, cliff_id, name, added_by)
+  select n, case when n <= 9998 then 1 else 2 end, rpad(n::text, 80, '𝄞'), 1
+  from generate_series(1, 10000) n;
+insert into observation (cliff_id, lower_bed_id, upper_bed_id, note, added_by)
+  select 1, n + gap, n, '', 2 from generate_series(1, 4) gap, generate_series(1, 9998) n
+  where n + gap <= 9998 order by gap, n limit 30000;
+insert into bed_match (bed_id, other_bed_id, note, added_by)
+  select 1 + n / 2, 9999 + n % 2, '', 2 from generate_series(0, 9999) n;
+insert into known_age (bed_id, oldest_ma, youngest_ma, source, added_by)
+  select n, n / 10.0, n / 10.0, repeat(chr(1), 2000), 2 from generate_series(1, 10000) n;
+alter table observation enable trigger no_contradiction;
+alter table known_age enable trigger no_contradiction;
+"""
+
 
 def call(method, path, body=None):
     request = urllib.request.Request(
@@ -264,11 +286,42 @@ def check_logs_at_once():
     assert all(reply["code"] == "contradiction" for status, reply in replies if status == 409)
 
 
+def check_sections():
+    """Half of the longest chain is at each cliff, so each section needs most of the other's beds."""
+    for cliff, side, end, far in [(1, "youngest", 1, "upper"), (2, "oldest", 10000, "lower")]:
+        section = expect_in_time(200, "GET", f"/cliffs/{cliff}/section")
+        assert [bed["id"] for bed in section["beds"]] == [5000 * (cliff - 1) + n for n in range(1, 5001)]
+        assert [bed["younger_than_previous"] for bed in section["beds"]] == [None] + [True] * 4999
+
+        limits = {bed["id"]: bed[side] for bed in section["beds"] + section["elsewhere"]}
+        limit, steps = limits[end], []
+        while limit["step"]:
+            steps.append(limit["step"])
+            limit = limits[limit["step"][far]["id"]]
+        age = expect(200, "GET", f"/beds/{end}/age")[side]
+        assert limit["known_age"] == age["known_age"] and limits[end]["ma"] == age["ma"]
+        assert (steps if side == "youngest" else steps[::-1]) == age["chain"]
+
+
+def check_largest_section():
+    assert (problem := run_sql(LARGEST_SECTION)) is None, problem
+    beds = expect_in_time(200, "GET", "/cliffs/1/section")["beds"]
+    assert [bed["id"] for bed in beds] == list(range(9998, 0, -1))
+    assert sum(len(bed["matches"]) for bed in beds) == 10000
+    for side in ["oldest", "youngest"]:
+        assert all(bed[side]["known_age"]["source"] == "\x01" * 2000 for bed in beds)
+
+    # These sources are shorter in JSON, but take the most memory.
+    assert run_sql("update known_age set source = repeat('𝄞', 2000)") is None
+    assert len(expect_in_time(200, "GET", "/cliffs/1/section")["beds"]) == 9998
+
+
 server = subprocess.Popen([os.environ["PROGRAM"]], env={**os.environ, "ADMIN_TOKEN": TOKEN})
 try:
     wait_until_up()
     assert (problem := run_sql(RECORDS)) is None, problem
     check_answers()
+    check_sections()
     check_refusals()
     check_writers_at_once()
     check_held_up_search()
@@ -279,6 +332,7 @@ try:
     check_database_rules()
     check_writes_by_hand()
     check_logs_at_once()
+    check_largest_section()
 finally:
     server.terminate()
     server.wait()
