@@ -1,4 +1,5 @@
 // Runs the whole server beside the model, and checks its answers and their evidence at each step.
+import json
 import keys
 import random { Rng }
 import server/scenarios { Reply, TestClient }
@@ -12,10 +13,14 @@ with keys.Keys, keys.KeyChecks = club.test_keys()
 // Counts through the records that an action can apply to, and starts again after the last.
 type Pick = Int where 0 <= it < 12
 
+// A log has two or three of a cliff's beds, from a first one and this far apart, going round.
+type Stride = Int where 1 <= it <= 2
+
 // `add` also tries to accept a match, and `propose` leaves it as it is. In `hand_over`, a geologist
 // swaps roles with the collector, which changes no answer.
 type Action =
   | add(Entry)
+  | log(Bed, Stride, is_long: Bool)
   | propose(Bed, Bed)
   | accept(Pick)
   | reject(Pick)
@@ -94,6 +99,32 @@ fn Run.observe(edit self, lower: Bed, upper: Bed) {
   } else if @is_let_in(reply, Record { entry }) {
     @ledger.records.push(Record { entry, id: reply.int_at("id"), by })
   }
+}
+
+fn Run.log(edit self, beds: [Bed]) {
+  (by, member) = @member()
+  reply = club.post_log(member, beds[0] / 3 + 1, beds.map(bed => bed_names[bed][..]))
+  var expected = @ledger.model(), after = copy @ledger
+  refused_at = expected.add_log(beds)
+  expect reply.status() == if refused_at is none { 201 } else { 409 }
+  for at in 1..beds.size {
+    entry = Entry.under(beds[at - 1], beds[at])
+    if refused_at == at {
+      expect reply.text_at("code") == "contradiction" and reply.int_at("position") == at
+      return after.expect_conflict(reply, Record { entry })
+    }
+
+    id = if refused_at is none { some(reply.int_at("observation_ids.{at - 1}")) } else { none }
+    if @ledger.records.first_where(record => record.entry == entry and record.by == by)
+        is some(own) {
+      expect id is none or id == own.id
+    } else {
+      after.records.push(Record { entry, id, by: id.map(_ => by) })
+    }
+  }
+
+  expect reply.json_at("bed_ids") == json.encode(beds.map(bed => bed + 1))
+  @ledger = after
 }
 
 fn Run.enter_age(edit self, entry: Entry) {
@@ -177,6 +208,12 @@ fn Run.act(edit self, action: Action) {
       @accept(at)
     }
     :add(age) => @enter_age(age)
+    :log(first, stride, is_long) => @log(
+      List.filled_by(
+        if is_long { 3 } else { 2 },
+        at => Bed(first / 3 * 3 + (first + at * stride) % 3),
+      )
+    )
     :propose(a, b) => _ = @propose(a, b)
     :accept(pick) => if not @matches.is_empty() { @accept(pick % @matches.size) }
     :reject(pick) => if not @matches.is_empty() { @reject(pick % @matches.size) }
@@ -215,6 +252,23 @@ fn Run.check_matches(self) {
   }
 }
 
+fn Run.check_section(self, cliff: Int) {
+  reply = @get("/cliffs/{cliff + 1}/section")
+  for at, bed in @ledger.expect_section(reply, cliff) {
+    shown = List.filled_by(reply.int_at("beds.{at}.matches.size"), place => {
+      path = "beds.{at}.matches.{place}"
+      other = ledger.bed_at(reply, "{path}.other_bed")
+      (some(reply.int_at("{path}.id")), reply.text_at("{path}.status"), other)
+    })
+
+    expect shown == @matches.filter_map(known => {
+      :matched(a, b) = known.record.entry else panic("it's a match")
+      if known.status == "rejected" or (a != bed and b != bed) { return none }
+      (known.record.id, "{known.status}", Int(if a == bed { b } else { a }))
+    })
+  }
+}
+
 fn expect_agreement(actions: [Action], one: Candidates, two: Candidates) {
   with_server(() => {
     var run = Run(one, two)
@@ -223,9 +277,11 @@ fn expect_agreement(actions: [Action], one: Candidates, two: Candidates) {
       run.check_finds()
       run.check_bed(run.finds[0][0], run.finds[1])
       run.check_matches()
+      run.check_section(run.turn % 2)
     }
 
     for bed in 0..6 { run.check_bed(bed, [0, 1, 2, 3, 4, 5]) }
+    for cliff in 0..2 { run.check_section(cliff) }
   })
 }
 
@@ -239,13 +295,14 @@ test "the server agrees with the model" (actions: Actions, one: Candidates, two:
 }
 
 fn draw_action(edit rng: Rng) -> Action {
-  match rng.below(11) {
+  match rng.below(12) {
     0 => :propose(rng.below(3), 3 + rng.below(3))
     1 => :accept(rng.below(12))
     2 => :reject(rng.below(12))
     3 => :remove(rng.below(12))
     4 => :replace_find(rng.below(2), List.filled_by(1 + rng.below(3), _ => Bed(rng.below(6))))
     5 => :hand_over
+    6 => :log(rng.below(6), 1 + rng.below(2), rng.below(2) == 0)
     else => :add(model.draw_entry(edit rng))
   }
 }
@@ -262,7 +319,8 @@ test "the server agrees with the model on a long run" (
   expect_agreement(actions, one, two)
 }
 
-// This has each kind of action, conflict and verdict, whatever the two tests above happen to draw.
+// These have each kind of action, conflict and verdict, whatever the two tests above happen to
+// draw.
 test "the server agrees with the model as two crossing matches are decided and reversed" {
   expect_agreement(
     [
@@ -293,6 +351,25 @@ test "the server agrees with the model as two crossing matches are decided and r
       :hand_over,
       :reject(1),  // Ann is now a geologist.
       :hand_over,
+    ],
+    [0, 1],
+    [4, 5],
+  )
+}
+
+test "the server agrees with the model as logs are saved, reused and refused" {
+  expect_agreement(
+    [
+      :log(0, 1, false),
+      :log(0, 1, true),
+      :log(0, 2, true),  // Its second pair would put bed 2 beneath bed 1.
+      :log(0, 1, true),  // The same member logged its first pair before.
+      :add(:between(3, 2, 1)),
+      :add(:no_younger(5, 4)),
+      :log(3, 1, true),  // Its two pairs together would put bed 3 beneath the older bed 5.
+      :log(5, 2, true),
+      :add(:matched(1, 4)),
+      :propose(2, 3),
     ],
     [0, 1],
     [4, 5],

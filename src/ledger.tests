@@ -28,13 +28,16 @@ pub fn Ledger.model(self) -> Model { Model { entries: @records.map(record => rec
 
 data SeenBed is Json { id: Int, name: Text, cliff_id: Int, cliff: Text }
 
-// Returns the model's number for the bed at `path`.
-fn bed_at(reply: Reply, path: Str) -> Int {
-  seen = json.decode_strict<SeenBed>(reply.json_at(path))
-  bed = seen.id - 1
-  expect seen.name == bed_names[bed]
-  expect seen.cliff_id == bed / 3 + 1 and seen.cliff == cliff_names[bed / 3]
+// Returns the model's number for it.
+fn SeenBed.bed(self) -> Int {
+  bed = @id - 1
+  expect @name == bed_names[bed]
+  expect @cliff_id == bed / 3 + 1 and @cliff == cliff_names[bed / 3]
   bed
+}
+
+pub fn bed_at(reply: Reply, path: Str) -> Int {
+  json.decode_strict<SeenBed>(reply.json_at(path)).bed()
 }
 
 fn optional_at<T: Json + Owned>(reply: Reply, path: Str) -> T? {
@@ -45,29 +48,32 @@ fn optional_at<T: Json + Owned>(reply: Reply, path: Str) -> T? {
 fn Ledger.chain_at(self, reply: Reply, path: Str, bottom: Int, top: Int) -> List<Record> {
   var chain = List<Record>(), reached = bottom
   for at in 0..reply.int_at("{path}.size") {
-    step = "{path}.{at}"
-    (lower, upper) = (bed_at(reply, "{step}.lower"), bed_at(reply, "{step}.upper"))
+    (lower, upper, record) = @step_at(reply, "{path}.{at}")
     expect lower == reached
     reached = upper
-
-    kind = reply.text_at("{step}.kind")
-    (id, by) =
-      (optional_at<Int>(reply, "{step}.id"), optional_at<Text>(reply, "{step}.recorded_by"))
-    found = @records.filter(
-      record => record.id == id and record.by == by and match record.entry {
-        :under(a, b) => kind == "observation" and a == lower and b == upper
-        :matched(a, b) =>
-          kind == "match" and ((a == lower and b == upper) or (a == upper and b == lower))
-        else => false
-      }
-    )
-
-    expect found.size == 1
-    chain.extend(found)
+    chain.push(record)
   }
 
   expect reached == top
   chain
+}
+
+// Checks that the step at `path` is a record, and returns its lower and upper beds with that.
+fn Ledger.step_at(self, reply: Reply, path: Str) -> (Int, Int, Record) {
+  (lower, upper) = (bed_at(reply, "{path}.lower"), bed_at(reply, "{path}.upper"))
+  kind = reply.text_at("{path}.kind")
+  (id, by) = (optional_at<Int>(reply, "{path}.id"), optional_at<Text>(reply, "{path}.recorded_by"))
+  found = @records.filter(
+    record => record.id == id and record.by == by and match record.entry {
+      :under(a, b) => kind == "observation" and a == lower and b == upper
+      :matched(a, b) =>
+        kind == "match" and ((a == lower and b == upper) or (a == upper and b == lower))
+      else => false
+    }
+  )
+
+  expect found.size == 1
+  (lower, upper, found[0])
 }
 
 fn climbs(chain: [Record]) -> Bool { chain.any(record => record.entry is :under(_, _)) }
@@ -172,6 +178,71 @@ pub fn Ledger.expect_bed_verdict(self, reply: Reply, bed: Int, other: Int) {
   } else {
     expect climbs(@chain_at(reply, "chain", older, younger))
   }
+}
+
+// ## Sections
+
+// Checks all of the section of cliff 0 or 1 but its matches, and returns its beds in their order.
+pub fn Ledger.expect_section(self, reply: Reply, cliff: Int) -> List<Int> {
+  here = [0, 1, 2].map(at => 3 * cliff + at)
+  listed = @model().in_order(here)
+  var paths = Map<Int, Text>()
+  expect reply.int_at("beds.size") == 3
+  for at, bed in listed {
+    paths[bed] = "beds.{at}"
+    expect reply.int_at("beds.{at}.id") == bed + 1
+    expect reply.text_at("beds.{at}.name") == bed_names[bed]
+    expect optional_at<Bool>(reply, "beds.{at}.younger_than_previous")
+      == if at == 0 { none } else { some(@verdict([bed], [listed[at - 1]]) == "younger") }
+  }
+
+  elsewhere = List.filled_by(reply.int_at("elsewhere.size"), at => {
+    seen = json.decode<SeenBed>(reply.json_at("elsewhere.{at}"))
+    paths[seen.bed()] = "elsewhere.{at}"
+    seen.bed()
+  })
+
+  var named = Set<Int>()
+  for bed, _ in paths {
+    for side in Side.all { named.extend(@follow(reply, paths, side, bed)) }
+  }
+
+  expect elsewhere == named.keys().filter(bed => not here.has(bed)).sorted()
+  listed
+}
+
+// Checks a bed's limit by following its steps to a known age, and returns the beds that they lead
+// to. `paths` says where each bed is in the section.
+fn Ledger.follow(self, reply: Reply, paths: Map<Int, Text>, side: Side, bed: Int) -> List<Int> {
+  expected = @model()
+  figure = side.of(expected.bracket([bed]))
+  var limit = "{paths[bed]}.{side.name}", passed = List<Int>()
+  if figure is none {
+    expect reply.json_at(limit) == "null"
+    return []
+  }
+
+  sources = @ages().filter(age => side.of((age.oldest, age.youngest)) == figure)
+  distances = sources.filter_map(age => {
+    (from, to) = side.ends(bed, age)
+    expected.distance(from, to)
+  })
+
+  for _ in 0..(distances.min() else panic("a limit has a source")) {
+    expect reply.json_at("{limit}.ma") == figure_json(figure)
+    expect reply.json_at("{limit}.known_age") == "null"
+    (lower, upper, _) = @step_at(reply, "{limit}.step")
+    (near, far) = if side == :oldest { (upper, lower) } else { (lower, upper) }
+    expect near == (passed.last() else bed)
+    passed.push(far)
+    limit = "{paths[far]}.{side.name}"
+  }
+
+  expect reply.json_at("{limit}.ma") == figure_json(figure)
+    and reply.json_at("{limit}.step") == "null"
+  own = sources.filter(age => age.bed == (passed.last() else bed))
+  expect own.min_by(age => age.record.id else 0) == @age_at(reply, "{limit}.known_age")
+  passed
 }
 
 // ## Conflicts

@@ -108,6 +108,13 @@ pub fn Model.is_older(self, beds: [Int], others: [Int]) -> Bool {
   }))
 }
 
+// Lists beds as a section does.
+pub fn Model.in_order(self, beds: [Int]) -> List<Int> {
+  could_be_first = beds.filter(bed => not beds.any(other => @is_older([other], [bed])))
+  first = could_be_first.min() else return []
+  [first] + @in_order(beds.filter(bed => bed != first))
+}
+
 // Adds an entry and returns true, unless that would be a contradiction.
 pub fn Model.add(edit self, entry: Entry) -> Bool {
   @entries.push(entry)
