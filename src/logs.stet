@@ -111,6 +111,10 @@ data Recorded is Row { id: Int, lower: Int, upper: Int }
 // Returns a link for each neighbouring pair, which has an id if this member has recorded it
 // already.
 fn pairs_of(member: Member, edit tx: Tx, beds: [Int]) -> List<Link> {
+  claim if succeeds {
+    every pair in result { pair.kind == :beneath }
+  }
+
   (lowers, uppers) = (beds[..beds.size - 1], beds[1..])
   recorded = tx.all<Recorded>("""
     select id, lower_bed_id as lower, upper_bed_id as upper from {access.observations()}

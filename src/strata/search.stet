@@ -43,6 +43,14 @@ fn add_step(edit exits: Map<(Way, Int), List<Link>>, new: Link) {
 
 // Returns the steps that lead this way from a bed, in the order of their links.
 pub fn Graph.steps_from(self, way: Way, bed: Int) -> [Link] {
+  claim every step: Link {
+    result.has(step) == (is_step(@links, step) and way.near(step) == bed)
+  }
+
+  prove every step: Link {
+    is_exit(@exits, way, bed, step) == (is_step(@links, step) and way.near(step) == bed)
+  }
+
   if @exits.get((way, bed)) is some(steps) { steps } else { [] }
 }
 
