@@ -70,6 +70,25 @@ pub fn refuse_contradiction(edit tx: Tx, new: Fact) {
 // The same for the pairs of a log, each after those before it. `new_beds` are the ones that the log
 // has added.
 pub fn refuse_contradictory_log(edit tx: Tx, pairs: [Link], new_beds: [Int]) {
+  proved require every pair in pairs { pair.kind == :beneath }
+  claim if succeeds {
+    last load returned records and runs.first_refusal(records, pairs) is none
+  }
+
+  claim before mark_log_checked(_, marked) {
+    last load returned records and runs.first_refusal(records, marked) is none
+  }
+
+  // A refusal gives the pair that was refused in those records, and shows its conflict.
+  claim before contradiction_at(position, shown) {
+    last load returned records
+      and last evidence.show_conflict(_, found) returned named
+      and runs.first_refusal(records, pairs) is some(refusal)
+      and position == refusal.at + 1
+      and refusal.conflict == found
+      and shown == named.without_ids_of(new_beds)
+  }
+
   if runs.first_refusal(load(edit tx), pairs) is some(refusal) {
     shown = evidence.show_conflict(edit tx, refusal.conflict).without_ids_of(new_beds)
     fail contradiction_at(refusal.at + 1, shown)

@@ -12,17 +12,19 @@ pub type Conflict =
   | ages_reversed(lower: KnownAge, upper: KnownAge, chain: List<Link>)
 
 // Says that the ages would make the upper bed older than the lower one. They may be equal.
-spec fn are_reversed(lower: KnownAge, upper: KnownAge) -> Bool {
+pub spec fn are_reversed(lower: KnownAge, upper: KnownAge) -> Bool {
   lower.oldest is some(oldest) and upper.youngest is some(youngest) and oldest < youngest
 }
 
 // No bed lies beneath itself, and none is dated younger than a bed that's at or above it.
+pub spec fn are_consistent(links: [Link], ages: [KnownAge]) -> Bool {
+  (every bed: Int { not lies_beneath(links, bed, bed) }) and every lower in ages, upper in ages {
+    not (are_reversed(lower, upper) and is_at_or_beneath(links, lower.bed, upper.bed))
+  }
+}
+
 pub spec fn is_consistent(survey: Survey) -> Bool {
-  (every bed: Int { not lies_beneath(survey.graph.links, bed, bed) })
-    and every lower in survey.ages, upper in survey.ages {
-      not (are_reversed(lower, upper)
-        and is_at_or_beneath(survey.graph.links, lower.bed, upper.bed))
-    }
+  are_consistent(survey.graph.links, survey.ages)
 }
 
 // Says that a conflict is made of these records alone, and really is one.
@@ -55,6 +57,7 @@ pub fn plus(survey: Survey, new: Fact) -> Survey {
 // Returns the contradiction that `new` would bring, if there's one.
 pub fn conflict_with(survey: Survey, new: Fact) -> Conflict? {
   claim if result is some(conflict) { shows(plus(survey, new), conflict) }
+  claim if result is not none { not is_consistent(plus(survey, new)) }
   claim if is_consistent(survey) { (result is none) == is_consistent(plus(survey, new)) }
 
   // A contradiction that wasn't there before has to pass through the new fact's bed.

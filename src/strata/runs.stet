@@ -1,12 +1,19 @@
 // Checks a run of observations, such as a log's, as if they were recorded one at a time.
-import ./ages { Ma, Survey }
-import ./chains { Link }
-import ./conflicts { Conflict }
-import ./leads
-import ./search { Graph }
+import ./ages { KnownAge, Ma, Survey }
+import ./chains { Link, Steps, is_at_or_beneath, is_chain, lies_beneath }
+import ./conflicts { Conflict, are_consistent, are_reversed, conflict_with, is_consistent }
+import ./leads { Lead }
+import ./search { Graph, has_no_way_out }
+
+part proofs/runs
 
 // `at` is the place in the run, from 0, of the observation that brings the conflict.
 pub data Refusal { at: Size, conflict: Conflict }
+
+// Says that the records would have no contradiction with these links added.
+pub spec fn fits(survey: Survey, links: [Link]) -> Bool {
+  are_consistent(survey.graph.links + links, survey.ages)
+}
 
 // Returns the first observation that can't be recorded after those before it, if there's one.
 //
@@ -14,23 +21,53 @@ pub data Refusal { at: Size, conflict: Conflict }
 // one can only be refused if the saved records put its upper bed at or beneath one of the lower
 // beds so far, or date it older than one of them. In a log, the first such pair is refused.
 pub fn first_refusal(survey: Survey, run: [Link]) -> Refusal? {
+  proved require every link in run { link.kind == :beneath }
+
+  // A refusal has the conflict that this observation would get by itself, after those before it.
+  claim if result is some(refusal) {
+    refusal.at < run.size
+      and conflict_with(plus_all(survey, run[..refusal.at]), :link(run[refusal.at]))
+        == refusal.conflict
+  }
+
+  // All those before it would get in, as all would if there's no refusal.
+  claim if is_consistent(survey) {
+    every count in 0..=run.size {
+      if not (result is some(refusal) and count > refusal.at) { fits(survey, run[..count]) }
+    }
+  }
+
+  claim if result is some(refusal) { not fits(survey, run[..refusal.at + 1]) }
+
   (oldest, youngest) = (leads.find_all(survey, :oldest), leads.find_all(survey, :youngest))
   var below = Set<Int>(), ceiling: Ma? = none
   for at, link in run {
+    invariant has_no_way_out(survey.graph.links, :down, below, [])
+    invariant covers(survey, run[..at], below, ceiling)
+    invariant if is_consistent(survey) {
+      every count in 0..=at { fits(survey, run[..count]) }
+    }
+
     survey.graph.gather(:down, link.lower, edit below)
     if oldest.get(link.lower) is some(lead) { ceiling = min(lead.ma, ceiling else lead.ma) }
     is_too_old = youngest.get(link.upper) is some(lead) and ceiling is some(ma) and lead.ma > ma
-    if not below.has(link.upper) and not is_too_old { continue }
+    prove covers(survey, run[..at + 1], below, ceiling)
+    prove survey.graph.links + run[..at + 1] == survey.graph.links + run[..at] + [link]
+    if not below.has(link.upper) and not is_too_old {
+      proof is_clear_by_figures(survey, run[..at + 1], below, ceiling, youngest, link.upper)
+      proof still_fits(survey, run[..at], link)
+      continue
+    }
 
     earlier = plus_all(survey, run[..at])
-    if conflicts.conflict_with(earlier, :link(link)) is some(conflict) {
-      return Refusal { at, conflict }
-    }
+    if conflict_with(earlier, :link(link)) is some(conflict) { return Refusal { at, conflict } }
   }
 
   none
 }
 
 fn plus_all(survey: Survey, links: [Link]) -> Survey {
+  claim result.graph.links == survey.graph.links + links and result.ages == survey.ages
+
   Survey { graph: Graph(survey.graph.links + links), ages: survey.ages }
 }

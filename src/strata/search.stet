@@ -57,11 +57,38 @@ pub fn Graph.steps_from(self, way: Way, bed: Int) -> [Link] {
 // Adds to `seen` each bed that a chain leads to from `start`. It doesn't go through the beds that
 // earlier calls added, so any number of calls cost no more than one search.
 pub fn Graph.gather(self, way: Way, start: Int, edit seen: Set<Int>) {
+  proved require has_no_way_out(@links, way, seen, [])
+  claim has_no_way_out(@links, way, seen, [])
+  claim every bed: Int {
+    if (old seen).has(bed) or reaches(@links, way, start, bed) { seen.has(bed) }
+  }
+
   var waiting: List<Int> = [start]
-  while waiting.pop() is some(bed) {
+  while not waiting.is_empty() {
+    invariant has_no_way_out(@links, way, seen, waiting) and (seen.has(start) or waiting.has(start))
+    invariant every bed: Int {
+      if (old seen).has(bed) { seen.has(bed) }
+    }
+
+    bed = waiting.remove(waiting.size - 1)
     if seen.has(bed) { continue }
     seen.add(bed)
     waiting.append(@steps_from(way, bed).map(step => way.far(step)))
+  }
+
+  prove every bed: Int, steps: Steps {
+    if leads(@links, steps.list, way, start, bed) { seen.has(bed) }
+  } by {
+    stays_inside(@links, way, seen, steps.list, start, bed)
+  }
+}
+
+// Says that each step from a bed that's been seen leads to another, or to one that's waiting.
+pub spec fn has_no_way_out(links: [Link], way: Way, seen: Set<Int>, waiting: [Int]) -> Bool {
+  every step: Link {
+    if is_step(links, step) and seen.has(way.near(step)) {
+      seen.has(way.far(step)) or waiting.has(way.far(step))
+    }
   }
 }
 

@@ -123,3 +123,24 @@ proof fn is_exact(reach: Reach) {
     reaches_end(reach, steps.list, bed)
   }
 }
+
+proof fn stays_inside(
+  links: [Link],
+  way: Way,
+  seen: Set<Int>,
+  chain: [Link],
+  start: Int,
+  end: Int,
+) {
+  require has_no_way_out(links, way, seen, []) and seen.has(start)
+  require leads(links, chain, way, start, end)
+  claim seen.has(end)
+
+  if not chain.is_empty() {
+    if way == :up {
+      stays_inside(links, way, seen, chain[..chain.size - 1], start, chain[chain.size - 1].lower)
+    } else {
+      stays_inside(links, way, seen, chain[1..], start, chain[0].upper)
+    }
+  }
+}
