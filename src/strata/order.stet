@@ -10,7 +10,7 @@ pub spec fn is_older(survey: Survey, bed: Int, other: Int) -> Bool {
   lies_beneath(survey.graph.links, bed, other) or is_dated_older(survey, bed, other)
 }
 
-spec fn is_dated_older(survey: Survey, bed: Int, other: Int) -> Bool {
+pub spec fn is_dated_older(survey: Survey, bed: Int, other: Int) -> Bool {
   any youngest: Ma, oldest: Ma {
     survey.bounds(:youngest, bed, youngest)
       and survey.bounds(:oldest, other, oldest)

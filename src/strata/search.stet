@@ -120,7 +120,11 @@ spec fn leads_back(arrivals: Map<Int, Arrival>, links: [Link], way: Way, start: 
 
 pub fn Reach.has(self, bed: Int) -> Bool { @arrivals.has(bed) }
 
-pub fn Reach.beds(self) -> List<Int> { @arrivals.keys() }
+pub fn Reach.beds(self) -> List<Int> {
+  claim every bed: Int { result.has(bed) == @has(bed) }
+
+  @arrivals.keys()
+}
 
 // Returns how many steps there are in the chain to a bed that was reached.
 pub fn Reach.distance(self, bed: Int) -> Size {

@@ -1,7 +1,7 @@
 // Why the quick tests in order.stet agree with `is_older`.
 part of order
 
-proof fn matches_lead_back(links: [Link], chain: [Link], bottom: Int, top: Int) {
+pub proof fn matches_lead_back(links: [Link], chain: [Link], bottom: Int, top: Int) {
   require is_chain(links, chain, bottom, top) and not climbs(chain)
   claim is_at_or_beneath(links, top, bottom)
 
