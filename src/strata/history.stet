@@ -4,6 +4,8 @@ import ./ages { KnownAge, Ma, Side, Survey }
 import ./chains { Link, Steps, is_at_or_beneath, is_chain }
 import ./conflicts { Fact, conflict_with, is_consistent, plus }
 import ./order { compare, compare_beds, is_older }
+import ./runs
+import ./section
 
 // How many years ago each bed was laid down. One that isn't listed was laid down today.
 type History = Map<Int, Int>
@@ -100,6 +102,42 @@ pub proof fn no_find_is_misdated(
   }
 }
 
+// A bed that a section calls younger than the one before it really is.
+pub proof fn no_section_is_misordered(history: History, survey: Survey, beds: [Int], at: Int) {
+  require is_true(history, survey)
+  claim if section.of(survey, beds) returns found {
+    if 0 < at < found.beds.size and found.beds[at].is_younger_than_previous {
+      years(history, found.beds[at].bed) < years(history, found.beds[at - 1].bed)
+    }
+  }
+
+  prove every bed: Int, other: Int {
+    if is_older(survey, bed, other) { years(history, bed) > years(history, other) }
+  } by {
+    older_is_true(history, survey, bed, other)
+  }
+}
+
+// A bed's real age is inside the limits that a section gives it.
+pub proof fn no_section_misdates(
+  history: History,
+  survey: Survey,
+  side: Side,
+  beds: [Int],
+  bed: Int,
+) {
+  require is_true(history, survey)
+  claim if section.of(survey, beds) returns found {
+    if found.leads_on(side).get(bed) is some(lead) { respects(years(history, bed), side, lead.ma) }
+  }
+
+  prove every ma: Ma {
+    if survey.bounds(side, bed, ma) { respects(years(history, bed), side, ma) }
+  } by {
+    bound_is_true(history, survey, side, bed, ma)
+  }
+}
+
 // Nothing is refused while it and all the other records could be true together.
 pub proof fn no_truth_is_refused(history: History, survey: Survey, new: Fact) {
   require is_true(history, plus(survey, new))
@@ -110,6 +148,17 @@ pub proof fn no_truth_is_refused(history: History, survey: Survey, new: Fact) {
     some(:ages_reversed(lower, upper, chain)) =>
       chain_is_true(history, plus(survey, new), chain, lower.bed, upper.bed)
     none => {}
+  }
+}
+
+// Nor is a log.
+pub proof fn no_true_log_is_refused(history: History, survey: Survey, run: [Link]) {
+  require every link in run { link.kind == :beneath }
+  require is_true(history, runs.plus_all(survey, run))
+  claim runs.first_refusal(survey, run) is none
+
+  prove every count in 0..=run.size { runs.fits(survey, run[..count]) } by {
+    truth_is_consistent(history, runs.plus_all(survey, run), survey.graph.links + run[..count])
   }
 }
 
@@ -165,4 +214,15 @@ proof fn older_is_true(history: History, survey: Survey, bed: Int, other: Int) {
   claim if is_older(survey, bed, other) { years(history, bed) > years(history, other) }
 
   order_is_true(history, survey)
+}
+
+proof fn truth_is_consistent(history: History, survey: Survey, links: [Link]) {
+  require is_true(history, survey) and every link in links { survey.graph.links.has(link) }
+  claim conflicts.are_consistent(links, survey.ages)
+
+  prove every bottom: Int, top: Int, steps: Steps {
+    if is_chain(links, steps.list, bottom, top) { years(history, bottom) >= years(history, top) }
+  } by {
+    chain_is_true(history, survey, steps.list, bottom, top)
+  }
 }

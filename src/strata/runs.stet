@@ -66,7 +66,7 @@ pub fn first_refusal(survey: Survey, run: [Link]) -> Refusal? {
   none
 }
 
-fn plus_all(survey: Survey, links: [Link]) -> Survey {
+pub fn plus_all(survey: Survey, links: [Link]) -> Survey {
   claim result.graph.links == survey.graph.links + links and result.ages == survey.ages
 
   Survey { graph: Graph(survey.graph.links + links), ages: survey.ages }
