@@ -68,7 +68,6 @@ pub fn find_all(survey: Survey, side: Side) -> Map<Int, Lead> {
   }
 
   prove are_founded(survey, side, all)
-  prove is_relaxed(survey, side, all)
   proof is_exact(survey, side, all)
   prove every bed: Int {
     if survey.limit(side, bed) returns limit { agrees(all.get(bed), limit) }
@@ -127,13 +126,7 @@ fn add_offers(edit waiting: Heap<Offer>, side: Side, new: [Offer]) {
     waiting.items().has(offer) == ((old waiting).items().has(offer) or new.has(offer))
   }
 
-  for at, added in new {
-    invariant every offer: Offer {
-      waiting.items().has(offer) == ((old waiting).items().has(offer) or new[..at].has(offer))
-    }
-
-    waiting.push(added, (a, b) => a.beats(side, b))
-  }
+  for added in new { waiting.push(added, (a, b) => a.beats(side, b)) }
 }
 
 fn take_best(edit waiting: Heap<Offer>, side: Side) -> Offer? {
@@ -157,6 +150,5 @@ fn basis_of(survey: Survey, side: Side, best: Map<Int, Offer>, offer: Offer) -> 
     best.get(side.way().far(step)) is some(next) and next.passed_to(offer.bed) == offer
   })
 
-  prove step is not none
   :step(step else panic("an offer was passed on by a step"))
 }

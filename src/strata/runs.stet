@@ -42,7 +42,7 @@ pub fn first_refusal(survey: Survey, run: [Link]) -> Refusal? {
   (oldest, youngest) = (leads.find_all(survey, :oldest), leads.find_all(survey, :youngest))
   var below = Set<Int>(), ceiling: Ma? = none
   for at, link in run {
-    invariant has_no_way_out(survey.graph.links, :down, below, [])
+    // `below` and `ceiling` stand for all the lower beds so far.
     invariant covers(survey, run[..at], below, ceiling)
     invariant if is_consistent(survey) {
       every count in 0..=at { fits(survey, run[..count]) }

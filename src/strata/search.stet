@@ -47,10 +47,6 @@ pub fn Graph.steps_from(self, way: Way, bed: Int) -> [Link] {
     result.has(step) == (is_step(@links, step) and way.near(step) == bed)
   }
 
-  prove every step: Link {
-    is_exit(@exits, way, bed, step) == (is_step(@links, step) and way.near(step) == bed)
-  }
-
   if @exits.get((way, bed)) is some(steps) { steps } else { [] }
 }
 

@@ -81,5 +81,4 @@ pub proof fn agrees_with_comparing(
   }
 
   prove beds.has(listed[at].bed)
-  prove not order.is_older(survey, listed[at].bed, listed[earlier].bed)
 }

@@ -117,17 +117,7 @@ fn rank_by_youngest(survey: Survey, beds: Set<Int>) -> List<Dated> {
   dated = beds.keys()
     .filter(bed => youngest.has(bed))
     .map(bed => Dated { bed, youngest: youngest[bed].ma })
-  spec unsorted = dated
-  ranked = dated.sorted_by(one => -one.youngest.units)
-  prove every bed in beds {
-    if youngest.has(bed) {
-      any one in unsorted { one.bed == bed and one.youngest == youngest[bed].ma }
-    }
-  }
-
-  prove every one in unsorted { ranked.has(one) }
-  prove every one in ranked { unsorted.has(one) }
-  ranked
+  dated.sorted_by(one => -one.youngest.units)
 }
 
 // Of beds that matches make the same bed, one stands for all, so that they share their goals.
@@ -136,14 +126,8 @@ fn choose_leaders(matches: Graph) -> Map<Int, Int> {
 
   var leaders = Map<Int, Int>()
   for link in matches.links {
-    invariant every bed, leader in leaders { is_at_or_beneath(matches.links, leader, bed) }
-
     if leaders.has(link.lower) { continue }
-    for same in matches.search(:up, link.lower).beds() {
-      invariant every bed, leader in leaders { is_at_or_beneath(matches.links, leader, bed) }
-
-      leaders[same] = link.lower
-    }
+    for same in matches.search(:up, link.lower).beds() { leaders[same] = link.lower }
   }
 
   leaders
@@ -153,7 +137,6 @@ fn Plan.leader(self, bed: Int) -> Int {
   claim is_same_bed(@survey.graph.links, result, bed)
 
   leader = @leaders.get(bed) else bed
-  proof chains.by_chain(@matches.links, [], bed, bed)
   proof matched_is_same(@survey.graph.links, @matches.links, leader, bed)
   leader
 }
@@ -175,14 +158,7 @@ fn Plan.needs(self, goal: Goal) -> List<Goal> {
     :beneath(bed) => @needs_beneath(bed)
     :up_to(bed) => @needs_up_to(bed)
     :dated(0) => []
-    :dated(count) => {
-      needs: List<Goal> = [:dated(count - 1), :bed(@by_youngest[count - 1].bed)]
-      prove every other: Int {
-        @waits_for(goal, other) == (@takes(needs[0], other) or @takes(needs[1], other))
-      }
-
-      needs
-    }
+    :dated(count) => [:dated(count - 1), :bed(@by_youngest[count - 1].bed)]
   }
 }
 
@@ -231,10 +207,7 @@ fn Plan.count_dated_older(self, bed: Int) -> Size {
   }
 
   oldest = @oldest.get(bed) else return 0
-  count = @by_youngest.partition_point(other => other.youngest > oldest.ma)
-  prove every at in 0..@by_youngest.size { (at < count) == (@by_youngest[at].youngest > oldest.ma) }
-  prove @survey.bounds(:oldest, bed, oldest.ma)
-  count
+  @by_youngest.partition_point(other => other.youngest > oldest.ma)
 }
 
 // Starts with every goal that the cliff's beds need, directly or not.
@@ -302,7 +275,6 @@ fn Agenda.take_next(edit self) -> Ready {
     (old @ready).items().has(other) and not other.goes_before(result)
   }
 
-  proof is_an_order(@ready.items())
   @ready.pop(Ready.goes_before) else panic("a goal is ready")
 }
 
@@ -323,6 +295,5 @@ fn enqueue(edit ready: Heap<Ready>, new: Ready) {
   claim is_queue(ready)
     and every next in ready.items() { next == new or (old ready).items().has(next) }
 
-  proof is_an_order(ready.items() + [new])
   ready.push(new, Ready.goes_before)
 }

@@ -230,17 +230,6 @@ proof fn is_exact(survey: Survey, side: Side, all: Map<Int, Lead>) {
 
   prove every bed, lead in all { survey.bounds(side, bed, lead.ma) } by {
     has_trail(survey, side, all, bed, lead)
-    prove every trail: Trail {
-      if is_trail(survey, side, bed, lead, trail) {
-        reaches(survey.graph.links, side.way(), bed, trail.age.bed)
-      }
-    } by {
-      if side == :youngest {
-        chains.by_chain(survey.graph.links, trail.steps, bed, trail.age.bed)
-      } else {
-        chains.by_chain(survey.graph.links, trail.steps, trail.age.bed, bed)
-      }
-    }
   }
 
   prove every bed: Int, ma: Ma {
@@ -275,23 +264,10 @@ proof fn agrees_at(survey: Survey, side: Side, all: Map<Int, Lead>, bed: Int) {
   claim if survey.limit(side, bed) returns limit { agrees(all.get(bed), limit) }
 
   if survey.limit(side, bed) returns found {
-    if all.get(bed) is some(lead) {
-      prove survey.bounds(side, bed, lead.ma)
-      has_trail(survey, side, all, bed, lead)
-    }
+    if all.get(bed) is some(lead) { has_trail(survey, side, all, bed, lead) }
 
     if found is some(limit) {
       no_chain_is_better(survey, side, all, bed, limit.chain, limit.source, limit.ma)
-      prove all[bed].ma == limit.ma
-      prove every trail: Trail {
-        if is_trail(survey, side, bed, all[bed], trail) { trail.steps.size >= limit.chain.size }
-      } by {
-        prove needs_steps(survey.graph.links, side.way(), bed, trail.age.bed, limit.chain.size)
-        spec steps = Steps { list: trail.steps }
-        prove if leads(survey.graph.links, steps.list, side.way(), bed, trail.age.bed) {
-          steps.list.size >= limit.chain.size
-        }
-      }
     }
   }
 }

@@ -41,10 +41,6 @@ proof fn is_clear_by_figures(
         and is_at_or_beneath(survey.graph.links, upper, high.bed) {
       not are_reversed(low, high)
     }
-  } by {
-    if low.oldest is some(most) and high.youngest is some(least) {
-      prove survey.bounds(:oldest, link.lower, most) and survey.bounds(:youngest, upper, least)
-    }
   }
 }
 
@@ -65,15 +61,6 @@ proof fn still_fits(survey: Survey, earlier: [Link], new: Link) {
     begins_as_saved(saved, earlier, steps.list, bottom, top)
   }
 
-  prove every bottom: Int, top: Int {
-    if is_at_or_beneath(saved + earlier, bottom, top) {
-      is_saved_or_joins(saved, earlier, bottom, top)
-    }
-  }
-
-  prove may_lie_above(saved, survey.ages, new.upper, new.lower)
-  prove every link in earlier { may_lie_above(saved, survey.ages, new.upper, link.lower) }
-  prove may_lie_above(saved + earlier, survey.ages, new.upper, new.lower)
   if fits(survey, earlier) { one_more_fits(saved + earlier, survey.ages, new) }
 }
 
@@ -89,10 +76,7 @@ proof fn begins_as_saved(saved: [Link], added: [Link], chain: [Link], bottom: In
   claim is_saved_or_joins(saved, added, bottom, top)
 
   if chain.find_where(step => not chains.is_step(saved, step)) is some(at) {
-    prove added.has(chain[at])
     chains.by_chain(saved, chain[..at], bottom, chain[at].lower)
-  } else {
-    chains.by_chain(saved, chain, bottom, top)
   }
 }
 
@@ -132,10 +116,6 @@ proof fn one_more_fits(links: [Link], ages: [KnownAge], new: Link) {
     crosses_at_most_once(links, new, steps.list, bottom, top)
   }
 
-  prove every bottom: Int, top: Int {
-    if is_at_or_beneath(after, bottom, top) { is_old_or_crosses(links, new, bottom, top) }
-  }
-
   prove every link in after, bed: Int {
     if link.kind == :beneath
         and is_at_or_beneath(after, link.upper, bed)
@@ -143,13 +123,9 @@ proof fn one_more_fits(links: [Link], ages: [KnownAge], new: Link) {
       false
     }
   } by {
-    chains.is_transitive(after, link.upper, bed, link.lower)
     prove is_old_or_crosses(links, new, link.upper, link.lower)
     if link != new {
-      chains.by_chain(links, [], link.lower, link.lower)
-      prove not lies_beneath(links, link.lower, link.lower)
       chains.by_step(links, link)
-      chains.is_transitive(links, new.upper, link.lower, link.upper)
       chains.is_transitive(links, new.upper, link.upper, new.lower)
     }
   }

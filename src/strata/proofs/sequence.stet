@@ -55,19 +55,7 @@ proof fn matched_is_same(links: [Link], matches: [Link], one: Int, other: Int) {
   prove every steps: Steps {
     if is_chain(matches, steps.list, one, other) { is_same_bed(links, one, other) }
   } by {
-    chains.by_chain(links, steps.list, one, other)
     order.matches_lead_back(links, steps.list, one, other)
-  }
-}
-
-proof fn stays_beneath(links: [Link], bed: Int, middle: Int, top: Int) {
-  require lies_beneath(links, bed, middle) and is_at_or_beneath(links, middle, top)
-  claim lies_beneath(links, bed, top)
-
-  prove every link in links {
-    if is_at_or_beneath(links, link.upper, middle) { is_at_or_beneath(links, link.upper, top) }
-  } by {
-    chains.is_transitive(links, link.upper, middle, top)
   }
 }
 
@@ -76,10 +64,7 @@ proof fn same_beds_agree(links: [Link], bed: Int, one: Int, other: Int) {
   claim lies_beneath(links, bed, one) == lies_beneath(links, bed, other)
   claim is_at_or_beneath(links, bed, one) == is_at_or_beneath(links, bed, other)
 
-  if lies_beneath(links, bed, one) { stays_beneath(links, bed, one, other) }
-  if lies_beneath(links, bed, other) { stays_beneath(links, bed, other, one) }
   if is_at_or_beneath(links, bed, one) { chains.is_transitive(links, bed, one, other) }
-  if is_at_or_beneath(links, bed, other) { chains.is_transitive(links, bed, other, one) }
 }
 
 // Says that a chain from `bottom` climbs by `link`, and then needs only matches to reach `top`.
@@ -107,21 +92,13 @@ proof fn chain_ends_in_matches(
   chains.by_chain(matches, [], top, top)
   if chain.last() is some(step) {
     chains.by_chain(links, chain[..chain.size - 1], bottom, step.lower)
-    if step.kind == :beneath {
-      prove links.has(step) and is_last_climb(links, matches, step, bottom, top)
-    } else {
+    if step.kind == :same_bed {
       chain_ends_in_matches(links, matches, chain[..chain.size - 1], bottom, step.lower)
       chains.by_step(matches, step.turned())
       prove every same: Int {
         if is_at_or_beneath(matches, step.lower, same) { is_at_or_beneath(matches, top, same) }
       } by {
         chains.is_transitive(matches, top, step.lower, same)
-      }
-
-      prove every link in links {
-        if is_last_climb(links, matches, link, bottom, step.lower) {
-          is_last_climb(links, matches, link, bottom, top)
-        }
       }
     }
   }
@@ -163,19 +140,7 @@ proof fn beneath_has_last_climb(links: [Link], matches: [Link], bottom: Int, top
   } by {
     chains.by_step(links, first)
     chains.is_transitive(links, bottom, first.lower, first.upper)
-    chains.is_transitive(links, bottom, first.upper, top)
     ends_in_matches(links, matches, first.upper, top)
-    prove if is_at_or_beneath(matches, top, first.upper) {
-      is_last_climb(links, matches, first, bottom, top)
-    }
-
-    prove every link in links {
-      if is_last_climb(links, matches, link, first.upper, top) {
-        is_last_climb(links, matches, link, bottom, top)
-      }
-    } by {
-      chains.is_transitive(links, bottom, first.upper, link.lower)
-    }
   }
 
   if is_at_or_beneath(links, bottom, top) { ends_in_matches(links, matches, bottom, top) }
@@ -206,13 +171,6 @@ proof fn by_last_climbs(plan: Plan, bed: Int, climbs: [Link], needs: [Goal]) {
       links.has(climbs[at])
         and plan.takes(needs[at], other)
           == is_last_climb(links, plan.matches.links, climbs[at], other, bed)
-    } by {
-      prove climbs.has(climbs[at])
-      if needs[at] is :up_to(leader) { same_beds_agree(links, other, leader, climbs[at].lower) }
-    }
-
-    prove every link in links {
-      if is_last_climb(links, plan.matches.links, link, other, bed) { climbs.has(link) }
     }
   }
 }
@@ -234,17 +192,12 @@ proof fn by_same_beds(plan: Plan, bed: Int, needs: [Goal]) {
     beneath_has_last_climb(plan.survey.graph.links, plan.matches.links, other, bed)
     prove needs.has(:beneath(bed))
     prove needs.has(:bed(other)) == is_at_or_beneath(plan.matches.links, bed, other)
-    prove every need in needs {
-      if plan.takes(need, other) { plan.waits_for(:up_to(bed), other) }
-    }
   }
 }
 
 // ## The agenda
 
 spec fn is_queue(ready: Heap<Ready>) -> Bool { is_heap(ready.items(), Ready.goes_before) }
-
-proof fn is_an_order(ready: [Ready]) { claim is_strict_weak_order(ready, Ready.goes_before) }
 
 // Says that the only change is that some goals no longer wait for `met`, and so may now be ready.
 spec fn Agenda.is_after_meeting(self, before: Agenda, met: Goal, since: Int) -> Bool {
@@ -355,27 +308,12 @@ proof fn may_be_listed(
     and plan.is_followed_by(agenda, listed)
     and plan.has_just_met(next.goal, listed)
 
-  prove every bed: Int, count: Int {
-    if count <= earlier.size {
-      is_among(listed, count, bed) == is_among(earlier, count, bed)
-    }
-  }
-
   prove every at in 0..earlier.size { plan.is_placed(listed, at) } by {
     prove plan.is_placed(earlier, at)
   }
 
-  if not earlier.is_empty() { prove plan.is_placed(earlier, earlier.size - 1) }
-  prove plan.is_placed(listed, earlier.size)
-  prove every other in agenda.ready.items() { plan.is_due(other, listed) } by {
-    prove plan.is_due(other, earlier)
-  }
-
   prove every other in plan.beds, goal: Goal {
     if agenda.unmet_needs.has(goal) { plan.is_waiting_rightly(agenda, goal, listed, other) }
-  } by {
-    prove plan.is_waiting_rightly(before, goal, earlier, other)
-    prove every need: Goal { agenda.waits(goal, need) == before.waits(goal, need) }
   }
 }
 
@@ -386,17 +324,6 @@ proof fn may_be_met(plan: Plan, before: Agenda, agenda: Agenda, met: Goal, liste
 
   prove every other in plan.beds, goal: Goal {
     if agenda.unmet_needs.has(goal) { plan.is_waiting_rightly(agenda, goal, listed, other) }
-  } by {
-    prove plan.is_waiting_rightly(before, goal, listed, other)
-  }
-
-  prove every next in agenda.ready.items() { plan.is_due(next, listed) } by {
-    if not before.ready.items().has(next) {
-      prove every other in plan.beds { plan.is_waiting_rightly(agenda, next.goal, listed, other) }
-      if listed.last() is some(last) {
-        prove plan.is_waiting_rightly(before, next.goal, listed, last.bed)
-      }
-    }
   }
 }
 
