@@ -180,6 +180,25 @@ test "a log is one write, and a retry gets its first reply" {
   })
 }
 
+test "a retry doesn't bring back what has since been removed" {
+  with_lyme((ann, _) => {
+    keyed = ann.with_header("idempotency-key", "log")
+    expect post_log(keyed, 1, ["A", "B", "C"]).status() == 201
+    expect ann.delete("/observations/2").status() == 204
+    before = saved()
+    expect is_refused(post_log(keyed, 1, ["A", "B", "C"]), "already_done") and saved() == before
+  })
+}
+
+test "whatever fails, a log is saved whole or not at all" {
+  with_lyme((ann, _) => {
+    reply = simulate(() => post_log(ann, 1, ["A", "B", "C"]))
+    counts = test_db.rows("select (select count(*) from bed), (select count(*) from observation)")
+    is_whole = counts == [[some("3"), some("2")]]
+    expect is_whole or (counts == [[some("0"), some("0")]] and reply.end is not :status(201))
+  })
+}
+
 test "of two opposite logs that are sent at once, one is saved whole and the other not at all" {
   with_lyme((ann, bob) => {
     replies = simulate(only: [], () => tasks.map_index(2, i => {
