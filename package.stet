@@ -12,7 +12,7 @@ limits src/main.stet
   // The library's callers trust a token that has since been ended, so routes take src/access's.
   nobody may use http.SignedIn.admit, http.MaybeStaff.admit, http.Staff.admit, verbs.HasRole.admit
 
-  // These are the writes that can bring a contradiction, and each of these modules checks for one.
+  // These are the writes that can bring a contradiction, and src/main.stet claims that each is checked.
   only src/observations may use src/access.writable_observations
   only src/matches may use src/access.writable_matches, src/access.matches_to_decide
   only src/known_ages may use src/access.writable_known_ages
