@@ -89,7 +89,7 @@ These are proved of the reasoning in src/strata, for any records:
 - If the records have no contradiction, a log is refused exactly when one of its pairs would bring one after those before it. The first such pair is named, with the conflict that it would get by itself. A log that passes leaves no contradiction.
 - A section lists each bed after every one there that's older, and takes the lowest id of those that could come next. If the records have no contradiction, it calls a bed younger than the one before exactly when comparing them does.
 - Each limit in a section has the figure that asking the bed's age gives, and is missing just when that is. Its steps are real, stay among the beds that the section shows, end at a known age with that figure, and are as few as in that bed's chain.
-- Whatever the beds' real ages are, if the records are true of them, then no find or bed is called older or younger wrongly or put outside its bracket, in a section or elsewhere, and no true record or log is refused as a contradiction.
+- Whatever the beds' real ages are, if the records are true of them, then no find or bed is called older or younger wrongly or put outside its bracket, even by a section, and no true record or log is refused as a contradiction.
 
 This is proved of every route, including any that's added later (src/main.stet and src/survey.stet):
 - An observation or an age is saved, or a match accepted, only after that same fact has passed the check, by itself or in a log, against records that were loaded in the same transaction. Only four other functions are given those tables to write, and they remove a record or propose a match. A new way to get at them that's added to src/access.stet would need a claim of its own.
