@@ -1,11 +1,11 @@
 # Notes
 
 ## Open questions about the spec
-None.
+- The ticket for merges doesn't say what happens if the two beds can't be one, as when one lies beneath the other or their ages don't overlap. Rule 1 outranks it, so such a merge gets 409 `contradiction`, and a geologist has to remove one of the conflicting records first. Is that what the club wants?
 
 ## Rules that must always hold
 1. No bed ever lies beneath itself, and no bed is dated younger than one that lies above it or is matched with it.
-2. A match, an observation or an age is refused as a contradiction only if it is one, and the refusal shows the records that conflict.
+2. A match, an observation, an age or a merge is refused as a contradiction only if it is one, and the refusal shows the records that conflict.
 3. One find is called older than another only if that holds whichever of their candidate beds they came from.
 4. Every age limit is exactly a recorded figure, and is shown with the chain that leads to it. A section shows that chain a step at a time.
 5. A find's age bracket covers all of its candidate beds, and is as narrow as the chains allow.
@@ -19,6 +19,8 @@ None.
 13. A log is saved whole or not at all, and is refused as a contradiction exactly when its pairs, recorded in turn, would be.
 14. A section never disagrees with comparing its beds or asking their ages.
 15. Every figure in a section leads, step by step within that reply, to the known age that recorded it.
+16. A merge is saved whole or not at all.
+17. A merge loses no record but the first bed and the repeats that README.md lists.
 
 ## Other rules
 - A match that fits the order of the beds, but not their known ages, is refused.
@@ -34,13 +36,15 @@ None.
 - A log's `position` counts the pairs that it reuses too.
 - A log's name is ambiguous even if it's spelled exactly as one of the clashing beds is.
 - Where chains are equally short, a section's steps follow the very one that asking the bed's age gives.
+- A merge with several faults gets the first of these: 403, 400 for its body, 404 for the first bed, 422 for the second, `contradiction`.
+- A geologist may merge beds whoever added them. The second bed keeps its own name and recorder.
 - Several collectors may record the same observation, once each. It counts until all of them are removed.
 - Two beds have one match between them, in either order. A proposal that would be contradictory is kept, and a refused acceptance leaves its status as it was.
 - A collector can remove their proposal only until it's decided.
 - Matches may make two beds at one cliff the same bed, if no observation puts one beneath the other.
 - A find's candidates may be at different cliffs, and a bed that's listed twice counts once.
 - Finds that may be from the same bed are undecided, as is a find that's compared with itself.
-- A cliff or a bed can't be removed while another record names it, and can't be renamed.
+- A cliff or a bed can't be removed while another record names it, and can't be renamed. A merge moves a bed's records before it removes the bed.
 - Trying to change or remove a record that isn't yours to change gets 404.
 - Which letters of a name have a case is up to the database, and in the C locale it's only A to Z.
 - Account 1 is named "admin", so no new member can be.
