@@ -95,6 +95,9 @@ pub type Geologist = Ranked<1>
 pub type Admin = Ranked<2>
 expect Role.all == [:collector, :geologist, :admin]
 
+// It's the same caller, with the same role.
+pub fn Ranked.as_member(self) -> Member { Ranked { id: @id, role: @role } }
+
 // ## Tables
 // Every member may read all of the club's records.
 

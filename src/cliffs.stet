@@ -78,8 +78,10 @@ pub fn save_bed(member: Member, edit tx: Tx, cliff_id: Int, name: Name) -> Bed {
     else fail taken
 }
 
+pub fn find_bed(edit tx: Tx, id: Int) -> Bed? { tx.find<Bed>(access.beds(), id) }
+
 // Fails with 404 unless a bed that a request's path names exists.
-pub fn check_bed_exists(edit tx: Tx, id: Int) { _ = error.found(tx.find<Bed>(access.beds(), id)) }
+pub fn check_bed_exists(edit tx: Tx, id: Int) { _ = error.found(find_bed(edit tx, id)) }
 
 // Returns the cliff of a bed that a request's body names.
 pub fn cliff_of(edit tx: Tx, bed_id: Int) -> Int {
@@ -88,7 +90,11 @@ pub fn cliff_of(edit tx: Tx, bed_id: Int) -> Int {
 
 pub fn no_such_bed() -> error.Error { error.new(422, "There's no such bed.", code: "no_such_bed") }
 
+pub fn different_cliffs() -> error.Error {
+  error.new(422, "Both beds have to be at the same cliff.", code: "different_cliffs")
+}
+
 // Foreign keys refuse this while any record names the bed.
-fn remove_bed(member: Member, edit tx: Tx, id: Int) {
+pub fn remove_bed(member: Member, edit tx: Tx, id: Int) {
   tx.must_change("delete from {access.writable_beds(member)} where id = {id}")
 }

@@ -80,6 +80,10 @@ pub fn propose_and_accept(geologist: TestClient, bed: Int, other: Int) -> Reply 
   geologist.post("/matches/{propose(geologist, bed, other).int_at("id")}/accept", "")
 }
 
+pub fn merge(member: TestClient, bed: Int, into: Int) -> Reply {
+  member.post("/beds/{bed}/merge", json.object().put("into_bed_id", into).finish())
+}
+
 // The figures are JSON, such as "199.5" or "null".
 pub fn enter_age(member: TestClient, bed: Int, oldest: Str, youngest: Str) -> Reply {
   figures = "\"oldest_ma\":{oldest},\"youngest_ma\":{youngest}"

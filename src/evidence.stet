@@ -22,7 +22,8 @@ pub fn name_beds(edit tx: Tx, ids: [Int]) -> Map<Int, NamedBed> {
 }
 
 // `recorded_by` made the observation or proposed the match. An observation that's being refused has
-// neither that nor an id, since it was never saved.
+// neither that nor an id, since it was never saved. Nor has a refused merge, which shows as a
+// match.
 pub data Step { kind: Literal, id: Int?, lower: NamedBed, upper: NamedBed, recorded_by: Text? }
 pub Step is Json { writes_null = true }
 

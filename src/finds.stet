@@ -7,7 +7,7 @@ import server/http { Created }
 import server/row
 import server/row_ids { Id }
 import server/verbs { Verbs }
-import ./access { Finds, Member }
+import ./access { Finds, Geologist, Member }
 import ./cliffs
 import ./fields { Name, Note, Paging }
 import ./quotas
@@ -87,4 +87,16 @@ fn add_candidates(member: Member, edit tx: Tx, find_id: Int, bed_ids: [Int]) {
 
 fn remove_find(member: Member, edit tx: Tx, id: Int) {
   tx.must_change("delete from {access.writable_finds(member)} where id = {id}")
+}
+
+// Has the finds that list one bed list another instead, and only once.
+pub fn move(geologist: Geologist, edit tx: Tx, from: Int, into: Int) {
+  rows = access.writable_candidates(geologist.as_member())
+  tx.execute("""
+    delete from {rows} where bed_id = {from} and exists (
+      select 1 from {access.candidates()} twin
+      where twin.find_id = candidate.find_id and twin.bed_id = {into})
+    """)
+
+  tx.execute("update {rows} set bed_id = {into} where bed_id = {from}")
 }

@@ -69,3 +69,10 @@ fn save(geologist: Geologist, edit tx: Tx, age: KnownAge, source: Str) -> Age {
 fn remove_age(geologist: Geologist, edit tx: Tx, id: Int) {
   tx.must_change("delete from {access.writable_known_ages(geologist)} where id = {id}")
 }
+
+// Has the ages of one bed name another.
+pub fn move(geologist: Geologist, edit tx: Tx, from: Int, into: Int) {
+  tx.execute(
+    "update {access.writable_known_ages(geologist)} set bed_id = {into} where bed_id = {from}"
+  )
+}

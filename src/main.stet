@@ -17,11 +17,13 @@ import ./finds
 import ./known_ages
 import ./logs
 import ./matches
+import ./merges
 import ./sections
 import ./survey
 import ./observations
 import ./cliffs
 import ./quotas { WriteLimit }
+import ./strata/conflicts { Fact }
 
 // No route saves a fact that counts unless that same fact has just passed its check, in the same
 // transaction. strata/changes proves that such writes never bring a contradiction.
@@ -45,14 +47,43 @@ claim before matches.decide(_, _, id, status) inside db.change {
       })
 }
 
+// Nor does any move records to another bed, unless it has just passed the check that the two beds
+// can be the same bed.
+spec fn says_same_bed(fact: Fact, from: Int, into: Int) -> Bool {
+  fact is :link(link) and link.kind == :same_bed and link.lower == from and link.upper == into
+}
+
+claim before observations.move(_, _, from, into) inside db.change {
+  last survey.refuse_contradiction(_, fact) returned _ and says_same_bed(fact, from, into)
+}
+
+claim before matches.move(_, _, from, into) inside db.change {
+  last survey.refuse_contradiction(_, fact) returned _ and says_same_bed(fact, from, into)
+}
+
+claim before known_ages.move(_, _, from, into) inside db.change {
+  last survey.refuse_contradiction(_, fact) returned _ and says_same_bed(fact, from, into)
+}
+
 // The only other writes to those tables remove a record or propose a match.
 claim never uses access.writable_observations except [
   observations.save,
+  observations.move,
   observations.remove_observation,
 ]
 
-claim never uses access.writable_known_ages except [known_ages.save, known_ages.remove_age]
-claim never uses access.writable_matches except [matches.propose, matches.remove_match]
+claim never uses access.writable_known_ages except [
+  known_ages.save,
+  known_ages.move,
+  known_ages.remove_age,
+]
+
+claim never uses access.writable_matches except [
+  matches.propose,
+  matches.move,
+  matches.remove_match,
+]
+
 claim never uses access.matches_to_decide except [matches.decide]
 
 claim never uses survey.mark_checked except [survey.refuse_contradiction]
@@ -70,6 +101,7 @@ fn add_routes(edit router: http.Router<access.Bearer>) {
     logs.add_routes(edit group)
     matches.add_routes(edit group)
     known_ages.add_routes(edit group)
+    merges.add_routes(edit group)
     brackets.add_routes(edit group)
     comparisons.add_routes(edit group)
   })

@@ -20,7 +20,8 @@ fn set_up(name: Str) -> Customer {
   _ = club.add_bed(author, north, "unused")
   _ = author.delete("/beds/{club.add_bed(author, north, "mistake")}")
   _ = author.delete("/cliffs/{club.add_cliff(author, "{name} mistake")}")
-  _ = club.post_log(author, north, ["P", "Q"])
+  logged = club.post_log(author, north, ["P", "Q"]).int_at("bed_ids.0")
+  _ = club.merge(geologist, club.add_bed(author, north, "misspelt"), logged)
   _ = club.propose_and_accept(geologist, one[0], two[0])
   author_id = club.propose(author, one[1], two[1]).int_at("added_by")
   _ = enter_age(geologist, one[0], "200", "199")

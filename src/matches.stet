@@ -133,3 +133,23 @@ fn decide(geologist: Geologist, edit tx: Tx, id: Int, status: Status) -> Match {
 fn remove_match(member: Member, edit tx: Tx, id: Int) {
   tx.must_change("delete from {access.writable_matches(member)} where id = {id}")
 }
+
+// Has the matches of one bed name another. Where both are matched with the same bed, the status
+// says which match stays, or if that's the same, the one that already named `into` does.
+pub fn move(geologist: Geologist, edit tx: Tx, from: Int, into: Int) {
+  rows = access.writable_matches(geologist.as_member())
+  tx.execute("""
+    delete from {rows} where id = any(array(
+      select id from (
+        select id, row_number() over (
+          partition by case when bed_id in ({from}, {into}) then other_bed_id else bed_id end
+          order by status = 'accepted' desc, status = 'rejected' desc,
+            (bed_id = {into} or other_bed_id = {into}) desc) as place
+        from {access.matches()}
+        where bed_id in ({from}, {into}) or other_bed_id in ({from}, {into})) alike
+      where place > 1))
+    """)
+
+  tx.execute("update {rows} set bed_id = {into} where bed_id = {from}")
+  tx.execute("update {rows} set other_bed_id = {into} where other_bed_id = {from}")
+}

@@ -6,7 +6,7 @@ import server/db { Page, Tx }
 import server/http { Created }
 import server/row_ids { Id }
 import server/verbs { Verbs }
-import ./access { Member, Observations }
+import ./access { Geologist, Member, Observations }
 import ./cliffs { AtCliff }
 import ./fields { Note, Paging }
 import ./quotas
@@ -44,9 +44,7 @@ data NewObservation is Json { lower_bed_id: Int, upper_bed_id: Int, note: Note =
 fn add_observation(member: Member, edit tx: Tx, new: NewObservation) -> Created<Observation> {
   (lower, upper) = (new.lower_bed_id, new.upper_bed_id)
   cliff_id = cliffs.cliff_of(edit tx, lower)
-  if cliffs.cliff_of(edit tx, upper) != cliff_id {
-    fail error.new(422, "Both beds have to be at the same cliff.", code: "different_cliffs")
-  }
+  if cliffs.cliff_of(edit tx, upper) != cliff_id { fail cliffs.different_cliffs() }
 
   quotas.check_room(
     tx.one<Int>("select count(*) from {access.observations()}"),
@@ -69,4 +67,24 @@ pub fn save(member: Member, edit tx: Tx, cliff_id: Int, link: Link, note: Str) -
 // This needs no check, as strata/changes proves.
 fn remove_observation(member: Member, edit tx: Tx, id: Int) {
   tx.must_change("delete from {access.writable_observations(member)} where id = {id}")
+}
+
+// Has the observations of one bed name another. If a member would then have the same one twice, the
+// one that already named `into` stays.
+pub fn move(geologist: Geologist, edit tx: Tx, from: Int, into: Int) {
+  rows = access.writable_observations(geologist.as_member())
+  tx.execute("""
+    delete from {rows} where id = any(array(
+      select id from (
+        select id, row_number() over (
+          partition by added_by,
+            array_replace(array[lower_bed_id, upper_bed_id], {from}::bigint, {into}::bigint)
+          order by (lower_bed_id = {into} or upper_bed_id = {into}) desc) as place
+        from {access.observations()}
+        where lower_bed_id in ({from}, {into}) or upper_bed_id in ({from}, {into})) alike
+      where place > 1))
+    """)
+
+  tx.execute("update {rows} set lower_bed_id = {into} where lower_bed_id = {from}")
+  tx.execute("update {rows} set upper_bed_id = {into} where upper_bed_id = {from}")
 }

@@ -44,8 +44,8 @@ pub fn conflict_with(edit tx: Tx, new: Fact) -> ShownConflict? {
   evidence.show_conflict(edit tx, try conflicts.conflict_with(load(edit tx), new))
 }
 
-// Call this before saving an observation or an age, or accepting a match, in the same transaction.
-// Transactions are serializable, so two facts that are each fine alone can't both get in.
+// Call this before saving an observation or an age, accepting a match or merging beds, in the same
+// transaction. Those are serializable, so two facts that are each fine alone can't both get in.
 pub fn refuse_contradiction(edit tx: Tx, new: Fact) {
   claim if succeeds {
     last load returned records and conflicts.conflict_with(records, new) is none

@@ -1,0 +1,210 @@
+import keys
+import server/scenarios { Reply, TestClient }
+import server/test_db
+import ./club { add_bed, chain_at, enter_age, join, merge, post_log, propose, with_server }
+
+with scenarios
+with keys.Keys, keys.KeyChecks = club.test_keys()
+
+const lyme = 1
+const kilve = 2
+
+// Ann, Bob and Gwen are accounts 2, 3 and 4.
+fn with_club(scene: fn(TestClient, TestClient, TestClient)) {
+  with_server(() => {
+    (ann, bob, gwen) = (join("Ann"), join("Bob"), join("Gwen", "geologist"))
+    for name in ["Lyme", "Kilve"] { _ = club.add_cliff(ann, name) }
+    scene(ann, bob, gwen)
+  })
+}
+
+// Returns the ids of the log's beds.
+fn log(member: TestClient, cliff_id: Int, beds: [Str], note: Str? = none) -> List<Int> {
+  json.decode<List<Int>>(post_log(member, cliff_id, beds, note).json_at("bed_ids"))
+}
+
+// Returns every row that a merge could change, after the name of its table.
+fn saved() -> List<Text> {
+  test_db.rows("""
+    select 'bed' || bed::text from bed
+    union all select 'observation' || observation::text from observation
+    union all select 'match' || bed_match::text from bed_match
+    union all select 'age' || known_age::text from known_age
+    union all select 'find' || find::text from find
+    union all select 'candidate' || candidate::text from candidate
+    order by 1
+    """)
+    .map(row => row[0] else "null")
+}
+
+fn is_refused(reply: Reply, status: Int, code: Str) -> Bool {
+  reply.status() == status and reply.text_at("code") == code
+}
+
+test "a find from a misspelt bed takes the right bed's age once they're merged" {
+  with_club((ann, bob, gwen) => {
+    grey = log(ann, lyme, ["A", "Grey", "C"])[1]
+    gray = log(bob, lyme, ["A", "Gray", "C"])[1]
+    _ = enter_age(gwen, grey, "199.6", "199.4")
+    find = club.record_find(bob, [gray])
+    unknown = bob.get("/finds/{find}/age")
+    expect unknown.json_at("oldest") == "null" and unknown.json_at("youngest") == "null"
+
+    reply = merge(gwen, gray, grey)
+    expect reply.status() == 200
+    expect reply.body == `{"id":2,"cliff_id":1,"name":"Grey","added_by":2}`
+    expect reply.body == ann.get("/beds").json_at("items.1")
+
+    expect bob.get("/finds/{find}").body
+      == `{"id":1,"name":"Ammonite","note":"","bed_ids":[2],"added_by":3}`
+    age = bob.get("/finds/{find}/age")
+    expect age.json_at("oldest.ma") == "199.600" and age.json_at("youngest.ma") == "199.400"
+
+    section = bob.get("/cliffs/{lyme}/section")
+    expect section.int_at("beds.size") == 3
+    expect [0, 1, 2].map(at => section.text_at("beds.{at}.name")) == ["A", "Grey", "C"]
+    expect [0, 1, 2].map(at => section.json_at("beds.{at}.younger_than_previous"))
+      == ["null", "true", "true"]
+
+    expect saved().filter(row => row.starts_with("observation")) == [
+      `observation(1,1,1,2,"",2)`,
+      `observation(2,1,2,3,"",2)`,
+      `observation(3,1,1,2,"",3)`,
+      `observation(4,1,2,3,"",3)`,
+    ]
+
+    expect bob.get("/beds/{gray}/age").status() == 404
+  })
+}
+
+test "a merge leaves no observation or candidate twice, and frees the bed's name" {
+  with_club((ann, _, gwen) => {
+    [_, gray, c] = log(ann, lyme, ["A", "Gray", "C"], "first") else panic("it has three beds")
+    grey = log(ann, lyme, ["A", "Grey", "C"], "second")[1]
+    find = club.record_find(ann, [gray, grey, c])
+    expect merge(gwen, gray, grey).status() == 200
+
+    expect saved().filter(row => row.starts_with("observation"))
+      == ["observation(3,1,1,4,second,2)", "observation(4,1,4,3,second,2)"]
+    expect ann.get("/finds/{find}").json_at("bed_ids") == json.encode([c, grey])
+
+    again = ann.post("/beds", `{"cliff_id":1,"name":"Gray"}`)
+    expect again.status() == 201 and again.int_at("id") > grey
+  })
+}
+
+test "a merge joins the chains of both beds, with the same matches and ages" {
+  with_club((ann, _, gwen) => {
+    [a, gray] = log(ann, lyme, ["A", "Gray"]) else panic("it has two beds")
+    [grey, c] = log(ann, lyme, ["Grey", "C"]) else panic("it has two beds")
+    [p, q] = log(ann, kilve, ["P", "Q"]) else panic("it has two beds")
+    match_id = club.propose_and_accept(gwen, gray, q).int_at("id")
+    _ = enter_age(gwen, p, "201.4", "null")
+    age_id = enter_age(gwen, gray, "null", "199").int_at("id")
+    expect ann.get("/beds/{c}/age").json_at("oldest") == "null"
+    expect ann.get("/beds/{a}/compare/{c}").text_at("verdict") == "undecided"
+
+    expect merge(gwen, gray, grey).status() == 200
+    expect ann.get("/beds/{a}/compare/{c}").text_at("verdict") == "older"
+    age = ann.get("/beds/{c}/age")
+    expect age.json_at("oldest.ma") == "201.400"
+    expect chain_at(age, "oldest.chain") == "P<Q Q=Grey Grey<C"
+    expect age.int_at("oldest.chain.1.id") == match_id
+
+    ages = ann.get("/ages?bed_id={grey}")
+    expect ages.int_at("items.size") == 1 and ages.int_at("items.0.id") == age_id
+    expect ages.json_at("items.0.youngest_ma") == "199.000"
+  })
+}
+
+test "of two matches with the same bed, an accepted one stays, or else a rejected one" {
+  with_club((ann, _, gwen) => {
+    (gray, grey) = (add_bed(ann, lyme, "Gray"), add_bed(ann, lyme, "Grey"))
+    others = ["P", "Q", "R"].map(name => add_bed(ann, kilve, name))
+    grays = others.map(other => propose(ann, gray, other).int_at("id"))
+    greys = others.map(other => propose(ann, other, grey).int_at("id"))
+    for (id, verb) in [(grays[0], "accept"), (greys[0], "reject"), (grays[1], "reject")] {
+      expect gwen.post("/matches/{id}/{verb}", "").status() == 200
+    }
+
+    expect merge(gwen, gray, grey).status() == 200
+    expect saved().filter(row => row.starts_with("match")) == [
+      `match(1,2,3,"",accepted,2,4)`,
+      `match(2,2,4,"",rejected,2,4)`,
+      `match(6,5,2,"",proposed,2,)`,
+    ]
+    for id in [greys[0], greys[1], grays[2]] { expect ann.get("/matches/{id}").status() == 404 }
+  })
+}
+
+test "a merge needs a geologist and two beds at one cliff, and can be retried" {
+  with_club((ann, _, gwen) => {
+    (gray, grey) = (add_bed(ann, lyme, "Gray"), add_bed(ann, lyme, "Grey"))
+    p = add_bed(ann, kilve, "P")
+    before = saved()
+    expect merge(ann, gray, grey).status() == 403
+    expect merge(gwen, 99, grey).status() == 404 and merge(gwen, 99, 99).status() == 404
+    expect is_refused(merge(gwen, gray, 99), 422, "no_such_bed")
+    expect is_refused(merge(gwen, gray, p), 422, "different_cliffs")
+    expect is_refused(merge(gwen, gray, gray), 422, "same_bed")
+    expect gwen.post("/beds/99/merge", "\{}").status() == 400
+    expect saved() == before
+
+    keyed = gwen.with_header("idempotency-key", "merge")
+    (first, again) = (merge(keyed, gray, grey), merge(keyed, gray, grey))
+    expect first.status() == 200 and again.status() == 200 and again.body == first.body
+    expect merge(gwen, gray, grey).status() == 404
+  })
+}
+
+test "a merge that would put a bed beneath itself is refused, with the chain" {
+  with_club((ann, _, gwen) => {
+    [gray, b, grey] = log(ann, lyme, ["Gray", "B", "Grey"]) else panic("it has three beds")
+    before = saved()
+    for (from, into, chain) in [
+      (gray, b, "Gray<B B=Gray"),
+      (gray, grey, "Gray<B B<Grey Grey=Gray"),
+      (grey, gray, "Grey=Gray Gray<B B<Grey"),
+    ] {
+      refusal = merge(gwen, from, into)
+      expect is_refused(refusal, 409, "contradiction") and saved() == before
+      expect refusal.text_at("conflict.kind") == "beneath_itself"
+      expect chain_at(refusal, "conflict.chain") == chain
+    }
+
+    refusal = merge(gwen, gray, b)
+    expect [0, 1].map(at => refusal.json_at("conflict.chain.{at}.id")) == ["1", "null"]
+  })
+}
+
+test "only accepted matches can make a merge contradictory" {
+  with_club((ann, _, gwen) => {
+    (gray, grey) = (add_bed(ann, lyme, "Gray"), add_bed(ann, lyme, "Grey"))
+    [p, q] = log(ann, kilve, ["P", "Q"]) else panic("it has two beds")
+    for (bed, other) in [(gray, p), (grey, q)] { _ = club.propose_and_accept(gwen, bed, other) }
+    expect chain_at(merge(gwen, gray, grey), "conflict.chain") == "Gray=P P<Q Q=Grey Grey=Gray"
+
+    expect gwen.post("/matches/1/reject", "").status() == 200
+    expect merge(gwen, gray, grey).status() == 200
+    expect is_refused(gwen.post("/matches/1/accept", ""), 409, "contradiction")
+  })
+}
+
+test "a merge of beds whose ages don't even touch is refused, with those ages" {
+  with_club((ann, _, gwen) => {
+    (gray, grey) = (add_bed(ann, lyme, "Gray"), add_bed(ann, lyme, "Grey"))
+    _ = enter_age(gwen, grey, "199.6", "199.4")
+    _ = enter_age(gwen, gray, "199.4", "199")
+    _ = enter_age(gwen, gray, "199.399", "null")
+    before = saved()
+    for refusal in [merge(gwen, gray, grey), merge(gwen, grey, gray)] {
+      expect is_refused(refusal, 409, "contradiction") and saved() == before
+      expect refusal.text_at("conflict.kind") == "ages_reversed"
+      expect refusal.int_at("conflict.lower.id") == 3 and refusal.int_at("conflict.upper.id") == 1
+    }
+
+    expect gwen.delete("/ages/3").status() == 204
+    expect merge(gwen, gray, grey).status() == 200
+    expect ann.get("/ages?bed_id={grey}").int_at("items.size") == 2
+  })
+}
