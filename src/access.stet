@@ -247,3 +247,7 @@ pub fn writable_candidates(member: Member) -> sql.Writable<Candidates, sql.Every
     "exists (select 1 from {writable_finds(member)} where find.id = candidate.find_id)"
   )
 }
+
+pub fn candidates_to_move(_: Geologist) -> sql.Writable<Candidates, sql.Everyone> {
+  Candidates.rows()
+}

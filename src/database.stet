@@ -134,6 +134,10 @@ pub Migrations is db.Schema {
       "create index concurrently if not exists account_by_name_key on account (name_key(name))",
     ),
     db.step("spare_checked_logs", spare_checked_logs).ignorable(),
+    db.step("create_merged_bed", create_merged_bed).ignorable(),
+    db.step("spare_merged_observations", spare_merged_observations).ignorable(),
+    db.step("spare_merged_matches", spare_merged_matches).ignorable(),
+    db.step("spare_merged_ages", spare_merged_ages).ignorable(),
   ]
 }
 
@@ -222,4 +226,52 @@ const spare_checked_logs: Sql = """
     for each row when ((nullif(current_setting('survey.checked_log', true), '')::jsonb
       ? (new.lower_bed_id || '<' || new.upper_bed_id)) is not true)
     execute function check_no_contradiction('lower_bed_id')
+  """
+
+// Once `survey.mark_checked` has named two beds as the same bed, this says which bed each becomes
+// if the first is merged into the second. Until then it's null.
+const create_merged_bed: Sql = """
+  create function merged_bed(bed bigint) returns bigint language sql stable
+  return (
+    select case when bed = checked.bed_id then checked.other_bed_id else bed end
+    from jsonb_to_record(nullif(current_setting('survey.checked', true), '')::jsonb)
+      as checked (bed_id bigint, other_bed_id bigint)
+    where checked.other_bed_id is not null)
+  """
+
+// A record that such a merge only moves isn't searched from, since one bed may have tens of
+// thousands. Each table's updates get their own trigger, as one for inserts can't look at `old`.
+const spare_merged_observations: Sql = """
+  drop trigger no_contradiction on observation;
+  create constraint trigger no_contradiction after insert on observation initially deferred
+    for each row when ((nullif(current_setting('survey.checked_log', true), '')::jsonb
+      ? (new.lower_bed_id || '<' || new.upper_bed_id)) is not true)
+    execute function check_no_contradiction('lower_bed_id');
+  create constraint trigger no_contradiction_on_update
+    after update of lower_bed_id, upper_bed_id on observation initially deferred
+    for each row when ((new.lower_bed_id, new.upper_bed_id)
+      is distinct from (merged_bed(old.lower_bed_id), merged_bed(old.upper_bed_id)))
+    execute function check_no_contradiction('lower_bed_id')
+  """
+
+const spare_merged_matches: Sql = """
+  drop trigger no_contradiction on bed_match;
+  create constraint trigger no_contradiction after insert on bed_match initially deferred
+    for each row when (new.status = 'accepted') execute function check_no_contradiction('bed_id');
+  create constraint trigger no_contradiction_on_update
+    after update of bed_id, other_bed_id, status on bed_match initially deferred
+    for each row when (new.status = 'accepted' and (new.bed_id, new.other_bed_id, new.status)
+      is distinct from (merged_bed(old.bed_id), merged_bed(old.other_bed_id), old.status))
+    execute function check_no_contradiction('bed_id')
+  """
+
+const spare_merged_ages: Sql = """
+  drop trigger no_contradiction on known_age;
+  create constraint trigger no_contradiction after insert on known_age initially deferred
+    for each row execute function check_no_contradiction('bed_id');
+  create constraint trigger no_contradiction_on_update
+    after update of bed_id, oldest_ma, youngest_ma on known_age initially deferred
+    for each row when ((new.bed_id, new.oldest_ma, new.youngest_ma)
+      is distinct from (merged_bed(old.bed_id), old.oldest_ma, old.youngest_ma))
+    execute function check_no_contradiction('bed_id')
   """

@@ -89,14 +89,14 @@ fn remove_find(member: Member, edit tx: Tx, id: Int) {
   tx.must_change("delete from {access.writable_finds(member)} where id = {id}")
 }
 
-// Has the finds that list one bed list another instead, and only once.
+// Has the finds that list one bed list another instead, and only once. It uses no join, which can
+// take minutes if the database expects a bed to have few finds.
 pub fn move(geologist: Geologist, edit tx: Tx, from: Int, into: Int) {
-  rows = access.writable_candidates(geologist.as_member())
+  rows = access.candidates_to_move(geologist)
   tx.execute("""
-    delete from {rows} where bed_id = {from} and exists (
-      select 1 from {access.candidates()} twin
-      where twin.find_id = candidate.find_id and twin.bed_id = {into})
+    insert into {rows} (find_id, bed_id)
+    select find_id, {into} from {access.candidates()} where bed_id = {from} on conflict do nothing
     """)
 
-  tx.execute("update {rows} set bed_id = {into} where bed_id = {from}")
+  tx.execute("delete from {rows} where bed_id = {from}")
 }

@@ -1,7 +1,11 @@
 import keys
+import sql
+import server/db { Schema }
 import server/scenarios { Reply, TestClient }
 import server/test_db
 import ./club { add_bed, chain_at, enter_age, join, merge, post_log, propose, with_server }
+import ./database
+import ./main
 
 with scenarios
 with keys.Keys, keys.KeyChecks = club.test_keys()
@@ -154,6 +158,31 @@ test "a merge needs a geologist and two beds at one cliff, and can be retried" {
     (first, again) = (merge(keyed, gray, grey), merge(keyed, gray, grey))
     expect first.status() == 200 and again.status() == 200 and again.body == first.body
     expect merge(gwen, gray, grey).status() == 404
+  })
+}
+
+test "a merge works when the quotas are full, and makes room for one bed" {
+  set_time_limit(2m)
+
+  // That's 9,996 beds and 29,996 observations. The steps stop short of `refuse_contradictions`,
+  // which only takes serializable writes.
+  inserts: [Sql] = [
+    "insert into cliff (name, added_by) values ('Lyme', 1), ('Kilve', 1)",
+    "insert into bed (cliff_id, name, added_by) select 2, n::text, 1 from generate_series(1, 9996) n",
+    """
+      insert into observation (cliff_id, lower_bed_id, upper_bed_id, note, added_by)
+      select 2, 1 + n % 4, 5 + n / 4, '', 1 from generate_series(0, 29995) n
+      """,
+  ]
+
+  test_db.run(main.main, database.Migrations.steps[..10], inserts: inserts, () => {
+    (ann, bob, gwen) = (join("Ann"), join("Bob"), join("Gwen", "geologist"))
+    grey = log(ann, lyme, ["A", "Grey", "C"])[1]
+    gray = log(bob, lyme, ["A", "Gray", "C"])[1]
+    expect merge(gwen, gray, grey).status() == 200
+    expect test_db.rows("select count(*) from observation") == [[some("30000")]]
+    expect ann.post("/beds", `{"cliff_id":1,"name":"D"}`).status() == 201
+    expect is_refused(ann.post("/beds", `{"cliff_id":1,"name":"E"}`), 409, "over_quota")
   })
 }
 

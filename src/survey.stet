@@ -97,7 +97,8 @@ pub fn refuse_contradictory_log(edit tx: Tx, pairs: [Link], new_beds: [Int]) {
   mark_log_checked(edit tx, pairs)
 }
 
-// Tells the database's check at the commit which row it needn't search from again.
+// Tells the database's check at the commit which row it needn't search from again. If the fact is
+// that two beds are the same, that goes for each row that's moved from the first to the second too.
 fn mark_checked(edit tx: Tx, fact: Fact) {
   columns = match fact {
     :link(Link { kind: :beneath, lower, upper, .. }) =>

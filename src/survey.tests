@@ -4,7 +4,7 @@ import random
 import server/db { Schema }
 import server/test_db
 import ./database
-import ./strata/model { Entry, Model, fact_of }
+import ./strata/model { Bed, Entry, Model, fact_of }
 import ./strata/samples { beneath }
 
 with fake_net.Network = test_db.network(),
@@ -35,17 +35,21 @@ fn insert(edit tx: Tx, fact: Fact) {
 }
 
 // Returns false if the check for contradictions stopped the commit.
-fn commits(saved: Entry, marked: Entry? = none, marked_log: [Link] = []) -> Bool {
-  db.transaction(tx => {
-    if marked is some(entry) { mark_checked(edit tx, fact_of(entry)) }
-    if not marked_log.is_empty() { mark_log_checked(edit tx, marked_log) }
-    insert(edit tx, fact_of(saved))
-  }) catch e {
+fn is_let_in(write: fn(edit Tx)) -> Bool {
+  db.transaction(tx => write(edit tx)) catch e {
     expect e.status == 500 and e.code == "P0001"  // The schema has no other `raise`.
     return false
   }
 
   true
+}
+
+fn commits(saved: Entry, marked: Entry? = none, marked_log: [Link] = []) -> Bool {
+  is_let_in(tx => {
+    if marked is some(entry) { mark_checked(edit tx, fact_of(entry)) }
+    if not marked_log.is_empty() { mark_log_checked(edit tx, marked_log) }
+    insert(edit tx, fact_of(saved))
+  })
 }
 
 // Draws so many entries that most runs have contradictions of every kind.
@@ -102,5 +106,66 @@ test "a commit is spared the search only for the very pairs of a log that was ch
     db.transaction(tx => mark_log_checked(edit tx, [beneath(2, 0)]))
     expect not commits(:under(2, 0))
     expect commits(:under(2, 0), marked_log: [beneath(4, 2), beneath(2, 0)])
+  })
+}
+
+// Adds the beds and some records. Bed 3 is older than bed 0, and a match of 5 with 2 is rejected.
+fn add_records(edit tx: Tx) {
+  add_beds(edit tx)
+  links = [Entry.under(0, 1), :under(1, 2), :under(4, 5), :matched(4, 0), :matched(5, 2)]
+  for entry in links { insert(edit tx, fact_of(entry)) }
+  for entry in [Entry.no_younger(3, 4), :no_older(0, 3)] { insert(edit tx, fact_of(entry)) }
+  tx.execute("update bed_match set status = 'rejected' where bed_id = 5")
+}
+
+fn updates(statement: sql.Statement, marked: Entry?) -> Bool {
+  is_let_in(tx => {
+    if marked is some(entry) { mark_checked(edit tx, fact_of(entry)) }
+    tx.execute(statement)
+  })
+}
+
+test "a record that's moved is spared the search only for the very merge that was checked" {
+  // Each of these brings a contradiction.
+  moves: [(sql.Statement, Bed, Bed)] = [
+    ("update observation set upper_bed_id = 0 where upper_bed_id = 2", 2, 0),
+    ("update observation set lower_bed_id = 2 where lower_bed_id = 0", 0, 2),
+    ("update bed_match set bed_id = 2 where bed_id = 4", 4, 2),
+    ("update bed_match set other_bed_id = 5 where other_bed_id = 0", 0, 5),
+    ("update known_age set bed_id = 2 where bed_id = 3", 3, 2),
+  ]
+
+  (statement, from, into) = moves[each(0..moves.size)]
+  test_db.connect(connection => with db.Pool = db.new_pool(), db.Db = connection {
+    db.transaction(tx => add_records(edit tx))
+    expect not updates(statement, none)
+    for other in [
+      Entry.matched(into, from),
+      :matched(from, 1),
+      :matched(1, into),
+      :under(from, into),
+      :no_older(from, 5),
+    ] {
+      expect not updates(statement, other)
+    }
+
+    // No route can mark a contradiction. That this gets in shows that the search was skipped.
+    expect updates(statement, Entry.matched(from, into))
+  })
+}
+
+test "a record that's changed in any other way as it's moved is searched from" {
+  changes: [(sql.Statement, Bed, Bed)] = [
+    ("update observation set lower_bed_id = 5, upper_bed_id = 0 where lower_bed_id = 1", 1, 5),
+    ("update bed_match set bed_id = 1, status = 'accepted' where bed_id = 5", 5, 1),
+    ("update known_age set bed_id = 2, oldest_ma = 5 where bed_id = 3", 3, 2),
+    ("update known_age set bed_id = 2, youngest_ma = 5 where bed_id = 3", 3, 2),
+  ]
+
+  test_db.connect(connection => with db.Pool = db.new_pool(), db.Db = connection {
+    db.transaction(tx => add_records(edit tx))
+    for (statement, from, into) in changes {
+      expect not updates(statement, Entry.matched(from, into))
+    }
   })
 }

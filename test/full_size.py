@@ -68,6 +68,34 @@ alter table observation enable trigger no_contradiction;
 alter table known_age enable trigger no_contradiction;
 """
 
+# The largest merge: nearly every record names bed 1 or bed 2, and has the longest note. Both are
+# beneath a chain of 4,998 beds and matched with 5,000 more, so a search from any record is long.
+LARGEST_MERGE = """
+alter table observation disable trigger no_contradiction;
+alter table bed_match disable trigger no_contradiction;
+alter table known_age disable trigger no_contradiction;
+truncate observation, bed_match, known_age;
+update bed set cliff_id = 2 where id > 5000;
+insert into observation (cliff_id, lower_bed_id, upper_bed_id, note, added_by)
+  select 1, lower, upper, repeat('𝄞', 2000), who from (
+    select n, n + 1, 1 from generate_series(3, 4999) n
+    union all select 2, n, 2 from generate_series(3, 5000) n
+    union all select 1, n, who from generate_series(1, 5) who, generate_series(3, 5000) n
+    limit 30000) seen (lower, upper, who);
+insert into bed_match (bed_id, other_bed_id, note, status, added_by, decided_by)
+  select bed, n, repeat('𝄞', 2000), case bed when 1 then 'accepted' else 'rejected' end, 2, 1
+  from generate_series(1, 2) bed, generate_series(5001, 10000) n;
+insert into known_age (bed_id, oldest_ma, youngest_ma, source, added_by)
+  select 1, 200 + n / 10.0, 199, repeat('𝄞', 2000), 1 from generate_series(1, 10000) n;
+with added as (
+  insert into find (name, note, added_by)
+    select 'Belemnite', '', 2 from generate_series(1, 50000) returning id)
+insert into candidate select id, bed from added, generate_series(1, 2) bed where bed = 1 or id % 2 = 0;
+alter table observation enable trigger no_contradiction;
+alter table bed_match enable trigger no_contradiction;
+alter table known_age enable trigger no_contradiction;
+"""
+
 
 def call(method, path, body=None):
     request = urllib.request.Request(
@@ -316,6 +344,23 @@ def check_largest_section():
     assert len(expect_in_time(200, "GET", "/cliffs/1/section")["beds"]) == 9998
 
 
+def check_largest_merge():
+    assert (problem := run_sql(LARGEST_MERGE)) is None, problem
+    conflict = expect_in_time(409, "POST", "/beds/1/merge", {"into_bed_id": 5000})["conflict"]
+    assert conflict["kind"] == "beneath_itself"
+    assert expect_in_time(200, "POST", "/beds/1/merge", {"into_bed_id": 2})["id"] == 2
+
+    problem = run_sql("""do $$ begin
+      assert (select count(*) from observation) = 30000 - 4998;
+      assert (select count(*) from bed_match where bed_id = 2 and status = 'accepted') = 5000;
+      assert (select count(*) from bed_match) = 5000;
+      assert (select count(*) from known_age where bed_id = 2) = 10000;
+      assert (select count(*) from candidate where bed_id = 2) = 50000;
+    end $$""")
+    assert problem is None, problem
+    assert expect(200, "GET", "/beds/5000/age")["oldest"]["ma"] == 200.1
+
+
 server = subprocess.Popen([os.environ["PROGRAM"]], env={**os.environ, "ADMIN_TOKEN": TOKEN})
 try:
     wait_until_up()
@@ -333,6 +378,7 @@ try:
     check_writes_by_hand()
     check_logs_at_once()
     check_largest_section()
+    check_largest_merge()
 finally:
     server.terminate()
     server.wait()
