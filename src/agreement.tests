@@ -2,7 +2,9 @@
 import json
 import keys
 import random { Rng }
+import server/db
 import server/scenarios { Reply, TestClient }
+import server/test_db
 import ./club { join, with_server }
 import ./ledger { Ledger, Record, bed_names, cliff_names, figure_json }
 import ./strata/model { Bed, Candidates, Entry }
@@ -13,7 +15,8 @@ with keys.Keys, keys.KeyChecks = club.test_keys()
 // Counts through the records that an action can apply to, and starts again after the last.
 type Pick = Int where 0 <= it < 12
 
-// A log has two or three of a cliff's beds, from a first one and this far apart, going round.
+// A log has two or three of a cliff's beds, from a first one and this far apart, going round. A
+// merge's two beds are this far apart too.
 type Stride = Int where 1 <= it <= 2
 
 // `add` also tries to accept a match, and `propose` leaves it as it is. In `hand_over`, a geologist
@@ -26,6 +29,7 @@ type Action =
   | reject(Pick)
   | remove(Pick)
   | replace_find(Pick, Candidates)
+  | merge(Bed, Stride)
   | hand_over
 
 // One is a collector and the others are geologists. Ann starts as the collector, and has the finds.
@@ -191,6 +195,60 @@ fn Run.replace_find(edit self, at: Int, beds: Candidates) {
   if is_allowed { @finds[at] = beds.map(bed => Int(bed)) }
 }
 
+fn Run.merge(edit self, from: Bed, into: Bed) {
+  reply = club.merge(@geologist().1, from + 1, into + 1)
+  if Ledger { records: @ledger.records.map(record => record.moved(from, into)) }.model()
+      .has_no_contradiction() {
+    expect reply.status() == 200 and reply.int_at("id") == into + 1
+    @move_records(from, into)
+    put_back(from)
+  } else {
+    expect reply.status() == 409 and reply.text_at("code") == "contradiction"
+    @ledger.expect_conflict(reply, Record { entry: :matched(from, into) })
+  }
+
+  @check_lists()
+}
+
+fn Run.move_records(edit self, from: Bed, into: Bed) {
+  repeats = @ledger.records.filter(record => @is_repeated_observation(record, from, into))
+    + @matches.filter(known => @is_repeated_match(known, from, into)).map(known => known.record)
+
+  @ledger.records.retain(record => not repeats.has(record))
+  @matches.retain(known => not repeats.has(known.record))
+  for edit record in @ledger.records { record = record.moved(from, into) }
+  for edit known in @matches { known.record = known.record.moved(from, into) }
+  @finds = @finds.map(beds => beds.map(bed => if bed == from { Int(into) } else { bed }))
+}
+
+fn Run.is_repeated_observation(self, record: Record, from: Bed, into: Bed) -> Bool {
+  moved = record.entry.moved(from, into)
+  moved is :under(_, _)
+    and moved != record.entry
+    and @ledger.records.any(other => other.entry == moved and other.by == record.by)
+}
+
+fn Run.is_repeated_match(self, known: Match, from: Bed, into: Bed) -> Bool {
+  :matched(a, b) = known.record.entry.moved(from, into) else panic("it's a match")
+  rival = @matches.first_where(other => {
+    other != known
+      and [Entry.matched(a, b), :matched(b, a)].has(other.record.entry.moved(from, into))
+  }) else return false
+
+  if rival.status == known.status { return known.record.moved(from, into) != known.record }
+  rival.status == "accepted" or known.status == "proposed"
+}
+
+// Adds a merged bed again, with its old id and no records, since the model always has six.
+fn put_back(bed: Bed) {
+  with db.Pool = db.new_pool(), db.Db = test_db.of_scene() {
+    db.transaction(tx => tx.execute("""
+      insert into bed (id, cliff_id, name, added_by)
+      values ({bed + 1}, {bed / 3 + 1}, {bed_names[bed]}, 2)
+      """))
+  }
+}
+
 // The members' accounts start at 2.
 fn Run.hand_over(edit self) {
   expect club.put_role(club.admin(), @collector + 2, "geologist").status() == 200
@@ -219,6 +277,7 @@ fn Run.act(edit self, action: Action) {
     :reject(pick) => if not @matches.is_empty() { @reject(pick % @matches.size) }
     :remove(pick) => @remove(pick)
     :replace_find(pick, beds) => @replace_find(pick % 2, beds)
+    :merge(from, stride) => @merge(from, Bed(from / 3 * 3 + (from + stride) % 3))
     :hand_over => @hand_over()
   }
 }
@@ -249,6 +308,35 @@ fn Run.check_matches(self) {
     } else {
       @ledger.expect_conflict(preview, record)
     }
+  }
+}
+
+// Checks that just the expected records are saved, each with its id and its beds.
+fn Run.check_lists(self) {
+  var expected = Map<Text, List<Int>>(), listed = Map<Text, List<Int>>()
+  for record in @ledger.records + @matches.map(known => known.record) {
+    expected[path_of(record)] = match record.entry {
+      :under(a, b) | :matched(a, b) => [a + 1, b + 1]
+      :no_older(bed, _) | :no_younger(bed, _) | :between(bed, _, _) => [bed + 1]
+    }
+  }
+
+  for (kind, fields) in [
+    ("observations", ["lower_bed_id", "upper_bed_id"][..]),
+    ("matches", ["bed_id", "other_bed_id"][..]),
+    ("ages", ["bed_id"][..]),
+  ] {
+    reply = @get("/{kind}?limit=200")
+    for at in 0..reply.int_at("items.size") {
+      listed["/{kind}/{reply.int_at("items.{at}.id")}"] =
+        fields.map(field => reply.int_at("items.{at}.{field}"))
+    }
+  }
+
+  expect listed == expected
+  for at, beds in @finds {
+    expect @get("/finds/{at + 1}").json_at("bed_ids")
+      == json.encode(Set.of(beds.map(bed => bed + 1)).keys().sorted())
   }
 }
 
@@ -295,7 +383,7 @@ test "the server agrees with the model" (actions: Actions, one: Candidates, two:
 }
 
 fn draw_action(edit rng: Rng) -> Action {
-  match rng.below(12) {
+  match rng.below(13) {
     0 => :propose(rng.below(3), 3 + rng.below(3))
     1 => :accept(rng.below(12))
     2 => :reject(rng.below(12))
@@ -303,6 +391,7 @@ fn draw_action(edit rng: Rng) -> Action {
     4 => :replace_find(rng.below(2), List.filled_by(1 + rng.below(3), _ => Bed(rng.below(6))))
     5 => :hand_over
     6 => :log(rng.below(6), 1 + rng.below(2), rng.below(2) == 0)
+    7 => :merge(rng.below(6), 1 + rng.below(2))
     else => :add(model.draw_entry(edit rng))
   }
 }
@@ -374,4 +463,37 @@ test "the server agrees with the model as logs are saved, reused and refused" {
     [0, 1],
     [4, 5],
   )
+}
+
+test "the server agrees with the model as merges are refused, and saved with and without repeats" {
+  expect_agreement(
+    [
+      :add(:under(0, 2)),
+      :add(:under(1, 2)),
+      :merge(0, 2),        // Bed 0 is beneath bed 2.
+      :add(:under(1, 2)),  // The member who put bed 0 there does the same for bed 1.
+      :add(:between(0, 5, 4)),
+      :add(:between(1, 3, 2)),
+      :merge(0, 1),  // Their ages don't overlap.
+      :remove(3),
+      :add(:matched(3, 0)),
+      :propose(1, 3),
+      :propose(0, 4),
+      :merge(0, 1),
+      :merge(3, 1),
+      :merge(1, 2),
+    ],
+    [0, 1],
+    [3, 5],
+  )
+}
+
+test "the server agrees with the model on which of two matches a merge keeps" {
+  var actions: List<Action> = [:propose(0, 3), :propose(3, 1)]
+  for at in [0, 1] {
+    decisions: [Action] = each([Action.accept(at)][..], [Action.reject(at)][..], [])
+    actions.extend(decisions)
+  }
+
+  expect_agreement(actions + [Action.merge(0, 1)], [0], [3])
 }

@@ -2,7 +2,7 @@
 // It uses none of the server's types, so it reads a reply as a member would.
 import json { Json }
 import server/scenarios { Reply }
-import ./strata/model { Entry, Model }
+import ./strata/model { Bed, Entry, Model }
 
 // The model's beds 0 to 2 are at one cliff, and 3 to 5 at another. A bed's id is one more.
 pub const cliff_names: List<Text> = ["Lyme", "Kilve"]
@@ -18,6 +18,10 @@ pub fn figure_json(figure: Int?) -> Text {
 
 // An observation or an age that's being refused has no id, recorder or source.
 pub data Record { entry: Entry, id: Int? = none, by: Text? = none, source: Text? = none }
+
+pub fn Record.moved(self, from: Bed, into: Bed) -> Record {
+  Record { ..self, entry: @entry.moved(from, into) }
+}
 
 // The records that count.
 pub data Ledger { records: List<Record> = [] }

@@ -38,6 +38,19 @@ pub fn Entry.as_age(self) -> (Int, Int?, Int?)? {
   }
 }
 
+// Returns the entry with `into` wherever it named `from`.
+pub fn Entry.moved(self, from: Bed, into: Bed) -> Entry {
+  var beds: List<Bed> = [0, 1, 2, 3, 4, 5]
+  beds[from] = into
+  match self {
+    :under(a, b) => :under(beds[a], beds[b])
+    :matched(a, b) => :matched(beds[a], beds[b])
+    :no_older(bed, figure) => :no_older(beds[bed], figure)
+    :no_younger(bed, figure) => :no_younger(beds[bed], figure)
+    :between(bed, a, b) => :between(beds[bed], a, b)
+  }
+}
+
 pub data Model { entries: List<Entry> = [] }
 
 // Returns every (lower, upper, is strictly beneath) that follows from the entries.
@@ -115,14 +128,17 @@ pub fn Model.in_order(self, beds: [Int]) -> List<Int> {
   [first] + @in_order(beds.filter(bed => bed != first))
 }
 
+pub fn Model.has_no_contradiction(self) -> Bool {
+  known = @relations()
+  [0, 1, 2, 3, 4, 5].all(bed => {
+    not known.has((bed, bed, true)) and not (@bed_bracket(bed) is (some(a), some(b)) and a < b)
+  })
+}
+
 // Adds an entry and returns true, unless that would be a contradiction.
 pub fn Model.add(edit self, entry: Entry) -> Bool {
   @entries.push(entry)
-  known = @relations()
-  is_fine = [0, 1, 2, 3, 4, 5].all(bed => {
-    not known.has((bed, bed, true)) and not (@bed_bracket(bed) is (some(a), some(b)) and a < b)
-  })
-
+  is_fine = @has_no_contradiction()
   if not is_fine { _ = @entries.pop() }
   is_fine
 }
