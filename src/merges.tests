@@ -1,5 +1,6 @@
 import keys
 import sql
+import tasks
 import server/db { Schema }
 import server/scenarios { Reply, TestClient }
 import server/test_db
@@ -235,5 +236,89 @@ test "a merge of beds whose ages don't even touch is refused, with those ages" {
     expect gwen.delete("/ages/3").status() == 204
     expect merge(gwen, gray, grey).status() == 200
     expect ann.get("/ages?bed_id={grey}").int_at("items.size") == 2
+  })
+}
+
+// Gray is bed 2 and Grey is bed 4. Gray has each kind of record, with and without a repeat.
+fn record_both_beds(ann: TestClient, gwen: TestClient) {
+  for beds in [["A", "Gray", "C"][..], ["A", "Grey"][..]] { _ = log(ann, lyme, beds) }
+  (p, q) = (add_bed(ann, kilve, "P"), add_bed(ann, kilve, "Q"))
+  for (bed, other) in [(2, p), (q, 2), (4, p)] { _ = propose(ann, bed, other) }
+  _ = enter_age(gwen, 2, "199.6", "199.4")
+  for beds in [[2, 3], [2, 4]] { _ = club.record_find(ann, beds) }
+}
+
+const after_merge: List<Text> = [
+  `age(1,4,199.600,199.400,"U-Pb zircon",4)`,
+  "bed(1,1,A,2)",
+  "bed(3,1,C,2)",
+  "bed(4,1,Grey,2)",
+  "bed(5,2,P,2)",
+  "bed(6,2,Q,2)",
+  "candidate(1,3)",
+  "candidate(1,4)",
+  "candidate(2,4)",
+  `find(1,Ammonite,"",2)`,
+  `find(2,Ammonite,"",2)`,
+  `match(2,6,4,"",proposed,2,)`,
+  `match(3,4,5,"",proposed,2,)`,
+  `observation(2,1,4,3,"",2)`,
+  `observation(3,1,1,4,"",2)`,
+]
+
+test "whatever fails, a merge is saved whole or not at all" {
+  with_club((ann, _, gwen) => {
+    record_both_beds(ann, gwen)
+    before = saved()
+    reply = simulate(() => merge(gwen, 2, 4))
+    expect saved() == after_merge or (saved() == before and reply.end is not :status(200))
+  })
+}
+
+test "of two opposite merges that are sent at once, one is saved and the other finds no bed" {
+  with_club((ann, _, gwen) => {
+    record_both_beds(ann, gwen)
+    statuses = simulate(only: [], () => tasks.map_index(2, i => {
+      if i == 0 { merge(gwen, 2, 4).status() } else { merge(club.admin(), 4, 2).status() }
+    }))
+
+    expect statuses == [200, 422] or statuses == [422, 200]
+    expect saved().size == after_merge.size and (saved() == after_merge) == (statuses[0] == 200)
+  })
+}
+
+test "a record that arrives during a merge is moved with the rest, or finds no bed" {
+  (path, body, moved) = each(
+    ("/observations", `{"lower_bed_id":1,"upper_bed_id":2}`, `observation(4,1,1,4,"",1)`),
+    ("/matches", `{"bed_id":2,"other_bed_id":7}`, `match(4,4,7,"",proposed,1,)`),
+    ("/ages", `{"bed_id":2,"oldest_ma":200}`, `age(2,4,200.000,,"",1)`),
+    ("/finds", `{"name":"Tooth","bed_ids":[2]}`, "candidate(3,4)"),
+  )
+
+  with_club((ann, _, gwen) => {
+    record_both_beds(ann, gwen)
+    _ = add_bed(ann, kilve, "R")
+    replies = simulate(only: [], () => tasks.map_index(2, i => {
+      if i == 0 { merge(gwen, 2, 4) } else { club.admin().post(path, body) }
+    }))
+
+    expect replies[0].status() == 200 and Set.of(saved()).has_all(Set.of(after_merge))
+    expect if saved().has(moved) {
+      replies[1].status() == 201
+    } else {
+      is_refused(replies[1], 422, "no_such_bed")
+    }
+  })
+}
+
+test "when a merge arrives just as an observation contradicts it, only one gets in" {
+  with_club((ann, _, gwen) => {
+    record_both_beds(ann, gwen)
+    statuses = simulate(only: [], () => tasks.map_index(2, i => {
+      if i == 0 { merge(gwen, 2, 4).status() } else { club.observe(ann, 3, 4).status() }
+    }))
+
+    expect statuses == [200, 409] or statuses == [409, 201]
+    expect (saved() == after_merge) == (statuses[0] == 200)
   })
 }
