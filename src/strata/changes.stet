@@ -2,6 +2,7 @@
 import ./ages { KnownAge, Survey }
 import ./chains { Link, Steps, is_at_or_beneath, is_chain, is_step }
 import ./conflicts { Fact, conflict_with, is_consistent, plus }
+import ./merging
 
 // Says that each of `survey`'s records repeats one of `other`'s. Ids and order don't matter, since
 // a record gets its id only when it's saved, and is loaded in its table's order.
@@ -23,13 +24,20 @@ spec fn is_same_age(age: KnownAge, twin: KnownAge) -> Bool {
 }
 
 // A write adds at most one fact, in which `conflict_with` found no conflict. It may take any away.
+// If the fact is that two beds are the same, the write may merge them instead of adding it.
 spec fn is_checked_write(before: Survey, after: Survey) -> Bool {
   says_no_more(after, before) or any new: Fact {
     conflict_with(before, new) returns _
       and conflict_with(before, new) is none
       and plus(before, new) returns _
-      and says_no_more(after, plus(before, new))
+      and (says_no_more(after, plus(before, new)) or is_merge(before, after, new))
   }
+}
+
+spec fn is_merge(before: Survey, after: Survey, fact: Fact) -> Bool {
+  fact is :link(link)
+    and link.kind == :same_bed
+    and merging.only_moves(before, after, link.lower, link.upper)
 }
 
 // Removing a record, or rejecting a match, can't bring a contradiction.
@@ -68,6 +76,17 @@ proof fn checked_write_is_safe(before: Survey, after: Survey) {
     if is_consistent(sum) and says_no_more(after, sum) { is_consistent(after) }
   } by {
     removing_is_safe(sum, after)
+  }
+
+  prove every new: Fact {
+    if conflict_with(before, new) returns _
+        and conflict_with(before, new) is none
+        and plus(before, new) returns _
+        and is_merge(before, after, new) {
+      is_consistent(after)
+    }
+  } by {
+    if new is :link(link) { merging.checked_merge_is_safe(before, after, link) }
   }
 }
 
