@@ -66,7 +66,6 @@ pub proof fn checked_merge_is_safe(before: Survey, after: Survey, merge: Link) {
       chains.is_transitive(links, link.upper, bed, link.lower)
       either_name_will_do(links, merge, was.upper, was.lower)
       chains.by_chain(links, [], was.lower, was.lower)
-      prove lies_beneath(links, was.lower, was.lower)
     }
   }
 
@@ -97,10 +96,6 @@ pub proof fn no_safe_merge_is_refused(before: Survey, after: Survey, merge: Link
     chain_is_kept(before, after, merge, steps.list, bottom, top)
   }
 
-  prove every bed: Int { not lies_beneath(before.graph.links + [merge], bed, bed) } by {
-    prove not lies_beneath(after.graph.links, moved(bed, from, into), moved(bed, from, into))
-  }
-
   prove conflicts.are_consistent(before.graph.links + [merge], before.ages)
 }
 
@@ -116,13 +111,12 @@ proof fn either_name_will_do(links: [Link], merge: Link, bottom: Int, top: Int) 
   chains.by_step(links, merge)
   chains.by_step(links, merge.turned())
   chains.by_chain(links, [], bottom, bottom)
-  chains.by_chain(links, [], top, top)
   if is_at_or_beneath(links, bottom, top) {
     chains.is_transitive(links, low, bottom, top)
-    chains.is_transitive(links, low, top, high)
+    chains.is_transitive(links, low, top, high)  // The chain may cross the merge at either end.
   } else if is_at_or_beneath(links, low, high) {
     chains.is_transitive(links, bottom, low, high)
-    chains.is_transitive(links, bottom, high, top)
+    chains.is_transitive(links, bottom, high, top)  // And so may this one.
   }
 }
 
@@ -141,7 +135,6 @@ proof fn chain_was_there(
 
   claim is_at_or_beneath(links, bottom, top)
 
-  chains.by_chain(links, [], bottom, bottom)
   if chain.first() is some(step) {
     chain_was_there(before, after, merge, chain[1..], step.upper, top)
     prove every was in before.graph.links {
@@ -151,10 +144,7 @@ proof fn chain_was_there(
     } by {
       chains.by_step(links, was)
       either_name_will_do(links, merge, was.lower, was.upper)
-      if was.kind == :same_bed {
-        chains.by_step(links, was.turned())
-        either_name_will_do(links, merge, was.upper, was.lower)
-      }
+      if was.kind == :same_bed { chains.by_step(links, was.turned()) }
     }
 
     chains.is_transitive(links, bottom, step.upper, top)
