@@ -42,7 +42,7 @@ This uses the admin's token throughout, on an empty database. Two cliffs share a
     api /matches/2/accept '{}'    # 409, with the four records that put Table Ledge beneath itself
 
 ## Routes
-Every route but `GET /healthz` needs a bearer token. A *collector* may read everything, add records, and change or remove their own. A *geologist* may also decide matches, enter ages, and change or remove anyone's records. An *admin* may also manage accounts.
+Every route but `GET /healthz` needs a bearer token. A *collector* may read everything, add records, and change or remove their own. A *geologist* may also decide matches, enter ages, merge beds, and change or remove anyone's records. An *admin* may also manage accounts.
 
 | Route | Body or filter | What it does |
 |-|-|-|
@@ -51,6 +51,7 @@ Every route but `GET /healthz` needs a bearer token. A *collector* may read ever
 | `POST`, `DELETE /accounts/:id/token` | | Replaces or ends their token (admin). Account 1 gets 409 `token_is_setting`: to replace its token, restart with a new ADMIN_TOKEN |
 | `POST /cliffs` | `name` | Adds a cliff |
 | `POST /beds` | `cliff_id`, `name` | Adds a bed |
+| `POST /beds/:id/merge` | `into_bed_id` | Moves a bed's records to another at the same cliff, removes it, and gives the other (geologist) |
 | `POST /observations` | `lower_bed_id`, `upper_bed_id`, `note`? | Records that one bed is somewhere beneath another at the same cliff |
 | `POST /cliffs/:id/log` | `beds`, `note`? | Records 2 to 200 beds by name, from the bottom up, and gives their `bed_ids`, `new_bed_ids` and `observation_ids` |
 | `GET /cliffs/:id/section` | | Gives all of a cliff's `beds` in order, with their matches and limits, and the beds `elsewhere` that those rest on |
@@ -73,6 +74,7 @@ Every route but `GET /healthz` needs a bearer token. A *collector* may read ever
 - **An undecided comparison** of finds names a pair of candidate beds that's `not_older`, and one that's `not_younger`, as far as the records show.
 - **A contradiction** gets 409, with the code `contradiction` and a `conflict`. Its `kind` is `beneath_itself`, with a `chain` that ends where it starts, or `ages_reversed`, with a `lower` and an `upper` age and the `chain` between them. An observation or an age that's being refused has a null `id`.
 - **A log** is saved whole or not at all, and is one write. A name that's taken at that cliff means that bed, and any other adds one. Naming a bed twice gets 400, and a name that fits several old, clashing beds gets 409 `ambiguous_name`. Each neighbouring pair becomes an observation of yours, with the note, unless you've recorded it already. Only new records count toward the quotas. A contradiction also has the `position` of the first pair that can't be recorded, counting from 1, and in its `conflict` the beds and observations that the log would have added have a null `id`.
+- **A merge** is saved whole or not at all, and is one write. The observations, matches, known ages and finds that named the first bed then name the second, and keep their ids. Only repeats go. If a member would have an observation twice, the one that already named the second bed stays, and a find lists that bed once. If both beds are matched with the same bed, an accepted match stays, or else a rejected one, and the second bed's if their statuses are the same. The second bed gets 422 `no_such_bed`, `different_cliffs` or `same_bed` if it's unknown, elsewhere or the first. A merge that would put a bed beneath itself or reverse two ages is a contradiction, and its `chain` shows the merge as a `match` of the two beds with a null `id`.
 - **A section** lists each bed after every one there that's older, and otherwise by id. Each has its `id`, `name`, `younger_than_previous` (false if that's undecided, and null for the first), its proposed and accepted `matches`, and its `oldest` and `youngest` limits. Such a limit has its `ma`, and either the bed's own `known_age` or one `step` of its chain. The same limit of the bed at that step's other end carries the chain on, and `elsewhere` has those beds that are at other cliffs.
 - **A write can be retried safely** for a day, if it has an `Idempotency-Key` header. If a record in its reply has since been removed, a retry gets 409 `already_done`. A retry for a token gets a new one, which replaces the first. If the member's role has been lowered since the write was saved, a retry gets 403 from a route that they've lost, and 409 `role_lowered` from any other.
 
@@ -80,19 +82,20 @@ Every route but `GET /healthz` needs a bearer token. A *collector* may read ever
 ### Proved
 These are proved of the reasoning in src/strata, for any records:
 - If the records have no contradiction, a new observation, match or age is refused exactly when it would put a bed beneath itself or reverse two ages. The conflict that's given is a real one, made of those records.
-- Records that start empty never have a contradiction, so long as each write only takes records away or adds one that has passed that check. So removing a record or rejecting a match is always safe.
+- Records that start empty never have a contradiction, so long as each write only takes records away, adds one that has passed that check, or merges two beds that have passed it as a match. So removing a record or rejecting a match is always safe.
 - Every age limit is exactly a recorded figure, with a real chain to it. It holds for all of a find's candidate beds, and no tighter limit follows from the chains.
 - The bed that's shown with a limit is one that sets it. No candidate that sets it has a shorter chain to an age with that figure.
 - A side is left open exactly when some candidate has no limit there, and the beds that are listed are exactly those.
 - A find is called older or younger only if that holds for every pair of candidate beds. A bed is called so only with a real chain, or two real limits, that order the two.
 - If the records have no contradiction, neither verdict misses an order that follows from them, and an undecided verdict on finds names pairs that really aren't known to be in order.
 - If the records have no contradiction, a log is refused exactly when one of its pairs would bring one after those before it. The first such pair is named, with the conflict that it would get by itself. A log that passes leaves no contradiction.
+- If the records have no contradiction, that check refuses a merge exactly when they'd have one with the second bed in place of the first.
 - A section lists each bed after every one there that's older, and takes the lowest id of those that could come next. If the records have no contradiction, it calls a bed younger than the one before exactly when comparing them does.
 - Each limit in a section has the figure that asking the bed's age gives, and is missing just when that is. Its steps are real, stay among the beds that the section shows, end at a known age with that figure, and are as few as in that bed's chain.
 - Whatever the beds' real ages are, if the records are true of them, then no find or bed is called older or younger wrongly or put outside its bracket, even by a section, and no true record or log is refused as a contradiction.
 
 This is proved of every route, including any that's added later (src/main.stet and src/survey.stet):
-- An observation or an age is saved, or a match accepted, only after that same fact has passed the check, by itself or in a log, against records that were loaded in the same transaction. Only four other functions are given those tables to write, and they remove a record or propose a match. A new way to get at them that's added to src/access.stet would need a claim of its own.
+- An observation or an age is saved, or a match accepted, only after that same fact has passed the check, by itself or in a log, against records that were loaded in the same transaction. Such records are moved to another bed only after the check that those two beds can be the same. Only four other functions are given those tables to write, and they remove a record or propose a match. A new way to get at them that's added to src/access.stet would need a claim of its own.
 
 This is proved of letting a caller in (src/access.stet):
 - Their role is read again, and they get in only if that role is as high as the route asks for. They're counted as a geologist exactly when it's geologist or admin, whatever role the request arrived with. Reading the right role, and keeping a collector to their own records, are only tested.
@@ -100,7 +103,7 @@ This is proved of letting a caller in (src/access.stet):
 The proofs cover calls that return, and they stop at SQL and at JSON. They know which functions are called and with what, but not which rows a statement reads or writes. So they don't show that the loaded records are the saved ones, or that a reply says what the reasoning found.
 
 ### Checked at run time
-At each commit, the database looks at every observation, accepted match and age that's new or changed. If it's the very one that the route has just checked, or a pair of the log that it has, it's let through. Otherwise the database searches for a contradiction itself, and refuses the commit if there's one. That stops a route that saves the wrong row, and a row that's written by hand, but not a route that loaded the wrong records for its check. To write such a row by hand, use `begin isolation level serializable`, since any other level is refused.
+At each commit, the database looks at every observation, accepted match and age that's new or changed. If it's the very one that the route has just checked, a pair of the log that it has, or a record that's only been moved between the two beds that it has, it's let through. Otherwise the database searches for a contradiction itself, and refuses the commit if there's one. That stops a route that saves the wrong row, and a row that's written by hand, but not a route that loaded the wrong records for its check. To write such a row by hand, use `begin isolation level serializable`, since any other level is refused.
 
 The database also checks that a find has a candidate bed, that an observation's beds share a cliff, and that an age's figures are in order.
 
@@ -109,6 +112,7 @@ That a section lists each of the cliff's beds exactly once is checked on every c
 ### Only tested
 - That each route loads the right records, and writes its answer as JSON. src/agreement.tests runs the whole server beside a slow, plain model, with every kind of write that can change an answer. It checks each refusal, age, verdict, section and match's conflict, and that every chain joins up and is made of the saved records, with their ids, names and recorders.
 - How a log finds its beds by name, reuses observations and shows unsaved ids, and that it's saved whole or not at all, which rests on its being one transaction.
+- That a merge moves every record, loses none but the repeats, and is saved whole or not at all, even as other writes arrive. A foreign key also stops it from leaving a record behind.
 - A section's matches, that `elsewhere` has no more than it needs, and that ties between ages or chains go the way that they do when a bed's age is asked.
 - That contradictory writes which arrive together can't all get in. This rests on Postgres's serializable transactions.
 - That the database's own search agrees with the model.
@@ -116,4 +120,4 @@ That a section lists each of the cliff's beds exactly once is checked on every c
 - That neither a change of role nor an upgrade alters an age, a verdict or a chain.
 - That names are tidied, and that a clash is refused, even with an untidied name or one that arrives at the same time. The routes see to that, so it doesn't cover a row that's written by hand.
 - The quotas, and the limit on a day's writes.
-- That it works at full size. test/full_size.py, which needs Python and psql, fills every quota and makes a chain of 10,000 beds. On four cores, the longest log took under 0.2 s, and the largest section, which is 270 MB with a long source on every bed, took under 2 s and about 450 MB of memory. Any other request there took under a second by itself. Eighty requests for an age at once took 17 s and over 1 GB of memory, and one that takes more than 30 s gets 504.
+- That it works at full size. test/full_size.py, which needs Python and psql, fills every quota and makes a chain of 10,000 beds. On four cores, the longest log took under 0.2 s, and the largest section, which is 270 MB with a long source on every bed, took under 2 s and about 450 MB of memory. A merge that moved 25,000 observations, 5,000 matches, 10,000 ages and 50,000 finds took about 4 s, and each further 50,000 finds from that bed add about 3 s. Any other request there took under a second by itself. Eighty requests for an age at once took 17 s and over 1 GB of memory, and one that takes more than 30 s gets 504.
