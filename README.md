@@ -80,27 +80,28 @@ Every route but `GET /healthz` needs a bearer token. A *collector* may read ever
 
 ## What's proved, checked and tested
 ### Proved
-These are proved of the reasoning in src/strata, for any records:
-- If the records have no contradiction, a new observation, match or age is refused exactly when it would put a bed beneath itself or reverse two ages. The conflict that's given is a real one, made of those records.
-- Records that start empty never have a contradiction, so long as each write only takes records away, adds one that has passed that check, or merges two beds that have passed it as a match. So removing a record or rejecting a match is always safe.
+The proofs cover calls that return, and they stop at SQL and at JSON. So it's only tested that a route asks about the right beds, loads and saves the right rows, and replies with what the reasoning found.
+
+These are proved of the reasoning in src/strata. A *contradiction* is a bed beneath itself, or two ages in the wrong order. Several of these assume that the saved records have none.
+- An observation, a match or an age is refused as a contradiction exactly when it would bring one. The conflict that's given is real, and is made of the saved records and the new one.
+- A log is refused as a contradiction exactly when its pairs would be if they were recorded in turn. The first such pair is named, with its conflict.
+- A merge is refused as a contradiction exactly when putting the second bed in place of the first would bring one.
+- Records that start empty never have a contradiction, so long as every addition and merge has passed those checks. Removing a record or rejecting a match is always safe.
 - Every age limit is exactly a recorded figure, with a real chain to it. It holds for all of a find's candidate beds, and no tighter limit follows from the chains.
 - The bed that's shown with a limit is one that sets it. No candidate that sets it has a shorter chain to an age with that figure.
-- A side is left open exactly when some candidate has no limit there, and the beds that are listed are exactly those.
-- A find is called older or younger only if that holds for every pair of candidate beds. A bed is called so only with a real chain, or two real limits, that order the two.
-- If the records have no contradiction, neither verdict misses an order that follows from them, and an undecided verdict on finds names pairs that really aren't known to be in order.
-- If the records have no contradiction, a log is refused exactly when one of its pairs would bring one after those before it. The first such pair is named, with the conflict that it would get by itself. A log that passes leaves no contradiction.
-- If the records have no contradiction, that check refuses a merge exactly when they'd have one with the second bed in place of the first.
-- A section lists each bed after every one there that's older, and takes the lowest id of those that could come next. If the records have no contradiction, it calls a bed younger than the one before exactly when comparing them does.
-- Each limit in a section has the figure that asking the bed's age gives, and is missing just when that is. Its steps are real, stay among the beds that the section shows, end at a known age with that figure, and are as few as in that bed's chain.
-- Whatever the beds' real ages are, if the records are true of them, then no find or bed is called older or younger wrongly or put outside its bracket, even by a section, and no true record or log is refused as a contradiction.
+- A find has no oldest or no youngest limit exactly when some candidate bed has none, and just those beds are listed.
+- One bed is called older than another exactly when a chain puts it beneath the other, or its youngest limit is older than the other's oldest. The chain or the limits that are given are real. Brackets that only touch give no order.
+- One find is called older than another exactly when that holds for every pair of their candidate beds. An undecided verdict names pairs for which it doesn't.
+- A section lists each bed after every one there that's older, and otherwise takes the lowest id that could come next. It calls a bed younger than the one before exactly when comparing them does.
+- A section gives each bed the same figures that asking its age does. Each figure's steps are real, stay among the beds that the section shows, and reach a known age with that figure in as few steps as the bed's own chain.
+- If the records are true, then no find or bed is put in the wrong order or outside its bracket, even by a section, and no true record or log is refused as a contradiction. This takes each bed to have a single real age, which matched beds share. It also takes figures to be rounded, so a real age may be up to 500 years outside its bracket.
 
-This is proved of every route, including any that's added later (src/main.stet and src/survey.stet):
-- An observation or an age is saved, or a match accepted, only after that same fact has passed the check, by itself or in a log, against records that were loaded in the same transaction. Such records are moved to another bed only after the check that those two beds can be the same. Only four other functions are given those tables to write, and they remove a record or propose a match. A new way to get at them that's added to src/access.stet would need a claim of its own.
+These are proved of every route, including any that's added later (src/main.stet and src/survey.stet):
+- An observation or an age is saved, or a match accepted, only after it has passed the check for a contradiction in the same transaction. They're moved to another bed only after that merge has passed it.
+- Only four other functions are given those tables to write. That those just remove a record or propose a match is only tested. A new way to reach the tables from src/access.stet would need a claim of its own.
 
 This is proved of letting a caller in (src/access.stet):
-- Their role is read again, and they get in only if that role is as high as the route asks for. They're counted as a geologist exactly when it's geologist or admin, whatever role the request arrived with. Reading the right role, and keeping a collector to their own records, are only tested.
-
-The proofs cover calls that return, and they stop at SQL and at JSON. They know which functions are called and with what, but not which rows a statement reads or writes. So they don't show that the loaded records are the saved ones, or that a reply says what the reasoning found.
+- They get in only if their role, looked up again, is as high as the route asks for. They count as a geologist exactly when that role is geologist or admin, whatever role the request arrived with. It's only tested that the right role is looked up, that each route asks for the right one, and that collectors are kept to their own records.
 
 ### Checked at run time
 At each commit, the database looks at every observation, accepted match and age that's new or changed. If it's the very one that the route has just checked, a pair of the log that it has, or a record that's only been moved between the two beds that it has, it's let through. Otherwise the database searches for a contradiction itself, and refuses the commit if there's one. That stops a route that saves the wrong row, and a row that's written by hand, but not a route that loaded the wrong records for its check. To write such a row by hand, use `begin isolation level serializable`, since any other level is refused.
@@ -110,8 +111,8 @@ The database also checks that a find has a candidate bed, that an observation's 
 That a section lists each of the cliff's beds exactly once is checked on every call, which would otherwise get 500.
 
 ### Only tested
-- That each route loads the right records, and writes its answer as JSON. src/agreement.tests runs the whole server beside a slow, plain model, with every kind of write that can change an answer. It checks each refusal, age, verdict, section and match's conflict, and that every chain joins up and is made of the saved records, with their ids, names and recorders.
-- How a log finds its beds by name, reuses observations and shows unsaved ids, and that it's saved whole or not at all, which rests on its being one transaction.
+- That each route asks about the right beds, loads the right records, and writes its answer as JSON. src/agreement.tests runs the whole server beside a slow, plain model, with every kind of write that can change an answer. It checks each refusal, age, verdict, section and match's conflict, and that every chain joins up and is made of the saved records, with their ids, names and recorders.
+- How a log finds its beds by name, pairs them up, reuses observations and shows unsaved ids, and that it's saved whole or not at all, which rests on its being one transaction.
 - That a merge moves every record, loses none but the repeats, and is saved whole or not at all, even as other writes arrive. A foreign key also stops it from leaving a record behind.
 - A section's matches, that `elsewhere` has no more than it needs, and that ties between ages or chains go the way that they do when a bed's age is asked.
 - That contradictory writes which arrive together can't all get in. This rests on Postgres's serializable transactions.
@@ -120,4 +121,4 @@ That a section lists each of the cliff's beds exactly once is checked on every c
 - That neither a change of role nor an upgrade alters an age, a verdict or a chain.
 - That names are tidied, and that a clash is refused, even with an untidied name or one that arrives at the same time. The routes see to that, so it doesn't cover a row that's written by hand.
 - The quotas, and the limit on a day's writes.
-- That it works at full size. test/full_size.py, which needs Python and psql, fills every quota and makes a chain of 10,000 beds. On four cores, the longest log took under 0.2 s, and the largest section, which is 270 MB with a long source on every bed, took under 2 s and about 450 MB of memory. A merge that moved 25,000 observations, 5,000 matches, 10,000 ages and 50,000 finds took about 4 s, and each further 50,000 finds from that bed add about 3 s. Any other request there took under a second by itself. Eighty requests for an age at once took 17 s and over 1 GB of memory, and one that takes more than 30 s gets 504.
+- That it works at full size. test/full_size.py, which needs Python and psql, fills every quota and makes a chain of 10,000 beds. On four cores, the longest log took under 0.2 s, and the largest section, which is 270 MB with a long source on every bed, took under 2 s and about 450 MB of memory. A merge that moved 25,000 observations, 5,000 matches, 10,000 ages and 50,000 finds took about 4 s, and each further 50,000 finds from that bed add about 3 s. Any other request there took under a second by itself. Eighty requests for an age at once took 17 s and over 1 GB of memory, and a read that takes more than 30 s gets 504. A write that does may get 503 instead, and may have been saved.
