@@ -1,7 +1,7 @@
 import keys
 import tasks
 import server/db { Schema }
-import server/scenarios { Reply, anonymous, wait }
+import server/scenarios { Reply, TestClient, anonymous, wait }
 import server/test_db
 import ./club { admin, put_role, with_server, with_token }
 import ./database
@@ -107,6 +107,52 @@ test "an upgrade ends a token that was stored for the first admin, and nobody el
     expect with_token("admin", "a second token for the admin").get("/accounts").status() == 401
     expect with_token("Eve", "the token that Eve was given").get("/accounts").status() == 200
     expect admin().get("/accounts").status() == 200
+  })
+}
+
+// ## Retrying a request for a token
+
+fn admin_with_key(key: Str) -> TestClient { admin().with_header("idempotency-key", key) }
+
+fn is_already_done(reply: Reply) -> Bool {
+  reply.status() == 409
+    and reply.text_at("code") == "already_done"
+    and not reply.body.contains(`"token"`)
+}
+
+// Returns the status that the token in this reply gets now.
+fn status_with(given: Reply) -> Int {
+  with_token("member", given.text_at("token")).get("/accounts").status()
+}
+
+test "retries don't bring back a token that was ended" {
+  with_server(() => {
+    _ = club.join("Ann")
+    given = admin_with_key("A").post("/accounts/2/token", "")
+    expect given.status() == 201
+    expect admin_with_key("B").delete("/accounts/2/token").status() == 204
+
+    expect is_already_done(admin_with_key("A").post("/accounts/2/token", ""))
+    expect admin_with_key("B").delete("/accounts/2/token").status() == 204
+    expect status_with(given) == 401
+    expect test_db.rows("select id from account where token_hash is not null").is_empty()
+  })
+}
+
+test "a retry doesn't replace a token, but asking with a new key or none does" {
+  with_server(() => {
+    _ = club.join("Bob")
+    first = admin_with_key("C").post("/accounts/2/token", "")
+    expect is_already_done(admin_with_key("C").post("/accounts/2/token", ""))
+    expect status_with(first) == 200
+
+    second = admin_with_key("D").post("/accounts/2/token", "")
+    expect second.status() == 201 and status_with(first) == 401
+    expect is_already_done(admin_with_key("C").post("/accounts/2/token", ""))
+    expect status_with(second) == 200
+
+    third = admin().post("/accounts/2/token", "")
+    expect third.status() == 201 and [second, third].map(status_with) == [401, 200]
   })
 }
 
