@@ -21,6 +21,7 @@
 15. Every figure in a section leads, step by step within that reply, to the known age that recorded it.
 16. A merge is saved whole or not at all.
 17. A merge loses no record but the first bed and the repeats that README.md lists.
+18. Within its day, a retry of a saved write changes no record and no token.
 
 ## Other rules
 - A match that fits the order of the beds, but not their known ages, is refused.

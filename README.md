@@ -76,7 +76,7 @@ Every route but `GET /healthz` needs a bearer token. A *collector* may read ever
 - **A log** is saved whole or not at all, and is one write. A name that's taken at that cliff means that bed, and any other adds one. Naming a bed twice gets 400, and a name that fits several old, clashing beds gets 409 `ambiguous_name`. Each neighbouring pair becomes an observation of yours, with the note, unless you've recorded it already. Only new records count toward the quotas. A contradiction also has the `position` of the first pair that can't be recorded, counting from 1, and in its `conflict` the beds and observations that the log would have added have a null `id`.
 - **A merge** is saved whole or not at all, and is one write. The observations, matches, known ages and finds that named the first bed then name the second, and keep their ids. Only repeats go. If a member would have an observation twice, the one that already named the second bed stays, and a find lists that bed once. If both beds are matched with the same bed, an accepted match stays, or else a rejected one, and the second bed's if their statuses are the same. The second bed gets 422 `no_such_bed`, `different_cliffs` or `same_bed` if it's unknown, elsewhere or the first. A merge that would put a bed beneath itself or reverse two ages is a contradiction, and its `chain` shows the merge as a `match` of the two beds with a null `id`.
 - **A section** lists each bed after every one there that's older, and otherwise by id. Each has its `id`, `name`, `younger_than_previous` (false if that's undecided, and null for the first), its proposed and accepted `matches`, and its `oldest` and `youngest` limits. Such a limit has its `ma`, and either the bed's own `known_age` or one `step` of its chain. The same limit of the bed at that step's other end carries the chain on, and `elsewhere` has those beds that are at other cliffs.
-- **A write can be retried safely** for a day, if it has an `Idempotency-Key` header. If a record in its reply has since been removed, a retry gets 409 `already_done`. A retry for a token gets a new one, which replaces the first. If the member's role has been lowered since the write was saved, a retry gets 403 from a route that they've lost, and 409 `role_lowered` from any other.
+- **A write can be retried safely** for a day, if it has an `Idempotency-Key` header. If a record in its reply has since been removed, a retry gets 409 `already_done`. So does a retry of a saved request for a token, which makes and ends no token: an admin who lost the reply asks again, with a new key or none. If the member's role has been lowered since the write was saved, a retry gets 403 from a route that they've lost, and 409 `role_lowered` from any other.
 
 ## What's proved, checked and tested
 ### Proved
@@ -120,5 +120,6 @@ That a section lists each of the cliff's beds exactly once is checked on every c
 - Who may do what, and that an ended token or a lowered role counts even partway through a request.
 - That neither a change of role nor an upgrade alters an age, a verdict or a chain.
 - That names are tidied, and that a clash is refused, even with an untidied name or one that arrives at the same time. The routes see to that, so it doesn't cover a row that's written by hand.
+- That a retry of a saved write changes no record and no token, on every route that writes.
 - The quotas, and the limit on a day's writes.
 - That it works at full size. test/full_size.py, which needs Python and psql, fills every quota and makes a chain of 10,000 beds. On four cores, the longest log took under 0.2 s, and the largest section, which is 270 MB with a long source on every bed, took under 2 s and about 450 MB of memory. A merge that moved 25,000 observations, 5,000 matches, 10,000 ages and 50,000 finds took about 4 s, and each further 50,000 finds from that bed add about 3 s. Any other request there took under a second by itself. Eighty requests for an age at once took 17 s and over 1 GB of memory, and a read that takes more than 30 s gets 504. A write that does may get 503 instead, and may have been saved.

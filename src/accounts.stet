@@ -14,10 +14,8 @@ pub fn add_routes(edit router: http.Router<access.Bearer>) {
   router.read("GET /accounts", list_accounts)
   router.change("POST /accounts", add_account)
   router.change("PUT /accounts/:id/role", set_role)
+  router.change("POST /accounts/:id/token", replace_token)
   router.change("DELETE /accounts/:id/token", end_token)
-
-  // A token is never stored, so a retry can't be sent the same one. It gets a new one.
-  router.change("POST /accounts/:id/token", replace_token, key: :ignored)
 }
 
 fn list_accounts(_: Member, paging: Paging) -> Page<Account> {
@@ -51,7 +49,8 @@ fn set_role(admin: Admin, edit tx: Tx, id: Int, new: NewRole) -> Account {
     """))
 }
 
-// The account's last token stops working.
+// The account's last token stops working. A reply with a token is never stored, so a retry gets 409
+// `already_done`.
 fn replace_token(admin: Admin, edit tx: Tx, id: Int) -> http.Response {
   token = auth.new_token()
   set_token(admin, edit tx, id, token.hash)

@@ -156,6 +156,18 @@ test "a retry doesn't replace a token, but asking with a new key or none does" {
   })
 }
 
+test "of two requests for a token that arrive at once under one key, only one makes a token" {
+  with_server(() => {
+    _ = club.join("Ann")
+    replies = simulate(only: [], () => {
+      tasks.map_index(2, _ => admin_with_key("A").post("/accounts/2/token", ""))
+    })
+
+    expect replies.count(is_already_done) == 1
+    expect replies.filter(reply => reply.status() == 201).map(status_with) == [200]
+  })
+}
+
 // ## Changing a role
 
 test "only an admin sets a role, and the member's token has it at once" {
