@@ -39,3 +39,69 @@ test "a filtered list is paged, and other routes still ignore their query" {
     expect admin().post("/cliffs?limt=5", `{"name":"Watchet"}`).status() == 201
   })
 }
+
+// README.md's table of lists and their filters.
+const filters: List<(Text, List<Text>)> = [
+  ("/accounts", []),
+  ("/cliffs", []),
+  ("/beds", ["cliff_id"]),
+  ("/observations", ["cliff_id"]),
+  ("/matches", ["status"]),
+  ("/ages", ["bed_id"]),
+  ("/finds", ["added_by"]),
+]
+
+// Each of these is good for a list that takes it.
+const parameters: List<Text> = [
+  "after=",
+  "limit=5",
+  "cliff_id=1",
+  "status=accepted",
+  "bed_id=1",
+  "added_by=1",
+]
+
+// A slip in a name that a list does take.
+type Slip = capitals | cut_short | added_to(Text) | no_name | not_utf8
+
+fn Slip.applied_to(self, name: Str) -> Text {
+  match self {
+    :capitals => name.upper_ascii()
+    :cut_short => name[1..]
+    :added_to(more) => "{name}_{more.first_bytes(20).percent_encode()}"
+    :no_name => ""
+    :not_utf8 => "{name}%ff"
+  }
+}
+
+type ParameterIndex = Int where 0 <= it < parameters.size
+type Query = List<(ParameterIndex, Slip?)> where it.size <= 4
+
+// This finds each list by itself, including any that's added later.
+test "a list answers just those queries that it takes all of, and otherwise says what it takes" (
+  query: Query,
+) {
+  var sent = Map<Text, Text>()
+  for (at, slip) in query {
+    (name, value) = parameters[at].cut('=')
+    sent[if slip is some(made) { made.applied_to(name) } else { name }] = value else ""
+  }
+
+  with_server(() => {
+    lists = scenarios.served_routes()
+      .filter(((method, path)) => method == "GET" and admin().get(path).contains(`"items"`))
+    expect lists.map(((_, path)) => path).sorted() == filters.map(((path, _)) => path).sorted()
+
+    for (path, own) in filters {
+      takes = own + ["after", "limit"]
+      reply = admin().get("{path}?{sent.map((name, value) => "{name}={value}").join("&")}")
+      if sent.all((name, _) => takes.has(name)) {
+        expect (path, reply.status()) == (path, 200)
+      } else {
+        expect (path, reply.status()) == (path, 400)
+        expect reply.text_at("error")
+          == "This list takes only these parameters: {takes.join(", ")}."
+      }
+    }
+  })
+}
