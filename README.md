@@ -69,6 +69,7 @@ Every route but `GET /healthz` needs a bearer token. A *collector* may read ever
 
 - **A name** of a cliff, bed, member or find is tidied before it's saved. White space at either end goes, and each run of it inside becomes one space. That's all of Unicode's white space, including tabs, line breaks and no-break spaces. The name then needs 1 to 80 characters, with no control character, U+200B or U+FEFF, or it gets 400. Notes and sources aren't tidied.
 - **A name is taken,** with 409 `name_taken`, if another cliff, another bed at that cliff or another member has it, ignoring case. That includes a member whose token was ended. Finds may share a name. Names that were saved untidied stay as they are, even if two clash, and each takes the name that it would tidy to. Other look-alikes, such as letters of another alphabet, are different names.
+- **A list** gets 400 for any query parameter but `after`, `limit` and its own filter above, and the message says which it takes.
 - **A chain** lists observations and matches from the bottom up. Each step has its `kind`, `id`, `lower` and `upper` beds, and who it was `recorded_by`.
 - **A limit** has its figure `ma`, the candidate `bed` that sets it, the `known_age` that it comes from, and the `chain` between their beds. It's null while any candidate has no limit on that side, and `beds_without_oldest` or `beds_without_youngest` lists those.
 - **An undecided comparison** of finds names a pair of candidate beds that's `not_older`, and one that's `not_younger`, as far as the records show.
@@ -121,5 +122,6 @@ That a section lists each of the cliff's beds exactly once is checked on every c
 - That neither a change of role nor an upgrade alters an age, a verdict or a chain.
 - That names are tidied, and that a clash is refused, even with an untidied name or one that arrives at the same time. The routes see to that, so it doesn't cover a row that's written by hand.
 - That a retry of a saved write changes no record and no token, on every route that writes.
+- That each list refuses a parameter that it doesn't take.
 - The quotas, and the limit on a day's writes.
 - That it works at full size. test/full_size.py, which needs Python and psql, fills every quota and makes a chain of 10,000 beds. On four cores, the longest log took under 0.2 s, and the largest section, which is 270 MB with a long source on every bed, took under 2 s and about 450 MB of memory. A merge that moved 25,000 observations, 5,000 matches, 10,000 ages and 50,000 finds took about 4 s, and each further 50,000 finds from that bed add about 3 s. Any other request there took under a second by itself. Eighty requests for an age at once took 17 s and over 1 GB of memory, and a read that takes more than 30 s gets 504. A write that does may get 503 instead, and may have been saved.

@@ -18,8 +18,8 @@ pub fn add_routes(edit router: http.Router<access.Bearer>) {
   router.change("DELETE /accounts/:id/token", end_token)
 }
 
-fn list_accounts(_: Member, paging: Paging) -> Page<Account> {
-  db.page<Account>(access.accounts(), "id", paging.page())
+fn list_accounts(_: Member, paging: Paging, request: http.Request) -> Page<Account> {
+  db.page<Account>(access.accounts(), "id", paging.page(request))
 }
 
 data NewAccount is Json { name: Name, role: Role }

@@ -22,8 +22,8 @@ pub fn add_routes(edit router: http.Router<access.Bearer>) {
 data Cliff is Json, Row { id: Id<Cliffs>, name: Text, added_by: Int }
 data NewCliff is Json { name: Name }
 
-fn list_cliffs(_: Member, paging: Paging) -> Page<Cliff> {
-  db.page<Cliff>(access.cliffs(), "id", paging.page())
+fn list_cliffs(_: Member, paging: Paging, request: http.Request) -> Page<Cliff> {
+  db.page<Cliff>(access.cliffs(), "id", paging.page(request))
 }
 
 fn add_cliff(member: Member, edit tx: Tx, new: NewCliff) -> Created<Cliff> {
@@ -53,10 +53,10 @@ pub data Bed is Json, Row { id: Id<Beds>, cliff_id: Int, name: Text, added_by: I
 data NewBed is Json { cliff_id: Int, name: Name }
 pub data AtCliff is http.Query { cliff_id: Int? = none }
 
-fn list_beds(_: Member, filter: AtCliff, paging: Paging) -> Page<Bed> {
+fn list_beds(_: Member, filter: AtCliff, paging: Paging, request: http.Request) -> Page<Bed> {
   var beds = access.beds()
   if filter.cliff_id is some(cliff_id) { beds = beds.where("cliff_id = {cliff_id}") }
-  db.page<Bed>(beds, "id", paging.page())
+  db.page<Bed>(beds, "id", paging.page(request, filter: "cliff_id"))
 }
 
 fn add_bed(member: Member, edit tx: Tx, new: NewBed) -> Created<Bed> {

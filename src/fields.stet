@@ -1,7 +1,10 @@
 // The kinds of input that several routes take.
+import error
 import sql
 import unicode
+import url { Param }
 import server/db { Tx }
+import server/http
 import server/owned
 
 // A name is tidied as it's read, so no route sees what was typed.
@@ -34,4 +37,17 @@ pub fn Name.is_taken_in<T: sql.Named>(self, edit tx: Tx, rows: sql.Rows<T>) -> B
 pub type Note = Text where it.char_count() <= 2_000
 
 // Reads a list's `after` and `limit` from the query string.
-pub type Paging = owned.Wanted<200>
+pub type Paging = distinct owned.Wanted<200>
+
+// Fails with 400 if the query has any other parameter but the list's `filter`. The library would
+// ignore it, and the list would pass for an answer to it.
+pub fn Paging.page(self, request: http.Request, filter: Literal? = none) -> db.PageRequest {
+  (_, query) = request.target().cut('?')
+  for Param { name, .. } in url.parse_query(query else "") {
+    if name is "after" | "limit" or (filter is some(known) and name == known) { continue }
+    takes: error.Sentence = if filter is some(own) { "{own}, after, limit" } else { "after, limit" }
+    fail error.bad_request("This list takes only these parameters: {takes}.")
+  }
+
+  @value.page()
+}

@@ -41,10 +41,10 @@ pub fn load(edit tx: Tx, id: Int) -> Find { error.found(tx.find<Find>(with_candi
 
 data Filter is http.Query { added_by: Int? = none }
 
-fn list_finds(_: Member, filter: Filter, paging: Paging) -> Page<Find> {
+fn list_finds(_: Member, filter: Filter, paging: Paging, request: http.Request) -> Page<Find> {
   var rows = with_candidates()
   if filter.added_by is some(member_id) { rows = rows.where("added_by = {member_id}") }
-  db.page<Find>(rows, "id", paging.page())
+  db.page<Find>(rows, "id", paging.page(request, filter: "added_by"))
 }
 
 fn show_find(_: Member, edit tx: Tx, id: Int) -> Find { load(edit tx, id) }

@@ -33,10 +33,10 @@ Age is Json { writes_null = true }
 
 data Filter is http.Query { bed_id: Int? = none }
 
-fn list_ages(_: Member, filter: Filter, paging: Paging) -> Page<Age> {
+fn list_ages(_: Member, filter: Filter, paging: Paging, request: http.Request) -> Page<Age> {
   var rows = access.known_ages()
   if filter.bed_id is some(bed_id) { rows = rows.where("bed_id = {bed_id}") }
-  db.page<Age>(rows, "id", paging.page())
+  db.page<Age>(rows, "id", paging.page(request, filter: "bed_id"))
 }
 
 data NewAge is Json { bed_id: Int, oldest_ma: Ma?, youngest_ma: Ma?, source: Note = "" }

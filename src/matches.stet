@@ -50,10 +50,10 @@ fn load_fact(edit tx: Tx, id: Int) -> Fact {
 
 data Filter is http.Query { status: Status? = none }
 
-fn list_matches(_: Member, filter: Filter, paging: Paging) -> Page<Match> {
+fn list_matches(_: Member, filter: Filter, paging: Paging, request: http.Request) -> Page<Match> {
   var rows = access.matches()
   if filter.status is some(status) { rows = rows.where("status = {status}") }
-  db.page<Match>(rows, "id", paging.page())
+  db.page<Match>(rows, "id", paging.page(request, filter: "status"))
 }
 
 fn show_match(_: Member, id: Int) -> Match { error.found(db.find<Match>(access.matches(), id)) }

@@ -29,10 +29,15 @@ pub data Observation is Json, Row {
   added_by: Int,
 }
 
-fn list_observations(_: Member, filter: AtCliff, paging: Paging) -> Page<Observation> {
+fn list_observations(
+  _: Member,
+  filter: AtCliff,
+  paging: Paging,
+  request: http.Request,
+) -> Page<Observation> {
   var rows = access.observations()
   if filter.cliff_id is some(cliff_id) { rows = rows.where("cliff_id = {cliff_id}") }
-  db.page<Observation>(rows, "id", paging.page())
+  db.page<Observation>(rows, "id", paging.page(request, filter: "cliff_id"))
 }
 
 fn show_observation(_: Member, id: Int) -> Observation {
