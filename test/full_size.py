@@ -1,15 +1,10 @@
 #!/usr/bin/env python3
 """Runs the built server with every quota filled, and the longest chains that they allow."""
-import json
-import os
 import signal
-import subprocess
 import time
-import urllib.error
-import urllib.request
 from concurrent.futures import ThreadPoolExecutor
 
-TOKEN = "the-admin-token-for-this-script"
+from harness import call, expect, run_sql, running_server
 
 # Two cliffs of 5,000 beds each, with the top of the first matched to the bottom of the second. So
 # one chain runs through all 10,000. Names are as long as they can be. There's room for 16 more
@@ -95,45 +90,6 @@ alter table observation enable trigger no_contradiction;
 alter table bed_match enable trigger no_contradiction;
 alter table known_age enable trigger no_contradiction;
 """
-
-
-def call(method, path, body=None):
-    request = urllib.request.Request(
-        os.environ["URL"] + path,
-        method=method,
-        data=None if body is None else json.dumps(body, ensure_ascii=False).encode(),
-        headers={"authorization": f"Bearer {TOKEN}", "content-type": "application/json"},
-    )
-    began = time.monotonic()
-    try:
-        reply = urllib.request.urlopen(request, timeout=60)
-    except urllib.error.HTTPError as refusal:
-        reply = refusal
-    text = reply.read()
-    print(f"{method} {path}: {reply.status}, {len(text)} bytes, {time.monotonic() - began:.2f} s")
-    return reply.status, json.loads(text or "null")
-
-
-def expect(status, method, path, body=None):
-    got, reply = call(method, path, body)
-    assert got == status, (method, path, got, str(reply)[:300])
-    return reply
-
-
-def run_sql(statements):
-    """Returns the database's complaint, if it has one."""
-    psql = ["psql", "--quiet", "--set=ON_ERROR_STOP=1", os.environ["DATABASE_URL"]]
-    done = subprocess.run(psql, input=statements.encode(), stderr=subprocess.PIPE)
-    return done.stderr.decode() if done.returncode else None
-
-
-def wait_until_up():
-    for _ in range(300):
-        try:
-            return urllib.request.urlopen(os.environ["URL"] + "/healthz").close()
-        except OSError:
-            time.sleep(0.1)
-    raise SystemExit("the server didn't start")
 
 
 def add_find(beds):
@@ -361,9 +317,7 @@ def check_largest_merge():
     assert expect(200, "GET", "/beds/5000/age")["oldest"]["ma"] == 200.1
 
 
-server = subprocess.Popen([os.environ["PROGRAM"]], env={**os.environ, "ADMIN_TOKEN": TOKEN})
-try:
-    wait_until_up()
+with running_server() as server:
     assert (problem := run_sql(RECORDS)) is None, problem
     check_answers()
     check_sections()
@@ -379,6 +333,3 @@ try:
     check_logs_at_once()
     check_largest_section()
     check_largest_merge()
-finally:
-    server.terminate()
-    server.wait()
