@@ -40,6 +40,11 @@ def run_sql(statements):
     return done.stderr.decode() if done.returncode else None
 
 
+def count(query):
+    psql = ["psql", "--tuples-only", "--command", query, os.environ["DATABASE_URL"]]
+    return int(subprocess.check_output(psql))
+
+
 def wait_until_up():
     for _ in range(300):
         try:
