@@ -124,4 +124,5 @@ That a section lists each of the cliff's beds exactly once is checked on every c
 - That a retry of a saved write changes no record and no token, on every route that writes.
 - That each list refuses a parameter that it doesn't take.
 - The quotas, and the limit on a day's writes.
+- That a log is about as quick however the club's beds are spread among its cliffs. test/log_speed.py times the longest logs, and counts the beds that the database reads for them.
 - That it works at full size. test/full_size.py, which needs Python and psql, fills every quota and makes a chain of 10,000 beds. On four cores, the longest log took under 0.2 s, and the largest section, which is 270 MB with a long source on every bed, took under 2 s and about 450 MB of memory. A merge that moved 25,000 observations, 5,000 matches, 10,000 ages and 50,000 finds took about 4 s, and each further 50,000 finds from that bed add about 3 s. Any other request there took under a second by itself. Eighty requests for an age at once took 17 s and over 1 GB of memory, and a read that takes more than 30 s gets 504. A write that does may get 503 instead, and may have been saved.

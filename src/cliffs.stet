@@ -65,17 +65,22 @@ fn add_bed(member: Member, edit tx: Tx, new: NewBed) -> Created<Bed> {
   }
 
   quotas.check_room(tx.one<Int>("select count(*) from {access.beds()}"), quotas.beds)
+  beds_there = access.beds().where("cliff_id = {new.cliff_id}")
+  if new.name.is_taken_in(edit tx, beds_there) { fail bed_name_taken() }
   Created(save_bed(member, edit tx, new.cliff_id, new.name))
 }
 
+fn bed_name_taken() -> error.Error {
+  error.conflict("Another bed at that cliff has that name.", code: "name_taken")
+}
+
+// The caller has to have found that no bed at the cliff has the name, in the same transaction.
 pub fn save_bed(member: Member, edit tx: Tx, cliff_id: Int, name: Name) -> Bed {
-  taken = error.conflict("Another bed at that cliff has that name.", code: "name_taken")
-  if name.is_taken_in(edit tx, access.beds().where("cliff_id = {cliff_id}")) { fail taken }
   tx.execute_one<Bed>("""
     insert into {access.writable_beds(member)} (cliff_id, name, added_by)
     values ({cliff_id}, {name}, {member.id}) on conflict do nothing returning *
     """)
-    else fail taken
+    else fail bed_name_taken()
 }
 
 pub fn find_bed(edit tx: Tx, id: Int) -> Bed? { tx.find<Bed>(access.beds(), id) }

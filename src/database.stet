@@ -138,6 +138,31 @@ pub Migrations is db.Schema {
     db.step("spare_merged_observations", spare_merged_observations).ignorable(),
     db.step("spare_merged_matches", spare_merged_matches).ignorable(),
     db.step("spare_merged_ages", spare_merged_ages).ignorable(),
+
+    // If the planner expects one bed at each cliff, it will find a bed by any index that has its
+    // cliff, and then read all of the others there too. So `name_key` costs too much to work out
+    // for each of those, and has a `set` so that it isn't inlined, which would lose the cost.
+    db.step("cost_name_key", "alter function name_key cost 10000 set search_path from current")
+      .ignorable(),
+
+    // These cover every bed, but their `where` keeps a foreign key's check from choosing them.
+    db.step(
+      "index_named_bed_key",
+      """
+        create index concurrently if not exists named_bed_by_key
+        on bed (cliff_id, name_key(name)) where name_key(name) is not null
+        """,
+    ),
+    db.step(
+      "index_named_bed_name",
+      """
+        create unique index concurrently if not exists named_bed_name
+        on bed (cliff_id, lower(name)) where lower(name) is not null
+        """,
+    ),
+    db.step("drop_bed_by_name_key", "drop index concurrently if exists bed_by_name_key")
+      .ignorable(),
+    db.step("drop_bed_name", "drop index concurrently if exists bed_name").ignorable(),
   ]
 }
 

@@ -31,6 +31,10 @@ data Logged is Json {
 fn add_log(member: Member, edit tx: Tx, id: Int, new: NewLog) -> Created<Logged> {
   cliffs.check_cliff_exists(edit tx, id)
 
+  // Each name and each foreign key needs a lookup. The planner would scan a table that it believes
+  // to be small for those, and keep that plan as logs make the table large.
+  tx.execute("set local enable_seqscan = off")
+
   // Logs at one cliff take turns. Two that add the same names in different orders would deadlock.
   access.lock_cliff(edit tx, id)
   (beds, new_beds) = find_or_add_beds(member, edit tx, id, new.beds)
