@@ -5,7 +5,7 @@ import tasks
 import server/db { Schema }
 import server/scenarios { Reply }
 import server/test_db
-import ./club { admin, join, with_server }
+import ./club { admin, join, post_log, with_server }
 import ./database
 import ./main
 
@@ -127,6 +127,91 @@ test "an upgrade keeps the names that clash, and the answers that rest on them" 
     }
 
     expect add(:cliff, "Lyme").status() == 201
+  })
+}
+
+// ## Names that look the same
+
+fn with_empty_cliffs(scene: fn()) {
+  with_server(() => {
+    for name in ["Lyme", "Kilve"] { _ = club.add_cliff(admin(), name) }
+    scene()
+  })
+}
+
+test "an accent that's typed separately doesn't make a second bed, or hide a contradiction" {
+  with_empty_cliffs(() => {
+    (ann, bob) = (join("Ann"), join("Bob"))
+    expect post_log(ann, 1, ["T\u{175}r Ledge", "Shale"]).status() == 201
+    refusal = post_log(bob, 1, ["Shale", "Tw\u{302}r Ledge"])
+    expect refusal.status() == 409 and refusal.text_at("code") == "contradiction"
+    expect refusal.int_at("position") == 1 and refusal.text_at("conflict.kind") == "beneath_itself"
+    expect saved_names(:bed(1)).size == 2 and ann.get("/observations").int_at("items.size") == 1
+
+    logged = post_log(bob, 1, ["Base", "tw\u{302}r ledge"])
+    expect logged.status() == 201
+    expect logged.json_at("bed_ids") == "[3,1]" and logged.json_at("new_bed_ids") == "[3]"
+    expect saved_names(:bed(1))[0] == "T\u{175}r Ledge"
+    expect add(:bed(1), "Twr Ledge").status() == 201
+    for named in [Named.member, :cliff] {
+      expect add(named, "Sia\u{302}n").status() == 201 and is_taken(add(named, "Si\u{e2}n"))
+    }
+  })
+}
+
+test "an invisible character doesn't make a second bed, or a name by itself" {
+  with_empty_cliffs(() => {
+    expect add(:bed(1), "Grey Ledge").status() == 201
+    for name in ["Grey Led\u{ad}ge", "Grey Ledge\u{200e}", "Grey \u{2060} Ledge"] {
+      expect is_taken(add(:bed(1), name))
+    }
+
+    expect post_log(admin(), 2, ["Grey Ledge", "Grey Led\u{ad}ge"]).status() == 400
+    added = add(:bed(2), "Grey Led\u{ad}ge")
+    expect added.status() == 201 and added.text_at("name") == "Grey Led\u{ad}ge"
+    expect is_taken(add(:bed(2), "Grey Ledge"))
+    for name in ["\u{2060}", "\u{ad} \u{ad}"] {
+      for named in [Named.cliff, :bed(1), :member, :find] {
+        expect add(named, name).status() == 400
+      }
+
+      expect post_log(admin(), 1, ["Grey Ledge", name]).status() == 400
+    }
+  })
+}
+
+test "an upgrade keeps the beds that now clash, until a geologist merges them" {
+  inserts: [Sql] = [
+    "insert into cliff (name, added_by) values ('Lyme', 1)",
+    "insert into bed (cliff_id, name, added_by) values (1, U&'T\\0175r Ledge', 1), (1, U&'Tw\\0302r Ledge', 1), (1, U&'\\2060', 1)",
+    """
+      do $$ begin
+        alter table known_age disable trigger no_contradiction;
+        insert into known_age (bed_id, oldest_ma, youngest_ma, source, added_by) values (1, 199.6, 199.4, '', 1);
+        alter table known_age enable trigger no_contradiction;
+      end $$
+      """,
+  ]
+
+  // These steps have the indexes of the old keys, which the upgrade has to build again.
+  test_db.run(main.main, database.Migrations.steps[..21], inserts: inserts, () => {
+    beds = admin().get("/beds")
+    for at, name in ["T\u{175}r Ledge", "Tw\u{302}r Ledge", "\u{2060}"] {
+      expect beds.int_at("items.{at}.id") == at + 1 and beds.text_at("items.{at}.name") == name
+    }
+
+    age = admin().get("/beds/1/age")
+    expect age.json_at("oldest.ma") == "199.600" and age.json_at("youngest.ma") == "199.400"
+    for id in [2, 3] {
+      unknown = admin().get("/beds/{id}/age")
+      expect unknown.json_at("oldest") == "null" and unknown.json_at("youngest") == "null"
+    }
+
+    refusal = post_log(admin(), 1, ["Base", "T\u{175}r Ledge"])
+    expect refusal.status() == 409 and refusal.text_at("code") == "ambiguous_name"
+    expect club.merge(join("Gwen", "geologist"), 2, 1).status() == 200
+    logged = post_log(admin(), 1, ["Base", "T\u{175}r Ledge"])
+    expect logged.status() == 201 and logged.json_at("bed_ids") == "[4,1]"
   })
 }
 
