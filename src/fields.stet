@@ -10,6 +10,9 @@ import server/owned
 // A name is tidied as it's read, so no route sees what was typed.
 pub type Name { tidied: Text }
   claim @tidied.char_count() <= 80 and not unicode.trim(@tidied).is_empty()
+  claim any char in @tidied.char_list() {
+    not char.is_space() and not unicode.is_default_ignorable(char)
+  }
 
 pub Name is Shown, FromText {
   misfit = "must have 1 to 80 characters, with no control character or zero-width space"

@@ -322,3 +322,136 @@ test "of two spellings of a name that arrive at once, only one gets in" {
     expect replies.count(reply => reply.status() == 201) == 1 and replies.count(is_taken) == 1
   })
 }
+
+// ## Any way of typing what looks the same
+
+// Each row has ways to type one name, and no two rows are the same name.
+const typings: List<List<Text>> = [
+  ["w r", "W  R"],
+  ["\u{175} r", "w\u{302} r", "\u{174} r", "W\u{302}\u{a0}R"],
+  ["w r\u{302}"],
+  ["w\u{301} r", "w\u{341} r", "\u{1e82} r"],
+  ["\u{1ead}", "a\u{323}\u{302}", "a\u{302}\u{323}", "\u{e2}\u{323}", "\u{1ea0}\u{302}"],
+  ["a\u{302}\u{301}", "\u{1ea5}"],
+  ["a\u{301}\u{302}", "\u{e1}\u{302}"],                // Two accents above a letter have an order.
+  ["\u{1f0}", "j\u{30c}", "J\u{30c}"],                 // This capital has no character of its own.
+  ["iz", "Iz", "\u{130}z", "I\u{307}z", "i\u{307}z"],  // The database lowers U+0130 to a plain i.
+  ["i\u{17c}", "\u{130}z\u{307}"],
+  ["\u{ac01}", "\u{ac00}\u{11a8}", "\u{1100}\u{1161}\u{11a8}"],
+  ["a2"],
+  ["a\u{b2}"],  // A superscript isn't a way to type a 2.
+]
+
+const invisible: List<Char> =
+  "\u{ad}\u{34f}\u{200d}\u{200e}\u{2060}\u{3164}\u{fe0f}\u{e0041}".char_list()
+
+type TypingsIndex = Int where 0 <= it < typings.size
+type InvisibleIndex = Int where 0 <= it < invisible.size
+type Insertions = List<(u8, InvisibleIndex)> where it.size <= 3
+
+// One of a row's ways, with invisible characters put in anywhere.
+data Typing { name: TypingsIndex, way: u8, insertions: Insertions }
+
+fn Typing.typed(self) -> Text {
+  ways = typings[@name]
+  var chars = ways[Int(@way) % ways.size].char_list()
+  for (at, which) in @insertions { chars.insert(Int(at) % (chars.size + 1), invisible[which]) }
+  chars.map(char => "{char}").join("")
+}
+
+type Typings = List<Typing> where it.size <= 12
+
+test "however a name is typed, it's refused just if one that looks the same is in use" (
+  earlier: Typings,
+  sent: Typings,
+) {
+  with_two_cliffs(
+    () => for named in [Named.cliff, :bed(1), :member] {
+      for typing in earlier { save_untidied(named, typing.typed()) }
+      var in_use = Set.of(earlier.map(typing => typing.name))
+      for typing in sent {
+        before = saved_names(named)
+        reply = add(named, typing.typed())
+        if in_use.add(typing.name) {
+          kept = unicode.words(typing.typed()).join(" ")
+          expect reply.status() == 201 and saved_names(named) == before + [some(kept)]
+        } else {
+          expect is_taken(reply) and saved_names(named) == before
+        }
+      }
+    }
+  )
+}
+
+test "however a log's names are typed, each means the one bed that looks the same" (sent: Typings) {
+  with_two_cliffs(() => {
+    var beds = Map<Int, Int>()
+    for typing in sent {
+      logged = post_log(admin(), 1, ["Shales", typing.typed()])
+      expect logged.int_at("bed_ids.1") == beds.get_or_insert(typing.name, 3 + beds.size)
+    }
+
+    if sent.size >= 2 {
+      is_distinct = beds.size == sent.size
+      names = sent.map(typing => typing.typed())
+      expect post_log(admin(), 2, names.map(name => name[..])).status()
+        == if is_distinct { 201 } else { 400 }
+    }
+  })
+}
+
+test "every way of typing a name in the table clashes with the first, and with no other name" {
+  with_two_cliffs(
+    () => for ways in typings {
+      expect add(:member, ways[0]).status() == 201
+      for way in ways { expect (way, is_taken(add(:member, way))) == (way, true) }
+    }
+  )
+}
+
+test "the database leaves out of a name just the characters that Unicode calls ignorable" {
+  var ignorable = List<List<Text?>>()
+  for code in 0..0x110000 {
+    if Char.of(u32(code)) is some(char) and unicode.is_default_ignorable(char) {
+      ignorable.push([some("{code}")])
+    }
+  }
+
+  // This skips the surrogates, and the planes that have only ideographs or are for private use.
+  set_time_limit(2m)
+  with_server(() => {
+    left_out = test_db.rows("""
+      select n from generate_series(1, x'effff'::int) n
+      where case when n <= x'd7ff'::int or n between x'e000'::int and x'1ffff'::int or n >= x'e0000'::int
+        then name_key('a' || chr(n) || 'b') = 'ab' end
+      order by n
+      """)
+
+    expect left_out == ignorable
+  })
+}
+
+test "each capital clashes with its small letter, whatever accents follow" {
+  with_server(() => {
+    apart = test_db.rows("""
+      select n, accents from generate_series(1, x'1ffff'::int) n,
+        unnest(array['', U&'\\0307', U&'\\0323', U&'\\05b0', U&'\\0301\\0307', U&'\\0363\\0307']) accents
+      where case when n between x'd800'::int and x'dfff'::int then false when lower(chr(n)) <> chr(n)
+        then name_key(chr(n) || accents) <> name_key(lower(chr(n)) || accents) end
+      """)
+
+    expect apart.is_empty()
+  })
+}
+
+test "of a bed and a log that arrive at once with names that look the same, only one adds it" {
+  with_two_cliffs(() => {
+    statuses = simulate(only: [], () => tasks.map_index(2, i => {
+      if i == 0 { return add(:bed(1), "T\u{175}r").status() }
+      post_log(admin(), 1, ["Shales", "Tw\u{302}r"]).status()
+    }))
+
+    expect statuses[0] is 201 | 409 and statuses[1] == 201
+    expect saved_names(:bed(1)).size == 3
+  })
+}
