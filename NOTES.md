@@ -12,9 +12,9 @@
 6. Only a geologist accepts a match or enters an age, and a match counts only while it's accepted.
 7. No collector changes or removes what another has recorded.
 8. Once a token is ended or replaced, no request with it starts a write, even one that was already being sent. A write that the database has begun may still finish.
-9. No new cliff or member, and no new bed at a cliff, has a name that differs from another's only in case or in the white space that tidying changes.
+9. No new cliff or member, and no new bed at a cliff, has a name that differs from another's only in case, in the white space that tidying changes, in invisible characters or in how an accent is typed.
 10. Once a member's role is lowered, no request of theirs starts a write that the new role doesn't allow, even one that was already being sent. A write that the database has begun may still finish.
-11. Neither an upgrade nor a change of role alters any age, verdict or chain.
+11. Neither an upgrade nor a change of role alters any saved name, age, verdict or chain.
 12. Account 1 is always an admin.
 13. A log is saved whole or not at all, and is refused as a contradiction exactly when its pairs, recorded in turn, would be.
 14. A section never disagrees with comparing its beds or asking their ages.
@@ -47,7 +47,8 @@
 - Finds that may be from the same bed are undecided, as is a find that's compared with itself.
 - A cliff or a bed can't be removed while another record names it, and can't be renamed. A merge moves a bed's records before it removes the bed.
 - Trying to change or remove a record that isn't yours to change gets 404.
-- Which letters of a name have a case is up to the database, and in the C locale it's only A to Z.
+- Which letters of a name have a case is up to the database, and in the C locale it's only A to Z, with or without accents.
+- If the database takes "İ" for a capital of "i", as most do, a dot above an i isn't an accent, however it's typed.
 - Account 1 is named "admin", so no new member can be.
 - A note or a source has up to 2,000 characters.
 - The club may keep 10,000 each of cliffs, beds, matches and ages, and 30,000 observations. A member may keep 50,000 finds, each with up to 100 candidate beds. Past a quota, a write gets 409 `over_quota`, and too many candidates get 400.

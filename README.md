@@ -67,8 +67,8 @@ Every route but `GET /healthz` needs a bearer token. A *collector* may read ever
 | `GET /observations/:id`, `/matches/:id`, `/finds/:id` | | Shows one |
 | `DELETE /cliffs/:id`, and likewise for beds, observations, matches, ages and finds | | Removes one |
 
-- **A name** of a cliff, bed, member or find is tidied before it's saved. White space at either end goes, and each run of it inside becomes one space. That's all of Unicode's white space, including tabs, line breaks and no-break spaces. The name then needs 1 to 80 characters, with no control character, U+200B or U+FEFF, or it gets 400. Notes and sources aren't tidied.
-- **A name is taken,** with 409 `name_taken`, if another cliff, another bed at that cliff or another member has it, ignoring case. That includes a member whose token was ended. Finds may share a name. Names that were saved untidied stay as they are, even if two clash, and each takes the name that it would tidy to. Other look-alikes, such as letters of another alphabet, are different names.
+- **A name** of a cliff, bed, member or find is tidied before it's saved. White space at either end goes, and each run of it inside becomes one space. That's all of Unicode's white space, including tabs, line breaks and no-break spaces. The name then needs 1 to 80 characters, with no control character, U+200B or U+FEFF, and with something besides white space and invisible characters, or it gets 400. Its accents and its other invisible characters are saved as they were typed. Notes and sources aren't tidied.
+- **A name is taken,** with 409 `name_taken`, if another cliff, another bed at that cliff or another member has it, ignoring case, invisible characters (Unicode's default ignorable ones) and how an accent is typed (Unicode's canonical equivalence). White space is tidied once the invisible characters are left out, and accents still count. A member whose token was ended still has their name. Finds may share a name. Old names stay as they were saved, even if two now clash, and each takes every name that clashes with it. Other look-alikes, such as letters of another alphabet or the ligature "ﬁ" for "fi", are different names. So are two ways of typing an accent that's newer than the database's version of Unicode.
 - **A list** gets 400 for any query parameter but `after`, `limit` and its own filter above, and the message says which it takes.
 - **A chain** lists observations and matches from the bottom up. Each step has its `kind`, `id`, `lower` and `upper` beds, and who it was `recorded_by`.
 - **A limit** has its figure `ma`, the candidate `bed` that sets it, the `known_age` that it comes from, and the `chain` between their beds. It's null while any candidate has no limit on that side, and `beds_without_oldest` or `beds_without_youngest` lists those.
@@ -104,6 +104,9 @@ These are proved of every route, including any that's added later (src/main.stet
 This is proved of letting a caller in (src/access.stet):
 - They get in only if their role, looked up again, is as high as the route asks for. They count as a geologist exactly when that role is geologist or admin, whatever role the request arrived with. It's only tested that the right role is looked up, that each route asks for the right one, and that collectors are kept to their own records.
 
+This is proved of names (src/fields.stet):
+- Each one that's accepted has at most 80 characters, and one that's neither white space nor invisible. It's only tested that every route reads its names that way, and that good ones are accepted.
+
 ### Checked at run time
 At each commit, the database looks at every observation, accepted match and age that's new or changed. If it's the very one that the route has just checked, a pair of the log that it has, or a record that's only been moved between the two beds that it has, it's let through. Otherwise the database searches for a contradiction itself, and refuses the commit if there's one. That stops a route that saves the wrong row, and a row that's written by hand, but not a route that loaded the wrong records for its check. To write such a row by hand, use `begin isolation level serializable`, since any other level is refused.
 
@@ -120,7 +123,7 @@ That a section lists each of the cliff's beds exactly once is checked on every c
 - That the database's own search agrees with the model.
 - Who may do what, and that an ended token or a lowered role counts even partway through a request.
 - That neither a change of role nor an upgrade alters an age, a verdict or a chain.
-- That names are tidied, and that a clash is refused, even with an untidied name or one that arrives at the same time. The routes see to that, so it doesn't cover a row that's written by hand.
+- That names are tidied, and that a clash is refused, however the names are typed, even with an old name or one that arrives at the same time. The routes see to that, so it doesn't cover a row that's written by hand.
 - That a retry of a saved write changes no record and no token, on every route that writes.
 - That each list refuses a parameter that it doesn't take.
 - The quotas, and the limit on a day's writes.

@@ -163,15 +163,46 @@ pub Migrations is db.Schema {
     db.step("drop_bed_by_name_key", "drop index concurrently if exists bed_by_name_key")
       .ignorable(),
     db.step("drop_bed_name", "drop index concurrently if exists bed_name").ignorable(),
+    db.step("widen_name_key", widen_name_key).ignorable(),
   ]
 }
 
-// Two names clash if they have the same key. It tidies white space as `fields.Name` does, for names
-// that were saved untidied. The characters are listed, since Postgres's `\s` depends on the locale.
+// `widen_name_key` replaces this.
 const create_name_key: Sql = """
   create function name_key(name text) returns text language sql immutable parallel safe
   return lower(btrim(regexp_replace(
     name, '[\\u0009-\\u000d \\u0085\\u00a0\\u1680\\u2000-\\u200a\\u2028\\u2029\\u202f\\u205f\\u3000]+', ' ', 'g')))
+  """
+
+// Two names clash if they have the same key. It leaves out Unicode's default ignorable characters,
+// tidies white space as `fields.Name` does, and puts accents in their canonical order, apart from
+// their letters. The characters are listed, since Postgres's `\s` depends on the locale.
+//
+// Most databases lower U+0130, the capital I with a dot, to a plain i. For those to clash once the
+// dot is apart, it's dropped. The accents that can then come before it are all from U+0316 up.
+//
+// Saved keys are in the indexes, so any step that changes the function has to build those again.
+const widen_name_key: Sql = """
+  create or replace function name_key(name text) returns text
+  language plpgsql immutable parallel safe cost 10000 as $$
+  declare
+    invisible constant text :=
+      '[\\u00ad\\u034f\\u061c\\u115f\\u1160\\u17b4\\u17b5\\u180b-\\u180f\\u200b-\\u200f\\u202a-\\u202e'
+      '\\u2060-\\u206f\\u3164\\ufe00-\\ufe0f\\ufeff\\uffa0\\ufff0-\\ufff8'
+      '\\U0001bca0-\\U0001bca3\\U0001d173-\\U0001d17a\\U000e0000-\\U000e0fff]';
+    spaces constant text := '[\\u0009-\\u000d \\u0085\\u00a0\\u1680\\u2000-\\u200a\\u2028\\u2029\\u202f\\u205f\\u3000]+';
+    key text := regexp_replace(name, invisible, '', 'g');
+  begin
+    key := lower(normalize(btrim(regexp_replace(key, spaces, ' ', 'g')), nfd));
+    if lower(U&'\\0130') = 'i' then
+      key := regexp_replace(key, '(?<=i[\\u0307\\u0316-\\U0010ffff]*)\\u0307', '', 'g');
+    end if;
+    return key;
+  end $$;
+
+  reindex index account_by_name_key;
+  reindex index cliff_by_name_key;
+  reindex index named_bed_by_key
   """
 
 // At each commit, a new record that counts has to be the very one that `survey.mark_checked` named.

@@ -72,7 +72,7 @@ test "a name's length is counted once it's tidy, and it may have no hidden chara
     }
 
     // Other invisible characters, such as this joiner, are allowed.
-    expect add(named, "Ly\u{200d}me").status() == 201
+    expect add(named, "Wat\u{200d}chet").status() == 201
   })
 }
 
