@@ -138,14 +138,12 @@ pub Migrations is db.Schema {
     db.step("spare_merged_observations", spare_merged_observations).ignorable(),
     db.step("spare_merged_matches", spare_merged_matches).ignorable(),
     db.step("spare_merged_ages", spare_merged_ages).ignorable(),
-
-    // If the planner expects one bed at each cliff, it will find a bed by any index that has its
-    // cliff, and then read all of the others there too. So `name_key` costs too much to work out
-    // for each of those, and has a `set` so that it isn't inlined, which would lose the cost.
-    db.step("cost_name_key", "alter function name_key cost 10000 set search_path from current")
+    db.step("drop_bed_by_name_key", "drop index concurrently if exists bed_by_name_key")
       .ignorable(),
+    db.step("widen_name_key", widen_name_key).ignorable(),
 
-    // These cover every bed, but their `where` keeps a foreign key's check from choosing them.
+    // If the planner expects one bed at each cliff, it will check a foreign key by any index that
+    // has the cliff, and read every bed there. These cover all beds, but their `where` stops that.
     db.step(
       "index_named_bed_key",
       """
@@ -160,10 +158,7 @@ pub Migrations is db.Schema {
         on bed (cliff_id, lower(name)) where lower(name) is not null
         """,
     ),
-    db.step("drop_bed_by_name_key", "drop index concurrently if exists bed_by_name_key")
-      .ignorable(),
     db.step("drop_bed_name", "drop index concurrently if exists bed_name").ignorable(),
-    db.step("widen_name_key", widen_name_key).ignorable(),
   ]
 }
 
@@ -181,7 +176,8 @@ const create_name_key: Sql = """
 // Most databases lower U+0130, the capital I with a dot, to a plain i. For those to clash once the
 // dot is apart, it's dropped. The accents that can then come before it are all from U+0316 up.
 //
-// Saved keys are in the indexes, so any step that changes the function has to build those again.
+// Its cost has the planner find a name by index, even at a cliff where it expects just one bed.
+// Those indexes hold its answers, so any step that changes it has to build them again.
 const widen_name_key: Sql = """
   create or replace function name_key(name text) returns text
   language plpgsql immutable parallel safe cost 10000 as $$
@@ -201,8 +197,7 @@ const widen_name_key: Sql = """
   end $$;
 
   reindex index account_by_name_key;
-  reindex index cliff_by_name_key;
-  reindex index named_bed_by_key
+  reindex index cliff_by_name_key
   """
 
 // At each commit, a new record that counts has to be the very one that `survey.mark_checked` named.
