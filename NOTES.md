@@ -1,7 +1,7 @@
 # Notes
 
 ## Open questions about the spec
-- The ticket for merges doesn't say what happens if the two beds can't be one, as when one lies beneath the other or their ages don't overlap. Rule 1 outranks it, so such a merge gets 409 `contradiction`, and a geologist has to remove one of the conflicting records first. Is that what the club wants?
+None.
 
 ## Rules that must always hold
 1. No bed ever lies beneath itself, and no bed is dated younger than one that lies above it or is matched with it.

@@ -13,7 +13,7 @@ Build it with `stet release`, which writes out/main. It needs a UTF8 database on
 
 It listens on 127.0.0.1:8080, unless HOST and PORT say otherwise. Set HOSTS to the names that it's reached by.
 
-Each member may send 200,000 writes in any 24 hours, and then gets 429. Set WRITES_PER_DAY to change that. Refused writes count too. Each copy of the server keeps its own count, which a restart clears.
+Each member may send 200,000 writes in any 24 hours, and then gets 429. Set WRITES_PER_DAY to change that. Refused writes count too, though a 403 needn't. Each copy of the server keeps its own count, which a restart clears.
 
 ## A first find
 This uses the admin's token throughout, on an empty database. Two cliffs share a bed, and a fossil from one takes its oldest age from the other.
@@ -42,7 +42,7 @@ This uses the admin's token throughout, on an empty database. Two cliffs share a
     api /matches/2/accept '{}'    # 409, with the four records that put Table Ledge beneath itself
 
 ## Routes
-Every route but `GET /healthz` needs a bearer token. A *collector* may read everything, add records, and change or remove their own. A *geologist* may also decide matches, enter ages, merge beds, and change or remove anyone's records. An *admin* may also manage accounts.
+Every route but `GET /healthz` needs a bearer token. A *collector* may read everything, add records, and change or remove their own. A *geologist* may also decide matches, enter ages, merge beds, and change or remove anyone's records. An *admin* may also manage accounts. A body over 64 KiB gets 413.
 
 | Route | Body or filter | What it does |
 |-|-|-|
@@ -75,9 +75,9 @@ Every route but `GET /healthz` needs a bearer token. A *collector* may read ever
 - **An undecided comparison** of finds names a pair of candidate beds that's `not_older`, and one that's `not_younger`, as far as the records show.
 - **A contradiction** gets 409, with the code `contradiction` and a `conflict`. Its `kind` is `beneath_itself`, with a `chain` that ends where it starts, or `ages_reversed`, with a `lower` and an `upper` age and the `chain` between them. An observation or an age that's being refused has a null `id`.
 - **A log** is saved whole or not at all, and is one write. A name that's taken at that cliff means that bed, and any other adds one. Naming a bed twice gets 400, and a name that fits several old, clashing beds gets 409 `ambiguous_name`. Each neighbouring pair becomes an observation of yours, with the note, unless you've recorded it already. Only new records count toward the quotas. A contradiction also has the `position` of the first pair that can't be recorded, counting from 1, and in its `conflict` the beds and observations that the log would have added have a null `id`.
-- **A merge** is saved whole or not at all, and is one write. The observations, matches, known ages and finds that named the first bed then name the second, and keep their ids. Only repeats go. If a member would have an observation twice, the one that already named the second bed stays, and a find lists that bed once. If both beds are matched with the same bed, an accepted match stays, or else a rejected one, and the second bed's if their statuses are the same. The second bed gets 422 `no_such_bed`, `different_cliffs` or `same_bed` if it's unknown, elsewhere or the first. A merge that would put a bed beneath itself or reverse two ages is a contradiction, and its `chain` shows the merge as a `match` of the two beds with a null `id`.
+- **A merge** is saved whole or not at all, and is one write. The observations, matches, known ages and finds that named the first bed then name the second, and keep their ids. Only repeats go. If a member would have an observation twice, the one that already named the second bed stays, and a find lists that bed once. If both beds are matched with the same bed, an accepted match stays, or else a rejected one, and the second bed's if their statuses are the same. The second bed gets 422 `no_such_bed`, `different_cliffs` or `same_bed` if it's unknown, elsewhere or the first. A merge that would put a bed beneath itself or reverse two ages gets 409 `contradiction` and changes nothing, and its `chain` shows the merge as a `match` of the two beds with a null `id`.
 - **A section** lists each bed after every one there that's older, and otherwise by id. Each has its `id`, `name`, `younger_than_previous` (false if that's undecided, and null for the first), its proposed and accepted `matches`, and its `oldest` and `youngest` limits. Such a limit has its `ma`, and either the bed's own `known_age` or one `step` of its chain. The same limit of the bed at that step's other end carries the chain on, and `elsewhere` has those beds that are at other cliffs.
-- **A write can be retried safely** for a day, if it has an `Idempotency-Key` header. If a record in its reply has since been removed, a retry gets 409 `already_done`. So does a retry of a saved request for a token, which makes and ends no token: an admin who lost the reply asks again, with a new key or none. If the member's role has been lowered since the write was saved, a retry gets 403 from a route that they've lost, and 409 `role_lowered` from any other.
+- **A write can be retried safely** for a day, if it has an `Idempotency-Key` header. A retry's reply is the first one, so it may name a bed that has since been merged away. If the record that it shows, or one of a log's beds or observations, has since been removed, a retry gets 409 `already_done`. So does a retry of a saved request for a token, which makes and ends no token: an admin who lost the reply asks again, with a new key or none. If the member's role has been lowered since the write was saved, a retry gets 403 from a route that they've lost, and 409 `role_lowered` from any other.
 
 ## What's proved, checked and tested
 ### Proved
@@ -128,4 +128,4 @@ That a section lists each of the cliff's beds exactly once is checked on every c
 - That each list refuses a parameter that it doesn't take.
 - The quotas, and the limit on a day's writes.
 - That a log is about as quick however the club's beds are spread among its cliffs. test/log_speed.py times the longest logs, and counts the beds that the database reads for them.
-- That it works at full size. test/full_size.py, which needs Python and psql, fills every quota and makes a chain of 10,000 beds. On four cores, the longest log took under 0.2 s, and the largest section, which is 270 MB with a long source on every bed, took under 2 s and about 450 MB of memory. A merge that moved 25,000 observations, 5,000 matches, 10,000 ages and 50,000 finds took about 4 s, and each further 50,000 finds from that bed add about 3 s. Any other request there took under a second by itself. Eighty requests for an age at once took 17 s and over 1 GB of memory, and a read that takes more than 30 s gets 504. A write that does may get 503 instead, and may have been saved.
+- That it works at full size. test/full_size.py, which needs Python and psql, fills every quota and makes a chain of 10,000 beds. On four cores, the longest log took under 0.2 s, or 0.3 s if every letter of its names was "İ", and the largest section, which is 270 MB with a long source on every bed, took under 2 s and about 450 MB of memory. A merge that moved 25,000 observations, 5,000 matches, 10,000 ages and 50,000 finds took about 4 s, and each further 50,000 finds from that bed add about 3 s. Any other request there took under a second by itself. Eighty requests for an age at once took 17 s and over 1 GB of memory, and a read that takes more than 30 s gets 504. A write that does may get 503 instead, and may have been saved.
