@@ -3,7 +3,7 @@ import tasks
 import server/db { Schema }
 import server/scenarios { Reply, TestClient, anonymous, wait }
 import server/test_db
-import ./club { admin, put_role, with_server, with_token }
+import ./club { admin, is_refused, put_role, with_server, with_token }
 import ./database
 import ./main
 
@@ -79,7 +79,7 @@ test "no write that was begun before its token was ended or replaced is let in a
 test "the first admin's token is a setting, so no request claims to have ended it" {
   with_server(() => {
     refusal = club.join("Eve", "admin").delete("/accounts/1/token")
-    expect refusal.status() == 409 and refusal.text_at("code") == "token_is_setting"
+    expect is_refused(refusal, 409, "token_is_setting")
   })
 }
 
@@ -114,12 +114,6 @@ test "an upgrade ends a token that was stored for the first admin, and nobody el
 
 fn admin_with_key(key: Str) -> TestClient { admin().with_header("idempotency-key", key) }
 
-fn is_already_done(reply: Reply) -> Bool {
-  reply.status() == 409
-    and reply.text_at("code") == "already_done"
-    and not reply.body.contains(`"token"`)
-}
-
 // Returns the status that the token in this reply gets now.
 fn status_with(given: Reply) -> Int {
   with_token("member", given.text_at("token")).get("/accounts").status()
@@ -132,7 +126,8 @@ test "retries don't bring back a token that was ended" {
     expect given.status() == 201
     expect admin_with_key("B").delete("/accounts/2/token").status() == 204
 
-    expect is_already_done(admin_with_key("A").post("/accounts/2/token", ""))
+    retry = admin_with_key("A").post("/accounts/2/token", "")
+    expect is_refused(retry, 409, "already_done") and not retry.body.contains(`"token"`)
     expect admin_with_key("B").delete("/accounts/2/token").status() == 204
     expect status_with(given) == 401
     expect test_db.rows("select id from account where token_hash is not null").is_empty()
@@ -143,12 +138,14 @@ test "a retry doesn't replace a token, but asking with a new key or none does" {
   with_server(() => {
     _ = club.join("Bob")
     first = admin_with_key("C").post("/accounts/2/token", "")
-    expect is_already_done(admin_with_key("C").post("/accounts/2/token", ""))
+    retry = admin_with_key("C").post("/accounts/2/token", "")
+    expect is_refused(retry, 409, "already_done") and not retry.body.contains(`"token"`)
     expect status_with(first) == 200
 
     second = admin_with_key("D").post("/accounts/2/token", "")
     expect second.status() == 201 and status_with(first) == 401
-    expect is_already_done(admin_with_key("C").post("/accounts/2/token", ""))
+    late = admin_with_key("C").post("/accounts/2/token", "")
+    expect is_refused(late, 409, "already_done") and not late.body.contains(`"token"`)
     expect status_with(second) == 200
 
     third = admin().post("/accounts/2/token", "")
@@ -163,7 +160,8 @@ test "of two requests for a token that arrive at once under one key, only one ma
       tasks.map_index(2, _ => admin_with_key("A").post("/accounts/2/token", ""))
     })
 
-    expect replies.count(is_already_done) == 1
+    expect replies.count(reply => is_refused(reply, 409, "already_done")) == 1
+    expect replies.count(reply => reply.body.contains(`"token"`)) == 1
     expect replies.filter(reply => reply.status() == 201).map(status_with) == [200]
   })
 }
@@ -192,7 +190,7 @@ test "the first account stays an admin, and an unknown account or role is refuse
   with_server(() => {
     for role in ["collector", "geologist"] {
       refusal = put_role(admin(), 1, role)
-      expect refusal.status() == 409 and refusal.text_at("code") == "first_admin"
+      expect is_refused(refusal, 409, "first_admin")
     }
 
     expect admin().get("/accounts").text_at("items.0.role") == "admin"
@@ -324,7 +322,7 @@ test "a retry neither restores a role nor uses one that has been lost" {
     expect ann.get("/accounts").text_at("items.1.role") == "collector"
     expect club.enter_age(dater, lyme[0], "200", "199").status() == 403
     refusal = finder.post("/finds", club.find_json(lyme))
-    expect refusal.status() == 409 and refusal.text_at("code") == "role_lowered"
+    expect is_refused(refusal, 409, "role_lowered")
     expect ann.get("/finds").int_at("items.size") == 1
   })
 }

@@ -5,7 +5,7 @@ import random { Rng }
 import server/db
 import server/scenarios { Reply, TestClient }
 import server/test_db
-import ./club { join, with_server }
+import ./club { is_refused, join, with_server }
 import ./ledger { Ledger, Record, bed_names, cliff_names, figure_json }
 import ./strata/model { Bed, Candidates, Entry }
 
@@ -90,7 +90,7 @@ fn Run.is_let_in(self, reply: Reply, new: Record) -> Bool {
     return true
   }
 
-  expect reply.status() == 409 and reply.text_at("code") == "contradiction"
+  expect is_refused(reply, 409, "contradiction")
   @ledger.expect_conflict(reply, new)
   false
 }
@@ -203,7 +203,7 @@ fn Run.merge(edit self, from: Bed, into: Bed) {
     @move_records(from, into)
     put_back(from)
   } else {
-    expect reply.status() == 409 and reply.text_at("code") == "contradiction"
+    expect is_refused(reply, 409, "contradiction")
     @ledger.expect_conflict(reply, Record { entry: :matched(from, into) })
   }
 

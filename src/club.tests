@@ -98,6 +98,12 @@ pub fn record_find(member: TestClient, beds: [Int]) -> Int {
   member.post("/finds", find_json(beds)).int_at("id")
 }
 
+// ## Reading replies and rows
+
+pub fn is_refused(reply: Reply, status: Int, code: Str) -> Bool {
+  reply.status() == status and reply.text_at("code") == code
+}
+
 // Writes the chain at `path` briefly, as in "A<B B=C" for an observation and then a match.
 pub fn chain_at(reply: Reply, path: Str) -> Text {
   List.filled_by(reply.int_at("{path}.size"), at => step_at(reply, "{path}.{at}")).join(" ")
@@ -106,4 +112,24 @@ pub fn chain_at(reply: Reply, path: Str) -> Text {
 pub fn step_at(reply: Reply, path: Str) -> Text {
   sign = if reply.text_at("{path}.kind") == "match" { "=" } else { "<" }
   "{reply.text_at("{path}.lower.name")}{sign}{reply.text_at("{path}.upper.name")}"
+}
+
+// Returns the rows of these tables in order, as in "bed(1,1,A,2)". By default that's every record,
+// and the hash of every token.
+pub fn saved(tables: [Str] = []) -> List<Text> {
+  rows = test_db.rows("""
+    select 'account' || account::text from account
+    union all select 'cliff' || cliff::text from cliff
+    union all select 'bed' || bed::text from bed
+    union all select 'observation' || observation::text from observation
+    union all select 'match' || bed_match::text from bed_match
+    union all select 'age' || known_age::text from known_age
+    union all select 'find' || find::text from find
+    union all select 'candidate' || candidate::text from candidate
+    order by 1
+    """)
+
+  rows
+    .map(row => row[0] else panic("a row always has text"))
+    .filter(row => tables.is_empty() or tables.has(row.cut('(').0))
 }

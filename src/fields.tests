@@ -5,7 +5,7 @@ import tasks
 import server/db { Schema }
 import server/scenarios { Reply }
 import server/test_db
-import ./club { admin, join, post_log, with_server }
+import ./club { admin, is_refused, join, post_log, with_server }
 import ./database
 import ./main
 
@@ -25,32 +25,28 @@ fn add(named: Named, name: Str) -> Reply {
   }
 }
 
-fn is_taken(reply: Reply) -> Bool {
-  reply.status() == 409 and reply.text_at("code") == "name_taken"
-}
-
 test "stray white space doesn't make a second bed or cliff" {
   with_server(() => {
     for name in ["Lyme", "Kilve"] { expect add(:cliff, name).status() == 201 }
     expect add(:bed(1), "Grey Ledge").status() == 201
     for name in ["Grey Ledge ", " grey  ledge", "Grey\u{a0}Ledge"] {
-      expect is_taken(add(:bed(1), name))
+      expect is_refused(add(:bed(1), name), 409, "name_taken")
     }
 
     added = add(:bed(2), "  Grey\tLedge\n")
     expect added.status() == 201 and added.text_at("name") == "Grey Ledge"
     expect admin().get("/beds?cliff_id=2").text_at("items.0.name") == "Grey Ledge"
     expect add(:bed(1), "GreyLedge").status() == 201
-    expect is_taken(add(:cliff, "Lyme "))
+    expect is_refused(add(:cliff, "Lyme "), 409, "name_taken")
   })
 }
 
 test "a member's name is taken, even once their token is ended" {
   with_server(() => {
     _ = join("Ann")
-    expect is_taken(add(:member, "ann "))
+    expect is_refused(add(:member, "ann "), 409, "name_taken")
     expect admin().delete("/accounts/2/token").status() == 204
-    expect is_taken(add(:member, "ann "))
+    expect is_refused(add(:member, "ann "), 409, "name_taken")
     expect add(:member, "Ann B").status() == 201
   })
 }
@@ -119,11 +115,13 @@ test "an upgrade keeps the names that clash, and the answers that rest on them" 
     expect age.json_at("oldest.ma") == "199.500"
     expect club.chain_at(age, "oldest.chain") == "Grey<Table Table<Grey "
     expect admin().get("/beds/1/compare/3").text_at("verdict") == "older"
-    expect is_taken(add(:cliff, "Kilve")) and is_taken(add(:member, "Ann"))
+    expect is_refused(add(:cliff, "Kilve"), 409, "name_taken")
+      and is_refused(add(:member, "Ann"), 409, "name_taken")
 
     // A name is free only once every cliff that had it has gone.
     for id in [1, 2] {
-      expect is_taken(add(:cliff, "Lyme")) and admin().delete("/cliffs/{id}").status() == 204
+      expect is_refused(add(:cliff, "Lyme"), 409, "name_taken")
+        and admin().delete("/cliffs/{id}").status() == 204
     }
 
     expect add(:cliff, "Lyme").status() == 201
@@ -144,7 +142,7 @@ test "an accent that's typed separately doesn't make a second bed, or hide a con
     (ann, bob) = (join("Ann"), join("Bob"))
     expect post_log(ann, 1, ["T\u{175}r Ledge", "Shale"]).status() == 201
     refusal = post_log(bob, 1, ["Shale", "Tw\u{302}r Ledge"])
-    expect refusal.status() == 409 and refusal.text_at("code") == "contradiction"
+    expect is_refused(refusal, 409, "contradiction")
     expect refusal.int_at("position") == 1 and refusal.text_at("conflict.kind") == "beneath_itself"
     expect saved_names(:bed(1)).size == 2 and ann.get("/observations").int_at("items.size") == 1
 
@@ -154,7 +152,8 @@ test "an accent that's typed separately doesn't make a second bed, or hide a con
     expect saved_names(:bed(1))[0] == "T\u{175}r Ledge"
     expect add(:bed(1), "Twr Ledge").status() == 201
     for named in [Named.member, :cliff] {
-      expect add(named, "Sia\u{302}n").status() == 201 and is_taken(add(named, "Si\u{e2}n"))
+      expect add(named, "Sia\u{302}n").status() == 201
+        and is_refused(add(named, "Si\u{e2}n"), 409, "name_taken")
     }
   })
 }
@@ -163,13 +162,13 @@ test "an invisible character doesn't make a second bed, or a name by itself" {
   with_empty_cliffs(() => {
     expect add(:bed(1), "Grey Ledge").status() == 201
     for name in ["Grey Led\u{ad}ge", "Grey Ledge\u{200e}", "Grey \u{2060} Ledge"] {
-      expect is_taken(add(:bed(1), name))
+      expect is_refused(add(:bed(1), name), 409, "name_taken")
     }
 
     expect post_log(admin(), 2, ["Grey Ledge", "Grey Led\u{ad}ge"]).status() == 400
     added = add(:bed(2), "Grey Led\u{ad}ge")
     expect added.status() == 201 and added.text_at("name") == "Grey Led\u{ad}ge"
-    expect is_taken(add(:bed(2), "Grey Ledge"))
+    expect is_refused(add(:bed(2), "Grey Ledge"), 409, "name_taken")
     for name in ["\u{2060}", "\u{ad} \u{ad}"] {
       for named in [Named.cliff, :bed(1), :member, :find] {
         expect add(named, name).status() == 400
@@ -208,7 +207,7 @@ test "an upgrade keeps the beds that now clash, until a geologist merges them" {
     }
 
     refusal = post_log(admin(), 1, ["Base", "T\u{175}r Ledge"])
-    expect refusal.status() == 409 and refusal.text_at("code") == "ambiguous_name"
+    expect is_refused(refusal, 409, "ambiguous_name")
     expect club.merge(join("Gwen", "geologist"), 2, 1).status() == 200
     logged = post_log(admin(), 1, ["Base", "T\u{175}r Ledge"])
     expect logged.status() == 201 and logged.json_at("bed_ids") == "[4,1]"
@@ -294,7 +293,7 @@ test "however a name is spelled, it's saved tidy, or refused just if it's in use
       before = saved_names(named)
       reply = add(named, spelling.typed())
       if named != :find and in_use.has((named, spelling.name)) {
-        expect is_taken(reply) and saved_names(named) == before
+        expect is_refused(reply, 409, "name_taken") and saved_names(named) == before
       } else {
         expect reply.status() == 201 and saved_names(named) == before + [some(spelling.tidy())]
         in_use.push((named, spelling.name))
@@ -308,7 +307,7 @@ test "each white space character counts, in a new name and in a saved one" {
   with_two_cliffs(
     () => for at, space in white_space {
       save_untidied(named, "{space}Old{space}{space}{at}{space}")
-      expect is_taken(add(named, "old {at}"))
+      expect is_refused(add(named, "old {at}"), 409, "name_taken")
       expect add(named, "{space}New{space}{space}{at}{space}").status() == 201
       expect saved_names(named).has("New {at}")
     }
@@ -319,7 +318,8 @@ test "of two spellings of a name that arrive at once, only one gets in" {
   named = each(Named.cliff, :bed(1), :member)
   with_two_cliffs(() => {
     replies = simulate(only: [], () => tasks.map(["A b", " a  B"], name => add(named, name)))
-    expect replies.count(reply => reply.status() == 201) == 1 and replies.count(is_taken) == 1
+    expect replies.count(reply => reply.status() == 201) == 1
+    expect replies.count(reply => is_refused(reply, 409, "name_taken")) == 1
   })
 }
 
@@ -376,7 +376,7 @@ test "however a name is typed, it's refused just if one that looks the same is i
           kept = unicode.words(typing.typed()).join(" ")
           expect reply.status() == 201 and saved_names(named) == before + [some(kept)]
         } else {
-          expect is_taken(reply) and saved_names(named) == before
+          expect is_refused(reply, 409, "name_taken") and saved_names(named) == before
         }
       }
     }
@@ -404,7 +404,9 @@ test "every way of typing a name in the table clashes with the first, and with n
   with_two_cliffs(
     () => for ways in typings {
       expect add(:member, ways[0]).status() == 201
-      for way in ways { expect (way, is_taken(add(:member, way))) == (way, true) }
+      for way in ways {
+        expect (way, is_refused(add(:member, way), 409, "name_taken")) == (way, true)
+      }
     }
   )
 }

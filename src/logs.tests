@@ -3,21 +3,12 @@ import tasks
 import server/db { Schema }
 import server/scenarios { Reply, TestClient }
 import server/test_db
-import ./club { add_cliff, admin, chain_at, join, post_log, with_server }
+import ./club { add_cliff, admin, chain_at, is_refused, join, post_log, saved, with_server }
 import ./database
 import ./main
 
 with scenarios
 with keys.Keys, keys.KeyChecks = club.test_keys()
-
-fn saved() -> List<List<Text?>> {
-  test_db.rows("select bed::text from bed order by id")
-    + test_db.rows("select observation::text from observation order by id")
-}
-
-fn is_refused(reply: Reply, code: Str) -> Bool {
-  reply.status() == 409 and reply.text_at("code") == code
-}
 
 // Ann and Bob are accounts 2 and 3, and Lyme is cliff 1.
 fn with_lyme(scene: fn(TestClient, TestClient)) {
@@ -43,18 +34,18 @@ test "a log reuses the cliff's beds and the member's own observations, and adds 
       == `{"bed_ids":[2,4,3],"new_bed_ids":[4],"observation_ids":[3,4]}`
     expect post_log(bob, 1, [" Grey\tLedge", "A", "B", "X"], " a\nb ").body
       == `{"bed_ids":[5,1,2,4],"new_bed_ids":[5],"observation_ids":[5,6,3]}`
-    expect saved().map(row => row[0] else "null") == [
-      "(1,1,A,2)",
-      "(2,1,B,2)",
-      "(3,1,C,2)",
-      "(4,1,X,3)",
-      `(5,1,"Grey Ledge",3)`,
-      `(1,1,1,2,"low tide",2)`,
-      `(2,1,2,3,"low tide",2)`,
-      `(3,1,2,4,"",3)`,
-      `(4,1,4,3,"",3)`,
-      "(5,1,5,1,\" a\nb \",3)",
-      "(6,1,1,2,\" a\nb \",3)",
+    expect saved(["bed", "observation"]) == [
+      "bed(1,1,A,2)",
+      "bed(2,1,B,2)",
+      "bed(3,1,C,2)",
+      "bed(4,1,X,3)",
+      `bed(5,1,"Grey Ledge",3)`,
+      `observation(1,1,1,2,"low tide",2)`,
+      `observation(2,1,2,3,"low tide",2)`,
+      `observation(3,1,2,4,"",3)`,
+      `observation(4,1,4,3,"",3)`,
+      "observation(5,1,5,1,\" a\nb \",3)",
+      "observation(6,1,1,2,\" a\nb \",3)",
     ]
 
     // A name at another cliff is another bed.
@@ -68,7 +59,7 @@ test "a log that contradicts itself or the records shows where, and saves nothin
     _ = post_log(bob, 1, ["B", "X", "C"])
     before = saved()
     refusal = post_log(bob, 1, ["A", "B", "C", "Y", "X"])
-    expect is_refused(refusal, "contradiction") and saved() == before
+    expect is_refused(refusal, 409, "contradiction") and saved() == before
     expect refusal.int_at("position") == 4 and refusal.text_at("conflict.kind") == "beneath_itself"
 
     (c, x, y) = (
@@ -107,7 +98,7 @@ test "a log needs a cliff, and 2 to 200 different names" {
     expect post_log(ann, 1, ["A", "B"], "a".repeat(2_001)).status() == 400
     expect post_log(ann, 1, ["A", "B{" ".repeat(65_536)}"]).status() == 413
     expect post_log(ann, 2, ["A", "B"]).status() == 404
-    expect saved().is_empty()
+    expect saved(["bed", "observation"]).is_empty()
 
     longest = post_log(ann, 1, numbered(200).map(name => name[..]))
     expect longest.status() == 201 and longest.int_at("observation_ids.size") == 199
@@ -124,7 +115,7 @@ test "a log can name an old, untidied bed, unless another clashes with it" {
 
   test_db.run(main.main, database.Migrations.steps, inserts: inserts, () => {
     before = saved()
-    expect is_refused(post_log(admin(), 1, ["N", "Grey Ledge"]), "ambiguous_name")
+    expect is_refused(post_log(admin(), 1, ["N", "Grey Ledge"]), 409, "ambiguous_name")
     expect saved() == before
     section = admin().get("/cliffs/1/section")
     expect [0, 1].map(at => section.text_at("beds.{at}.name")) == ["Grey Ledge", "Grey Ledge "]
@@ -148,10 +139,10 @@ test "only what's new counts toward the quotas, which come before a contradictio
 
   test_db.run(main.main, database.Migrations.steps[..10], inserts: inserts, () => {
     ann = join("Ann")
-    expect is_refused(post_log(ann, 1, ["M", "N"]), "over_quota")
-    expect is_refused(post_log(ann, 1, ["5", "1", "M", "N"]), "over_quota")
-    expect is_refused(post_log(ann, 1, ["5", "1", "M", "6"]), "over_quota")
-    expect is_refused(post_log(ann, 1, ["5", "1", "M"]), "contradiction")
+    expect is_refused(post_log(ann, 1, ["M", "N"]), 409, "over_quota")
+    expect is_refused(post_log(ann, 1, ["5", "1", "M", "N"]), 409, "over_quota")
+    expect is_refused(post_log(ann, 1, ["5", "1", "M", "6"]), 409, "over_quota")
+    expect is_refused(post_log(ann, 1, ["5", "1", "M"]), 409, "contradiction")
     expect test_db.rows("select count(*) from bed") == [[some("9999")]]
 
     first = post_log(ann, 1, ["1", "N"])
@@ -162,7 +153,7 @@ test "only what's new counts toward the quotas, which come before a contradictio
     again = post_log(ann, 1, ["1", "N"])
     expect again.status() == 201
     for ids in ["bed_ids", "observation_ids"] { expect again.json_at(ids) == first.json_at(ids) }
-    expect is_refused(post_log(admin(), 1, ["1", "N"]), "over_quota")
+    expect is_refused(post_log(admin(), 1, ["1", "N"]), 409, "over_quota")
   })
 }
 
@@ -186,7 +177,8 @@ test "a retry doesn't bring back what has since been removed" {
     expect post_log(keyed, 1, ["A", "B", "C"]).status() == 201
     expect ann.delete("/observations/2").status() == 204
     before = saved()
-    expect is_refused(post_log(keyed, 1, ["A", "B", "C"]), "already_done") and saved() == before
+    expect is_refused(post_log(keyed, 1, ["A", "B", "C"]), 409, "already_done")
+      and saved() == before
   })
 }
 
@@ -206,7 +198,7 @@ test "of two opposite logs that are sent at once, one is saved whole and the oth
     }))
 
     winner = replies.find_where(reply => reply.status() == 201) else panic("neither got in")
-    expect is_refused(replies[1 - winner], "contradiction")
+    expect is_refused(replies[1 - winner], 409, "contradiction")
     expect replies[1 - winner].int_at("position") == 1
     expect test_db.rows("select added_by from bed") == List.filled(3, [some("{winner + 2}")])
     expect test_db.rows("select added_by from observation")

@@ -4,7 +4,9 @@ import tasks
 import server/db { Schema }
 import server/scenarios { Reply, TestClient }
 import server/test_db
-import ./club { add_bed, chain_at, enter_age, join, merge, post_log, propose, with_server }
+import ./club {
+  add_bed, chain_at, enter_age, is_refused, join, merge, post_log, propose, saved, with_server,
+}
 import ./database
 import ./main
 
@@ -26,24 +28,6 @@ fn with_club(scene: fn(TestClient, TestClient, TestClient)) {
 // Returns the ids of the log's beds.
 fn log(member: TestClient, cliff_id: Int, beds: [Str], note: Str? = none) -> List<Int> {
   json.decode<List<Int>>(post_log(member, cliff_id, beds, note).json_at("bed_ids"))
-}
-
-// Returns every row that a merge could change, after the name of its table.
-fn saved() -> List<Text> {
-  test_db.rows("""
-    select 'bed' || bed::text from bed
-    union all select 'observation' || observation::text from observation
-    union all select 'match' || bed_match::text from bed_match
-    union all select 'age' || known_age::text from known_age
-    union all select 'find' || find::text from find
-    union all select 'candidate' || candidate::text from candidate
-    order by 1
-    """)
-    .map(row => row[0] else "null")
-}
-
-fn is_refused(reply: Reply, status: Int, code: Str) -> Bool {
-  reply.status() == status and reply.text_at("code") == code
 }
 
 test "a find from a misspelt bed takes the right bed's age once they're merged" {
@@ -71,7 +55,7 @@ test "a find from a misspelt bed takes the right bed's age once they're merged" 
     expect [0, 1, 2].map(at => section.json_at("beds.{at}.younger_than_previous"))
       == ["null", "true", "true"]
 
-    expect saved().filter(row => row.starts_with("observation")) == [
+    expect saved(["observation"]) == [
       `observation(1,1,1,2,"",2)`,
       `observation(2,1,2,3,"",2)`,
       `observation(3,1,1,2,"",3)`,
@@ -89,7 +73,7 @@ test "a merge leaves no observation or candidate twice, and frees the bed's name
     find = club.record_find(ann, [gray, grey, c])
     expect merge(gwen, gray, grey).status() == 200
 
-    expect saved().filter(row => row.starts_with("observation"))
+    expect saved(["observation"])
       == ["observation(3,1,1,4,second,2)", "observation(4,1,4,3,second,2)"]
     expect ann.get("/finds/{find}").json_at("bed_ids") == json.encode([c, grey])
 
@@ -133,7 +117,7 @@ test "of two matches with the same bed, an accepted one stays, or else a rejecte
     }
 
     expect merge(gwen, gray, grey).status() == 200
-    expect saved().filter(row => row.starts_with("match")) == [
+    expect saved(["match"]) == [
       `match(1,2,3,"",accepted,2,4)`,
       `match(2,2,4,"",rejected,2,4)`,
       `match(6,5,2,"",proposed,2,)`,
@@ -248,6 +232,7 @@ fn record_both_beds(ann: TestClient, gwen: TestClient) {
   for beds in [[2, 3], [2, 4]] { _ = club.record_find(ann, beds) }
 }
 
+// What's left of those records once Gray is merged into Grey.
 const after_merge: List<Text> = [
   `age(1,4,199.600,199.400,"U-Pb zircon",4)`,
   "bed(1,1,A,2)",
@@ -266,12 +251,16 @@ const after_merge: List<Text> = [
   `observation(3,1,1,4,"",2)`,
 ]
 
+// A merge may change these tables.
+const merged_tables: [Str] = ["bed", "observation", "match", "age", "find", "candidate"]
+
 test "whatever fails, a merge is saved whole or not at all" {
   with_club((ann, _, gwen) => {
     record_both_beds(ann, gwen)
     before = saved()
     reply = simulate(() => merge(gwen, 2, 4))
-    expect saved() == after_merge or (saved() == before and reply.end is not :status(200))
+    expect saved(merged_tables) == after_merge
+      or (saved() == before and reply.end is not :status(200))
   })
 }
 
@@ -283,7 +272,8 @@ test "of two opposite merges that are sent at once, one is saved and the other f
     }))
 
     expect statuses == [200, 422] or statuses == [422, 200]
-    expect saved().size == after_merge.size and (saved() == after_merge) == (statuses[0] == 200)
+    expect saved(merged_tables).size == after_merge.size
+    expect (saved(merged_tables) == after_merge) == (statuses[0] == 200)
   })
 }
 
@@ -319,6 +309,6 @@ test "when a merge arrives just as an observation contradicts it, only one gets 
     }))
 
     expect statuses == [200, 409] or statuses == [409, 201]
-    expect (saved() == after_merge) == (statuses[0] == 200)
+    expect (saved(merged_tables) == after_merge) == (statuses[0] == 200)
   })
 }

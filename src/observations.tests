@@ -1,7 +1,7 @@
 import keys
 import tasks
 import server/scenarios
-import ./club { chain_at, join, log_cliff, observe, with_server }
+import ./club { chain_at, is_refused, join, log_cliff, observe, with_server }
 
 with scenarios
 with keys.Keys, keys.KeyChecks = club.test_keys()
@@ -12,7 +12,7 @@ test "an observation that puts a bed beneath itself is refused, with those that 
     lyme = log_cliff(ann, "Lyme", ["A", "B", "C"])
 
     refusal = observe(bo, lyme[2], lyme[0])
-    expect refusal.status() == 409 and refusal.text_at("code") == "contradiction"
+    expect is_refused(refusal, 409, "contradiction")
     expect refusal.text_at("conflict.kind") == "beneath_itself"
     expect chain_at(refusal, "conflict.chain") == "C<A A<B B<C"
     expect refusal.json_at("conflict.chain.0.id") == "null"

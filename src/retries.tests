@@ -1,8 +1,7 @@
 // Retries, through each route that writes.
 import keys
 import server/scenarios { Reply }
-import server/test_db
-import ./club { admin, with_server }
+import ./club { admin, is_refused, saved, with_server }
 
 with scenarios
 with keys.Keys, keys.KeyChecks = club.test_keys()
@@ -50,21 +49,6 @@ fn Write.send(self, key: Int) -> Reply {
     .call(@method, @pattern.replace(":id", "{@id}"), @body)
 }
 
-// Returns every record, and the hash of every token.
-fn saved() -> List<List<Text?>> {
-  test_db.rows("""
-    select 'account' || account::text from account
-    union all select 'cliff' || cliff::text from cliff
-    union all select 'bed' || bed::text from bed
-    union all select 'observation' || observation::text from observation
-    union all select 'match' || bed_match::text from bed_match
-    union all select 'age' || known_age::text from known_age
-    union all select 'find' || find::text from find
-    union all select 'candidate' || candidate::text from candidate
-    order by 1
-    """)
-}
-
 // A route that's added later fails this until it's in `writes`.
 test "no retry of a saved write changes a record or a token, whatever has been saved since" {
   set_time_limit(2m)
@@ -83,7 +67,7 @@ test "no retry of a saved write changes a record or a token, whatever has been s
         retry = all[at].send(key: at)
         expect (all[at], saved()) == (all[at], before)
         expect (retry.status(), retry.body) == (first.status(), first.body)
-          or (retry.status() == 409 and retry.text_at("code") == "already_done")
+          or is_refused(retry, 409, "already_done")
       }
     }
   })

@@ -1,6 +1,6 @@
 import keys
 import server/scenarios { Reply, TestClient }
-import ./club { add_cliff, enter_age, join, post_log, with_server }
+import ./club { add_cliff, enter_age, is_refused, join, post_log, with_server }
 
 with scenarios
 with keys.Keys, keys.KeyChecks = club.test_keys()
@@ -114,7 +114,7 @@ test "accepted matches and ages reorder a section, and can refuse a log" {
       and rejected.json_at("beds.0.matches") == "[]"
 
     refusal = post_log(bob, 3, ["U", "Z", "W"])
-    expect refusal.status() == 409 and refusal.text_at("code") == "contradiction"
+    expect is_refused(refusal, 409, "contradiction")
     expect refusal.int_at("position") == 2 and refusal.text_at("conflict.kind") == "ages_reversed"
     expect refusal.int_at("conflict.lower.id") == 1 and refusal.int_at("conflict.upper.id") == 3
     expect club.chain_at(refusal, "conflict.chain") == "P<Q Q<R R=U U<Z Z<W"
