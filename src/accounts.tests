@@ -171,7 +171,7 @@ test "of two requests for a token that arrive at once under one key, only one ma
 test "only an admin sets a role, and the member's token has it at once" {
   with_server(() => {
     (ann, gwen) = (club.join("Ann"), club.join("Gwen", "geologist"))
-    (lyme, kilve) = (club.log_cliff(ann, "Lyme", ["A"]), club.log_cliff(ann, "Kilve", ["X"]))
+    (lyme, kilve) = (club.stack_beds(ann, "Lyme", ["A"]), club.stack_beds(ann, "Kilve", ["X"]))
     _ = club.propose(ann, lyme[0], kilve[0])
     expect ann.post("/matches/1/accept", "").status() == 403
     for member in [ann, gwen] { expect put_role(member, 2, "geologist").status() == 403 }
@@ -216,8 +216,8 @@ test "an admin may step down, and no change of role brings back an ended token" 
 test "a geologist who steps down keeps her finds, and her decisions still count" {
   with_server(() => {
     (ann, gwen) = (club.join("Ann"), club.join("Gwen", "geologist"))
-    lyme = club.log_cliff(ann, "Lyme", ["Grey Ledge"])
-    kilve = club.log_cliff(ann, "Kilve", ["Shale"])
+    lyme = club.stack_beds(ann, "Lyme", ["Grey Ledge"])
+    kilve = club.stack_beds(ann, "Kilve", ["Shale"])
     expect club.enter_age(gwen, kilve[0], "199.5", "null").status() == 201
     expect club.propose_and_accept(gwen, kilve[0], lyme[0]).status() == 200
     (hers, anns) = (club.record_find(gwen, lyme), club.record_find(ann, lyme))
@@ -251,7 +251,7 @@ fn while_role_changes(role: Str, count: Size, send: concurrent fn(Int) -> Reply)
 test "a geologist who is made a collector saves nothing by the requests that she had begun" {
   with_server(() => {
     (gwen, ann) = (club.join("Gwen", "geologist").with_slow_body(2s), club.join("Ann"))
-    lyme = club.log_cliff(ann, "Lyme", ["A", "B"])
+    lyme = club.stack_beds(ann, "Lyme", ["A", "B"])
     path = "/finds/{club.record_find(ann, lyme)}"
     before = ann.get(path).body
     statuses = while_role_changes("collector", 2, i => {
@@ -309,7 +309,7 @@ test "when two admins demote each other at once, only one succeeds" {
 test "a retry neither restores a role nor uses one that has been lost" {
   with_server(() => {
     ann = club.join("Ann")
-    lyme = club.log_cliff(ann, "Lyme", ["A"])
+    lyme = club.stack_beds(ann, "Lyme", ["A"])
     promoter = admin().with_header("idempotency-key", "role")
     dater = ann.with_header("idempotency-key", "age")
     finder = ann.with_header("idempotency-key", "find")
@@ -330,7 +330,7 @@ test "a retry neither restores a role nor uses one that has been lost" {
 test "a retry that was begun before its role was lowered isn't given the first reply" {
   with_server(() => {
     (gwen, ann) = (club.join("Gwen", "geologist"), club.join("Ann"))
-    lyme = club.log_cliff(ann, "Lyme", ["A"])
+    lyme = club.stack_beds(ann, "Lyme", ["A"])
     path = "/finds/{club.record_find(ann, lyme)}"
     keyed = gwen.with_header("idempotency-key", "correction")
     expect keyed.put(path, club.find_json(lyme)).status() == 200

@@ -1,6 +1,6 @@
 import keys
 import server/scenarios { kill, start }
-import ./club { chain_at, enter_age, join, log_cliff, record_find, with_server }
+import ./club { chain_at, enter_age, join, record_find, stack_beds, with_server }
 
 with scenarios
 with keys.Keys, keys.KeyChecks = club.test_keys()
@@ -8,7 +8,7 @@ with keys.Keys, keys.KeyChecks = club.test_keys()
 test "a find takes a limit from another cliff, only while the match is accepted" {
   with_server(() => {
     (ann, gwen) = (join("Ann"), join("Gwen", "geologist"))
-    (lyme, kilve) = (log_cliff(ann, "Lyme", ["A", "B", "C"]), log_cliff(ann, "Kilve", ["X", "Y"]))
+    (lyme, kilve) = (stack_beds(ann, "Lyme", ["A", "B", "C"]), stack_beds(ann, "Kilve", ["X", "Y"]))
     _ = (enter_age(gwen, kilve[0], "199.53", "199.1"), enter_age(gwen, lyme[2], "196", "195.2"))
     path = "/finds/{record_find(ann, [lyme[1]])}/age"
     _ = club.propose(ann, lyme[0], kilve[1])
@@ -33,7 +33,7 @@ test "a find takes a limit from another cliff, only while the match is accepted"
 test "a loose find's bracket covers every candidate, and says which one sets each limit" {
   with_server(() => {
     gwen = join("Gwen", "geologist")
-    lyme = log_cliff(gwen, "Lyme", ["A", "B", "C"])
+    lyme = stack_beds(gwen, "Lyme", ["A", "B", "C"])
     _ = (enter_age(gwen, lyme[0], "200", "199"), enter_age(gwen, lyme[1], "198", "197"))
 
     age = gwen.get("/finds/{record_find(gwen, lyme[..2])}/age")

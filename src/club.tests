@@ -7,6 +7,8 @@ import server/test_db
 import ./database
 import ./main
 
+// ## Starting the server
+
 const admin_token: Str = "the admin's token for tests"
 
 // The test database accepts any client, so its password is empty.
@@ -19,6 +21,21 @@ pub fn with_server(scene: fn()) { with_settings([], scene) }
 pub fn with_settings(settings: [Str], scene: fn()) {
   test_db.run(main.main, database.Migrations.steps, settings: settings, scene)
 }
+
+pub const lyme = 1
+pub const kilve = 2
+
+// The scene is given Ann and Bob, who are collectors, and Gwen, who is a geologist. They're
+// accounts 2, 3 and 4. Ann has added the cliffs Lyme and Kilve, which have no beds.
+pub fn with_club(scene: fn(TestClient, TestClient, TestClient)) {
+  with_server(() => {
+    (ann, bob, gwen) = (join("Ann"), join("Bob"), join("Gwen", "geologist"))
+    for name in ["Lyme", "Kilve"] { _ = add_cliff(ann, name) }
+    scene(ann, bob, gwen)
+  })
+}
+
+// ## Members and their requests
 
 pub fn with_token(name: Str, token: Str) -> TestClient {
   as_user(name).with_header("authorization", "Bearer {token}")
@@ -53,8 +70,9 @@ pub fn observe(member: TestClient, lower: Int, upper: Int) -> Reply {
   )
 }
 
-// Adds a cliff whose beds were seen in this order, from the bottom, and returns their ids.
-pub fn log_cliff(member: TestClient, name: Str, bed_names: [Str]) -> List<Int> {
+// Adds a cliff, and then its beds from the bottom up, each observed above the last. It takes a
+// request for each record, and returns the beds' ids.
+pub fn stack_beds(member: TestClient, name: Str, bed_names: [Str]) -> List<Int> {
   cliff = add_cliff(member, name)
   var beds = List<Int>()
   for bed_name in bed_names {
@@ -70,6 +88,13 @@ pub fn post_log(member: TestClient, cliff_id: Int, beds: [Str], note: Str? = non
   var body = json.object().put("beds", beds)
   if note is some(text) { body = body.put("note", text) }
   member.post("/cliffs/{cliff_id}/log", body.finish())
+}
+
+// Sends a log that has to be saved, and returns the ids of its beds.
+pub fn log(member: TestClient, cliff_id: Int, beds: [Str], note: Str? = none) -> List<Int> {
+  reply = post_log(member, cliff_id, beds, note)
+  expect reply.status() == 201
+  json.decode<List<Int>>(reply.json_at("bed_ids"))
 }
 
 pub fn propose(member: TestClient, bed: Int, other: Int) -> Reply {

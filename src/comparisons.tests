@@ -1,6 +1,6 @@
 import keys
 import server/scenarios
-import ./club { chain_at, enter_age, join, log_cliff, record_find, with_server }
+import ./club { chain_at, enter_age, join, record_find, stack_beds, with_server }
 
 with scenarios
 with keys.Keys, keys.KeyChecks = club.test_keys()
@@ -8,7 +8,7 @@ with keys.Keys, keys.KeyChecks = club.test_keys()
 test "a loose find is called older only once every candidate bed is" {
   with_server(() => {
     (ann, gwen) = (join("Ann"), join("Gwen", "geologist"))
-    (lyme, kilve) = (log_cliff(ann, "Lyme", ["A", "B", "C"]), log_cliff(ann, "Kilve", ["X", "Y"]))
+    (lyme, kilve) = (stack_beds(ann, "Lyme", ["A", "B", "C"]), stack_beds(ann, "Kilve", ["X", "Y"]))
     expect club.propose_and_accept(gwen, lyme[1], kilve[0]).status() == 200
     (loose, other) = (record_find(ann, lyme), record_find(ann, [kilve[1]]))
 
@@ -28,7 +28,7 @@ test "a loose find is called older only once every candidate bed is" {
 test "two beds are compared by a chain, or else by their ages" {
   with_server(() => {
     gwen = join("Gwen", "geologist")
-    (lyme, whitby) = (log_cliff(gwen, "Lyme", ["A", "B"]), log_cliff(gwen, "Whitby", ["W"]))
+    (lyme, whitby) = (stack_beds(gwen, "Lyme", ["A", "B"]), stack_beds(gwen, "Whitby", ["W"]))
     by_chain = gwen.get("/beds/{lyme[1]}/compare/{lyme[0]}")
     expect by_chain.text_at("verdict") == "younger" and chain_at(by_chain, "chain") == "A<B"
     expect gwen.get("/beds/{lyme[0]}/compare/{whitby[0]}").body == `{"verdict":"undecided"}`

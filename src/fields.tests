@@ -5,7 +5,7 @@ import tasks
 import server/db { Schema }
 import server/scenarios { Reply }
 import server/test_db
-import ./club { admin, is_refused, join, post_log, with_server }
+import ./club { admin, is_refused, join, post_log, with_club, with_server }
 import ./database
 import ./main
 
@@ -23,6 +23,11 @@ fn add(named: Named, name: Str) -> Reply {
     :member => admin().post("/accounts", body.put("role", "collector").finish())
     :find => admin().post("/finds", body.put("bed_ids", [1]).finish())
   }
+}
+
+// Gives each cliff a bed, so that there's one for a find.
+fn add_shales() {
+  for cliff in [club.lyme, club.kilve] { _ = club.add_bed(admin(), cliff, "Shales") }
 }
 
 test "stray white space doesn't make a second bed or cliff" {
@@ -53,7 +58,8 @@ test "a member's name is taken, even once their token is ended" {
 
 test "a name's length is counted once it's tidy, and it may have no hidden characters" {
   named = each(Named.cliff, :bed(1), :member, :find)
-  with_two_cliffs(() => {
+  with_club((_, _, _) => {
+    add_shales()
     for letter in ["a", "é"] {
       expect add(named, " {letter.repeat(80)} ").status() == 201
       expect saved_names(named).has(letter.repeat(80))
@@ -73,7 +79,8 @@ test "a name's length is counted once it's tidy, and it may have no hidden chara
 }
 
 test "finds may share a name, and notes and sources aren't tidied" {
-  with_two_cliffs(() => {
+  with_club((_, _, _) => {
+    add_shales()
     find = `{"name":" Ammonite ","note":" two\nlines ","bed_ids":[1]}`
     replies = [
       admin().post("/finds", find),
@@ -130,16 +137,8 @@ test "an upgrade keeps the names that clash, and the answers that rest on them" 
 
 // ## Names that look the same
 
-fn with_empty_cliffs(scene: fn()) {
-  with_server(() => {
-    for name in ["Lyme", "Kilve"] { _ = club.add_cliff(admin(), name) }
-    scene()
-  })
-}
-
 test "an accent that's typed separately doesn't make a second bed, or hide a contradiction" {
-  with_empty_cliffs(() => {
-    (ann, bob) = (join("Ann"), join("Bob"))
+  with_club((ann, bob, _) => {
     expect post_log(ann, 1, ["T\u{175}r Ledge", "Shale"]).status() == 201
     refusal = post_log(bob, 1, ["Shale", "Tw\u{302}r Ledge"])
     expect is_refused(refusal, 409, "contradiction")
@@ -159,7 +158,7 @@ test "an accent that's typed separately doesn't make a second bed, or hide a con
 }
 
 test "an invisible character doesn't make a second bed, or a name by itself" {
-  with_empty_cliffs(() => {
+  with_club((_, _, _) => {
     expect add(:bed(1), "Grey Ledge").status() == 201
     for name in ["Grey Led\u{ad}ge", "Grey Ledge\u{200e}", "Grey \u{2060} Ledge"] {
       expect is_refused(add(:bed(1), name), 409, "name_taken")
@@ -243,14 +242,6 @@ fn Spelling.typed(self) -> Text {
   spaces(@before) + @tidy().replace(" ", spaces(@gap)) + spaces(@after)
 }
 
-// Starts with the cliffs and the bed that `add` refers to.
-fn with_two_cliffs(scene: fn()) {
-  with_server(() => {
-    for name in ["Lyme", "Kilve"] { _ = club.log_cliff(admin(), name, ["Shales"]) }
-    scene()
-  })
-}
-
 // Saves a name as it is, like one from before names were tidied.
 fn save_untidied(named: Named, name: Str) {
   with db.Pool = db.new_pool(), db.Db = test_db.of_scene() {
@@ -286,7 +277,8 @@ test "however a name is spelled, it's saved tidy, or refused just if it's in use
   earlier: Spellings,
   sent: Spellings,
 ) {
-  with_two_cliffs(() => {
+  with_club((_, _, _) => {
+    add_shales()
     for (named, spelling) in earlier { save_untidied(named, spelling.typed()) }
     var in_use = earlier.map(((named, spelling)) => (named, spelling.name))
     for (named, spelling) in sent {
@@ -304,19 +296,21 @@ test "however a name is spelled, it's saved tidy, or refused just if it's in use
 
 test "each white space character counts, in a new name and in a saved one" {
   named = each(Named.cliff, :bed(1), :member)
-  with_two_cliffs(
-    () => for at, space in white_space {
+  with_club((_, _, _) => {
+    add_shales()
+    for at, space in white_space {
       save_untidied(named, "{space}Old{space}{space}{at}{space}")
       expect is_refused(add(named, "old {at}"), 409, "name_taken")
       expect add(named, "{space}New{space}{space}{at}{space}").status() == 201
       expect saved_names(named).has("New {at}")
     }
-  )
+  })
 }
 
 test "of two spellings of a name that arrive at once, only one gets in" {
   named = each(Named.cliff, :bed(1), :member)
-  with_two_cliffs(() => {
+  with_club((_, _, _) => {
+    add_shales()
     replies = simulate(only: [], () => tasks.map(["A b", " a  B"], name => add(named, name)))
     expect replies.count(reply => reply.status() == 201) == 1
     expect replies.count(reply => is_refused(reply, 409, "name_taken")) == 1
@@ -365,8 +359,9 @@ test "however a name is typed, it's refused just if one that looks the same is i
   earlier: Typings,
   sent: Typings,
 ) {
-  with_two_cliffs(
-    () => for named in [Named.cliff, :bed(1), :member] {
+  with_club((_, _, _) => {
+    add_shales()
+    for named in [Named.cliff, :bed(1), :member] {
       for typing in earlier { save_untidied(named, typing.typed()) }
       var in_use = Set.of(earlier.map(typing => typing.name))
       for typing in sent {
@@ -380,11 +375,12 @@ test "however a name is typed, it's refused just if one that looks the same is i
         }
       }
     }
-  )
+  })
 }
 
 test "however a log's names are typed, each means the one bed that looks the same" (sent: Typings) {
-  with_two_cliffs(() => {
+  with_club((_, _, _) => {
+    add_shales()
     var beds = Map<Int, Int>()
     for typing in sent {
       logged = post_log(admin(), 1, ["Shales", typing.typed()])
@@ -401,14 +397,15 @@ test "however a log's names are typed, each means the one bed that looks the sam
 }
 
 test "every way of typing a name in the table clashes with the first, and with no other name" {
-  with_two_cliffs(
-    () => for ways in typings {
+  with_club((_, _, _) => {
+    add_shales()
+    for ways in typings {
       expect add(:member, ways[0]).status() == 201
       for way in ways {
         expect (way, is_refused(add(:member, way), 409, "name_taken")) == (way, true)
       }
     }
-  )
+  })
 }
 
 test "the database leaves out of a name just the characters that Unicode calls ignorable" {
@@ -447,7 +444,8 @@ test "each capital clashes with its small letter, whatever accents follow" {
 }
 
 test "of a bed and a log that arrive at once with names that look the same, only one adds it" {
-  with_two_cliffs(() => {
+  with_club((_, _, _) => {
+    add_shales()
     statuses = simulate(only: [], () => tasks.map_index(2, i => {
       if i == 0 { return add(:bed(1), "T\u{175}r").status() }
       post_log(admin(), 1, ["Shales", "Tw\u{302}r"]).status()

@@ -1,6 +1,6 @@
 import keys
 import server/scenarios
-import ./club { record_find, find_json, join, log_cliff, with_server }
+import ./club { find_json, join, record_find, stack_beds, with_server }
 
 with scenarios
 with keys.Keys, keys.KeyChecks = club.test_keys()
@@ -8,7 +8,7 @@ with keys.Keys, keys.KeyChecks = club.test_keys()
 test "a find keeps all of its candidate beds, which have to exist" {
   with_server(() => {
     ann = join("Ann")
-    (lyme, kilve) = (log_cliff(ann, "Lyme", ["A", "B"]), log_cliff(ann, "Kilve", ["X"]))
+    (lyme, kilve) = (stack_beds(ann, "Lyme", ["A", "B"]), stack_beds(ann, "Kilve", ["X"]))
     expect ann.post("/finds", find_json([])).status() == 400
     expect ann.post("/finds", find_json([lyme[0], 99])).text_at("code") == "no_such_bed"
     expect ann.get("/finds").int_at("items.size") == 0
@@ -22,7 +22,7 @@ test "a find keeps all of its candidate beds, which have to exist" {
 test "only its finder or a geologist changes or removes a find" {
   with_server(() => {
     (ann, bo, gwen) = (join("Ann"), join("Bo"), join("Gwen", "geologist"))
-    lyme = log_cliff(ann, "Lyme", ["A", "B", "C"])
+    lyme = stack_beds(ann, "Lyme", ["A", "B", "C"])
     (id, _) = (record_find(ann, lyme), record_find(bo, lyme))
 
     expect bo.put("/finds/{id}", find_json([2])).status() == 404
@@ -41,7 +41,7 @@ test "only its finder or a geologist changes or removes a find" {
 test "a retry doesn't record a find twice, even if a reply is lost" {
   with_server(() => {
     ann = join("Ann")
-    body = find_json(log_cliff(ann, "Lyme", ["A", "B"]))
+    body = find_json(stack_beds(ann, "Lyme", ["A", "B"]))
     retrying = ann.with_header("idempotency-key", "k")
     _ = simulate(only: [:lost_reply], () => retrying.post("/finds", body))
     expect retrying.post("/finds", body).status() == 201

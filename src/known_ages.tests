@@ -1,7 +1,7 @@
 import keys
 import tasks
 import server/scenarios
-import ./club { chain_at, enter_age, join, log_cliff, with_server }
+import ./club { chain_at, enter_age, join, stack_beds, with_server }
 
 with scenarios
 with keys.Keys, keys.KeyChecks = club.test_keys()
@@ -9,7 +9,7 @@ with keys.Keys, keys.KeyChecks = club.test_keys()
 test "only a geologist enters or removes an age, and its figures are kept exactly or refused" {
   with_server(() => {
     (ann, gwen) = (join("Ann"), join("Gwen", "geologist"))
-    bed = log_cliff(ann, "Lyme", ["A"])[0]
+    bed = stack_beds(ann, "Lyme", ["A"])[0]
     expect enter_age(ann, bed, "200", "199").status() == 403
     expect enter_age(gwen, 99, "200", "199").text_at("code") == "no_such_bed"
     for (oldest, youngest) in [
@@ -33,7 +33,7 @@ test "only a geologist enters or removes an age, and its figures are kept exactl
 test "an age that makes an upper bed the older is refused, with the age that it contradicts" {
   with_server(() => {
     gwen = join("Gwen", "geologist")
-    lyme = log_cliff(gwen, "Lyme", ["A", "B", "C"])
+    lyme = stack_beds(gwen, "Lyme", ["A", "B", "C"])
     expect enter_age(gwen, lyme[0], "195", "194").status() == 201
 
     refusal = enter_age(gwen, lyme[2], "200", "195.001")
@@ -50,7 +50,7 @@ test "an age that makes an upper bed the older is refused, with the age that it 
 test "a match between beds whose ages don't overlap is refused, until one age is removed" {
   with_server(() => {
     gwen = join("Gwen", "geologist")
-    (a, x) = (log_cliff(gwen, "Lyme", ["A"])[0], log_cliff(gwen, "Kilve", ["X"])[0])
+    (a, x) = (stack_beds(gwen, "Lyme", ["A"])[0], stack_beds(gwen, "Kilve", ["X"])[0])
     _ = (enter_age(gwen, a, "200", "199"), enter_age(gwen, x, "150", "149"))
 
     refusal = club.propose_and_accept(gwen, a, x)

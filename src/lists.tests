@@ -26,8 +26,8 @@ test "a list refuses a filter that it doesn't know, once the caller is signed in
 
 test "a filtered list is paged, and other routes still ignore their query" {
   with_server(() => {
-    _ = club.log_cliff(admin(), "Lyme", ["A", "B", "C", "D", "E", "F"])
-    _ = club.log_cliff(admin(), "Kilve", ["X"])
+    _ = club.stack_beds(admin(), "Lyme", ["A", "B", "C", "D", "E", "F"])
+    _ = club.stack_beds(admin(), "Kilve", ["X"])
     first = admin().get("/beds?cliff_id=1&limit=5")
     expect first.status() == 200 and first.int_at("items.size") == 5
     second = admin().get("/beds?cliff_id=1&limit=5&after={first.text_at("next")}")

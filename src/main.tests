@@ -12,8 +12,8 @@ with keys.Keys, keys.KeyChecks = club.test_keys()
 fn set_up(name: Str) -> Customer {
   (author, geologist) = (join("{name} author"), join("{name} geologist", "geologist"))
   (one, two) = (
-    club.log_cliff(author, "{name} east", ["A", "B"]),
-    club.log_cliff(author, "{name} west", ["X", "Y"]),
+    club.stack_beds(author, "{name} east", ["A", "B"]),
+    club.stack_beds(author, "{name} west", ["X", "Y"]),
   )
   _ = club.add_cliff(author, "{name} bare")
   north = club.add_cliff(author, "{name} north")

@@ -1,7 +1,7 @@
 import keys
 import tasks
 import server/scenarios
-import ./club { chain_at, join, log_cliff, observe, propose_and_accept, with_server }
+import ./club { chain_at, join, observe, propose_and_accept, stack_beds, with_server }
 
 with scenarios
 with keys.Keys, keys.KeyChecks = club.test_keys()
@@ -9,7 +9,7 @@ with keys.Keys, keys.KeyChecks = club.test_keys()
 test "a match that crosses another is refused with its chain, until the other is rejected" {
   with_server(() => {
     (ann, bo, gwen) = (join("Ann"), join("Bo"), join("Gwen", "geologist"))
-    (lyme, kilve) = (log_cliff(ann, "Lyme", ["A", "B"]), log_cliff(bo, "Kilve", ["X", "Y"]))
+    (lyme, kilve) = (stack_beds(ann, "Lyme", ["A", "B"]), stack_beds(bo, "Kilve", ["X", "Y"]))
     expect propose_and_accept(gwen, lyme[1], kilve[0]).text_at("status") == "accepted"
     expect club.propose(bo, lyme[0], kilve[1]).int_at("id") == 2
 
@@ -32,7 +32,7 @@ test "a match that crosses another is refused with its chain, until the other is
 test "a later observation can't make accepted matches contradictory" {
   with_server(() => {
     gwen = join("Gwen", "geologist")
-    (lyme, kilve) = (log_cliff(gwen, "Lyme", ["A", "B"]), club.add_cliff(gwen, "Kilve"))
+    (lyme, kilve) = (stack_beds(gwen, "Lyme", ["A", "B"]), club.add_cliff(gwen, "Kilve"))
     (x, y) = (club.add_bed(gwen, kilve, "X"), club.add_bed(gwen, kilve, "Y"))
     expect propose_and_accept(gwen, lyme[0], x).status() == 200
     expect propose_and_accept(gwen, lyme[1], y).status() == 200
@@ -43,7 +43,7 @@ test "a later observation can't make accepted matches contradictory" {
 test "a collector can propose a match and take it back, but can't decide it or undo a decision" {
   with_server(() => {
     (ann, bo, gwen) = (join("Ann"), join("Bo"), join("Gwen", "geologist"))
-    (lyme, kilve) = (log_cliff(ann, "Lyme", ["A", "B"]), log_cliff(ann, "Kilve", ["X", "Y"]))
+    (lyme, kilve) = (stack_beds(ann, "Lyme", ["A", "B"]), stack_beds(ann, "Kilve", ["X", "Y"]))
     for at in 0..2 {
       expect club.propose(ann, lyme[at], kilve[at]).status() == 201
     }
@@ -66,8 +66,8 @@ test "a collector can propose a match and take it back, but can't decide it or u
 test "when two geologists accept crossing matches at once, only one gets in" {
   with_server(() => {
     geologists = [join("Gwen", "geologist"), join("Huw", "geologist")]
-    lyme = log_cliff(geologists[0], "Lyme", ["A", "B"])
-    kilve = log_cliff(geologists[0], "Kilve", ["X", "Y"])
+    lyme = stack_beds(geologists[0], "Lyme", ["A", "B"])
+    kilve = stack_beds(geologists[0], "Kilve", ["X", "Y"])
     for at in 0..2 { _ = club.propose(geologists[0], lyme[at], kilve[1 - at]) }
 
     statuses = simulate(only: [], () => {
@@ -82,7 +82,7 @@ test "when two geologists accept crossing matches at once, only one gets in" {
 test "when a match is accepted just as an observation contradicts it, only one gets in" {
   with_server(() => {
     (ann, gwen) = (join("Ann"), join("Gwen", "geologist"))
-    (lyme, kilve) = (log_cliff(ann, "Lyme", ["A", "B"]), club.add_cliff(ann, "Kilve"))
+    (lyme, kilve) = (stack_beds(ann, "Lyme", ["A", "B"]), club.add_cliff(ann, "Kilve"))
     (x, y) = (club.add_bed(ann, kilve, "X"), club.add_bed(ann, kilve, "Y"))
     expect propose_and_accept(gwen, lyme[0], x).status() == 200
     expect club.propose(ann, lyme[1], y).int_at("id") == 2
@@ -100,7 +100,7 @@ test "when a match is accepted just as an observation contradicts it, only one g
 test "a collector who takes back a proposal just as it's accepted can't undo the decision" {
   with_server(() => {
     (ann, gwen) = (join("Ann"), join("Gwen", "geologist"))
-    _ = club.propose(ann, log_cliff(ann, "Lyme", ["A"])[0], log_cliff(ann, "Kilve", ["X"])[0])
+    _ = club.propose(ann, stack_beds(ann, "Lyme", ["A"])[0], stack_beds(ann, "Kilve", ["X"])[0])
     statuses = simulate(only: [], () => tasks.map_index(2, i => {
       if i == 0 {
         gwen.post("/matches/1/accept", "").status()

@@ -5,30 +5,14 @@ import server/db { Schema }
 import server/scenarios { Reply, TestClient }
 import server/test_db
 import ./club {
-  add_bed, chain_at, enter_age, is_refused, join, merge, post_log, propose, saved, with_server,
+  add_bed, chain_at, enter_age, is_refused, join, kilve, log, lyme, merge, propose, saved,
+  with_club,
 }
 import ./database
 import ./main
 
 with scenarios
 with keys.Keys, keys.KeyChecks = club.test_keys()
-
-const lyme = 1
-const kilve = 2
-
-// Ann, Bob and Gwen are accounts 2, 3 and 4.
-fn with_club(scene: fn(TestClient, TestClient, TestClient)) {
-  with_server(() => {
-    (ann, bob, gwen) = (join("Ann"), join("Bob"), join("Gwen", "geologist"))
-    for name in ["Lyme", "Kilve"] { _ = club.add_cliff(ann, name) }
-    scene(ann, bob, gwen)
-  })
-}
-
-// Returns the ids of the log's beds.
-fn log(member: TestClient, cliff_id: Int, beds: [Str], note: Str? = none) -> List<Int> {
-  json.decode<List<Int>>(post_log(member, cliff_id, beds, note).json_at("bed_ids"))
-}
 
 test "a find from a misspelt bed takes the right bed's age once they're merged" {
   with_club((ann, bob, gwen) => {

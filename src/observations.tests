@@ -1,7 +1,7 @@
 import keys
 import tasks
 import server/scenarios
-import ./club { chain_at, is_refused, join, log_cliff, observe, with_server }
+import ./club { chain_at, is_refused, join, observe, stack_beds, with_server }
 
 with scenarios
 with keys.Keys, keys.KeyChecks = club.test_keys()
@@ -9,7 +9,7 @@ with keys.Keys, keys.KeyChecks = club.test_keys()
 test "an observation that puts a bed beneath itself is refused, with those that it contradicts" {
   with_server(() => {
     (ann, bo) = (join("Ann"), join("Bo"))
-    lyme = log_cliff(ann, "Lyme", ["A", "B", "C"])
+    lyme = stack_beds(ann, "Lyme", ["A", "B", "C"])
 
     refusal = observe(bo, lyme[2], lyme[0])
     expect is_refused(refusal, 409, "contradiction")
@@ -28,7 +28,7 @@ test "an observation that puts a bed beneath itself is refused, with those that 
 test "an observation is of two beds at one cliff, and each collector makes it once" {
   with_server(() => {
     (ann, bo) = (join("Ann"), join("Bo"))
-    (lyme, kilve) = (log_cliff(ann, "Lyme", ["A", "B"]), log_cliff(ann, "Kilve", ["X", "Y"]))
+    (lyme, kilve) = (stack_beds(ann, "Lyme", ["A", "B"]), stack_beds(ann, "Kilve", ["X", "Y"]))
     expect observe(ann, lyme[0], kilve[1]).text_at("code") == "different_cliffs"
     expect observe(ann, lyme[0], 99).text_at("code") == "no_such_bed"
     expect observe(ann, lyme[0], lyme[1]).text_at("code") == "duplicate"
@@ -41,7 +41,7 @@ test "an observation is of two beds at one cliff, and each collector makes it on
 test "an observation stops counting once its collector or a geologist removes it" {
   with_server(() => {
     (ann, bo, gwen) = (join("Ann"), join("Bo"), join("Gwen", "geologist"))
-    lyme = log_cliff(ann, "Lyme", ["A", "B", "C"])
+    lyme = stack_beds(ann, "Lyme", ["A", "B", "C"])
     expect bo.delete("/observations/1").status() == 404
     expect bo.get("/observations/1").int_at("lower_bed_id") == lyme[0]
     expect ann.delete("/observations/1").status() == 204

@@ -1,6 +1,6 @@
 import keys
 import server/scenarios { Reply, TestClient }
-import ./club { add_cliff, enter_age, is_refused, join, post_log, with_server }
+import ./club { enter_age, is_refused, kilve, log, lyme, post_log, with_club }
 
 with scenarios
 with keys.Keys, keys.KeyChecks = club.test_keys()
@@ -32,67 +32,63 @@ fn limits(reply: Reply, list: Str, side: Str) -> List<Text> {
   })
 }
 
-data Members { ann: TestClient, bob: TestClient, gwen: TestClient }
-
-// The cliffs are Lyme, Kilve and Pinhay. Lyme's beds A, B, C and X have the ids 1 to 4.
-fn log_lyme() -> Members {
-  (ann, bob, gwen) = (join("Ann"), join("Bob"), join("Gwen", "geologist"))
-  for name in ["Lyme", "Kilve", "Pinhay"] { _ = add_cliff(ann, name) }
-  expect post_log(ann, 1, ["A", "B", "C"]).status() == 201
-  expect post_log(bob, 1, ["B", "X", "C"]).status() == 201
-  Members { ann, bob, gwen }
+// Lyme's beds A, B, C and X get the ids 1 to 4.
+fn log_lyme_twice(ann: TestClient, bob: TestClient) {
+  _ = log(ann, lyme, ["A", "B", "C"])
+  _ = log(bob, lyme, ["B", "X", "C"])
 }
 
-// Kilve's beds P, Q and R have the ids 5 to 7.
-fn Members.date_by_kilve(self) {
-  expect post_log(@ann, 2, ["P", "Q", "R"]).status() == 201
-  expect club.propose_and_accept(@gwen, 6, 2).status() == 200
-  expect enter_age(@gwen, 5, "201.4", "null").status() == 201
-  expect enter_age(@gwen, 3, "null", "199").status() == 201
+// Kilve's beds P, Q and R then get the ids 5 to 7.
+fn date_by_kilve(ann: TestClient, gwen: TestClient) {
+  _ = log(ann, kilve, ["P", "Q", "R"])
+  expect club.propose_and_accept(gwen, 6, 2).status() == 200
+  expect enter_age(gwen, 5, "201.4", "null").status() == 201
+  expect enter_age(gwen, 3, "null", "199").status() == 201
 }
 
 test "a section lists a cliff's beds from the bottom up, if it has any" {
-  with_server(() => {
-    ann = log_lyme().ann
-    lyme = ann.get("/cliffs/1/section")
-    expect listing(lyme) == "A:null B:true X:true C:true" and lyme.json_at("elsewhere") == "[]"
-    expect lyme.json_at("beds.2")
+  with_club((ann, bob, _) => {
+    log_lyme_twice(ann, bob)
+    section = ann.get("/cliffs/1/section")
+    expect listing(section) == "A:null B:true X:true C:true"
+      and section.json_at("elsewhere") == "[]"
+    expect section.json_at("beds.2")
       == `{"id":4,"name":"X","younger_than_previous":true,"matches":[],"oldest":null,"youngest":null}`
-    expect limits(lyme, "beds", each("oldest", "youngest"))
+    expect limits(section, "beds", each("oldest", "youngest"))
       == ["A null", "B null", "X null", "C null"]
 
     expect ann.get("/cliffs/2/section").body == `{"beds":[],"elsewhere":[]}`
-    expect ann.get("/cliffs/4/section").status() == 404
+    expect ann.get("/cliffs/3/section").status() == 404
   })
 }
 
 test "each figure leads, a step at a time and through other cliffs, to its known age" {
-  with_server(() => {
-    members = log_lyme()
-    members.date_by_kilve()
-    lyme = members.bob.get("/cliffs/1/section")
-    expect lyme.json_at("beds.1.matches")
+  with_club((ann, bob, gwen) => {
+    log_lyme_twice(ann, bob)
+    date_by_kilve(ann, gwen)
+    section = bob.get("/cliffs/1/section")
+    expect section.json_at("beds.1.matches")
       == `[{"id":1,"status":"accepted","other_bed":{"id":6,"name":"Q","cliff_id":2,"cliff":"Kilve"}}]`
-    expect limits(lyme, "beds", "oldest")
+    expect limits(section, "beds", "oldest")
       == ["A null", "B 201.400 Q=B", "X 201.400 B<X", "C 201.400 B<C"]
-    expect limits(lyme, "beds", "youngest")
+    expect limits(section, "beds", "youngest")
       == ["A 199.000 A<B", "B 199.000 B<C", "X 199.000 X<C", "C 199.000 age 2"]
-    expect limits(lyme, "elsewhere", "oldest") == ["P 201.400 age 1", "Q 201.400 P<Q"]
-    expect limits(lyme, "elsewhere", "youngest") == ["P 199.000 P<Q", "Q 199.000 Q=B"]
-    expect lyme.json_at("elsewhere.0")
+    expect limits(section, "elsewhere", "oldest") == ["P 201.400 age 1", "Q 201.400 P<Q"]
+    expect limits(section, "elsewhere", "youngest") == ["P 199.000 P<Q", "Q 199.000 Q=B"]
+    expect section.json_at("elsewhere.0")
       .starts_with(`{"id":5,"name":"P","cliff_id":2,"cliff":"Kilve","oldest":`)
 
-    age = members.bob.get("/beds/2/age")
-    expect lyme.json_at("elsewhere.0.oldest.known_age") == age.json_at("oldest.known_age")
-    expect lyme.json_at("beds.1.oldest.step") == age.json_at("oldest.chain.1")
+    age = bob.get("/beds/2/age")
+    expect section.json_at("elsewhere.0.oldest.known_age") == age.json_at("oldest.known_age")
+    expect section.json_at("beds.1.oldest.step") == age.json_at("oldest.chain.1")
   })
 }
 
 test "accepted matches and ages reorder a section, and can refuse a log" {
-  with_server(() => {
-    members = log_lyme()
-    members.date_by_kilve()
-    Members { ann, bob, gwen } = members
+  with_club((ann, bob, gwen) => {
+    log_lyme_twice(ann, bob)
+    date_by_kilve(ann, gwen)
+    expect club.add_cliff(ann, "Pinhay") == 3
     (u, v, w) = (club.add_bed(ann, 3, "U"), club.add_bed(ann, 3, "V"), club.add_bed(ann, 3, "W"))
     expect listing(ann.get("/cliffs/3/section")) == "U:null V:false W:false"
 
