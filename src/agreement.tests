@@ -2,9 +2,7 @@
 import json
 import keys
 import random { Rng }
-import server/db
 import server/scenarios { Reply, TestClient }
-import server/test_db
 import ./club { is_refused, join, with_server }
 import ./ledger { Ledger, Record, bed_names, cliff_names, figure_json }
 import ./strata/model { Bed, Candidates, Entry }
@@ -241,12 +239,9 @@ fn Run.is_repeated_match(self, known: Match, from: Bed, into: Bed) -> Bool {
 
 // Adds a merged bed again, with its old id and no records, since the model always has six.
 fn put_back(bed: Bed) {
-  with db.Pool = db.new_pool(), db.Db = test_db.of_scene() {
-    db.transaction(tx => tx.execute("""
-      insert into bed (id, cliff_id, name, added_by)
-      values ({bed + 1}, {bed / 3 + 1}, {bed_names[bed]}, 2)
-      """))
-  }
+  club.run_sql([
+    "insert into bed (id, cliff_id, name, added_by) values ({bed + 1}, {bed / 3 + 1}, {bed_names[bed]}, 2)",
+  ])
 }
 
 // The members' accounts start at 2.

@@ -1,6 +1,7 @@
 // Helpers for tests that run the real server beside an empty database.
 import json
 import keys { FakeKeys }
+import sql
 import server/db { Schema }
 import server/scenarios { Reply, TestClient, as_user }
 import server/test_db
@@ -121,6 +122,29 @@ pub fn find_json(beds: [Int]) -> Text {
 
 pub fn record_find(member: TestClient, beds: [Int]) -> Int {
   member.post("/finds", find_json(beds)).int_at("id")
+}
+
+// ## Writing rows by hand
+
+pub fn run_sql(statements: [sql.Statement]) {
+  with db.Pool = db.new_pool(), db.Db = test_db.of_scene() {
+    db.transaction(tx => for statement in statements { tx.execute(statement) })
+  }
+}
+
+// Uses up this much of the club's quotas, at Kilve, in a club that has no beds yet. Each bed's name
+// is its id, and each observation is the admin's, of one of beds 1 to 4 beneath a later one.
+pub fn fill_kilve(beds: Int, observations: Int = 0) {
+  // The database's check would search the records again for each observation.
+  run_sql([
+    "insert into bed (cliff_id, name, added_by) select {kilve}, n::text, 1 from generate_series(1, {beds}) n",
+    "alter table observation disable trigger no_contradiction",
+    """
+      insert into observation (cliff_id, lower_bed_id, upper_bed_id, note, added_by)
+      select {kilve}, 1 + n % 4, 5 + n / 4, '', 1 from generate_series(0, {observations - 1}) n
+      """,
+    "alter table observation enable trigger no_contradiction",
+  ])
 }
 
 // ## Reading replies and rows

@@ -244,20 +244,17 @@ fn Spelling.typed(self) -> Text {
 
 // Saves a name as it is, like one from before names were tidied.
 fn save_untidied(named: Named, name: Str) {
-  with db.Pool = db.new_pool(), db.Db = test_db.of_scene() {
-    db.transaction(tx => match named {
-      :cliff =>
-        tx.execute("insert into cliff (name, added_by) values ({name}, 1) on conflict do nothing")
-      :bed(cliff_id) => tx.execute(
-        "insert into bed (cliff_id, name, added_by) values ({cliff_id}, {name}, 1) on conflict do nothing"
-      )
-      :member => tx.execute("insert into account (name, role) values ({name}, 'collector')")
-      :find => tx.execute("""
-        with added as (insert into find (name, note, added_by) values ({name}, '', 1) returning id)
-        insert into candidate select id, 1 from added
-        """)
-    })
+  insert: sql.Statement = match named {
+    :cliff => "insert into cliff (name, added_by) values ({name}, 1) on conflict do nothing"
+    :bed(cliff_id) => "insert into bed (cliff_id, name, added_by) values ({cliff_id}, {name}, 1) on conflict do nothing"
+    :member => "insert into account (name, role) values ({name}, 'collector')"
+    :find => """
+      with added as (insert into find (name, note, added_by) values ({name}, '', 1) returning id)
+      insert into candidate select id, 1 from added
+      """
   }
+
+  club.run_sql([insert])
 }
 
 fn saved_names(named: Named) -> List<Text?> {

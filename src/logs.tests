@@ -118,35 +118,23 @@ test "a log can name an old, untidied bed, unless another clashes with it" {
 
 test "only what's new counts toward the quotas, which come before a contradiction" {
   set_time_limit(2m)
-
-  // That's 9,999 beds and 29,998 observations. The steps stop short of `refuse_contradictions`,
-  // which only takes serializable writes.
-  inserts: [Sql] = [
-    "insert into cliff (name, added_by) values ('Lyme', 1)",
-    "insert into bed (cliff_id, name, added_by) select 1, n::text, 1 from generate_series(1, 9999) n",
-    """
-      insert into observation (cliff_id, lower_bed_id, upper_bed_id, note, added_by)
-      select 1, 1 + n % 4, 5 + n / 4, '', 1 from generate_series(0, 29997) n
-      """,
-  ]
-
-  test_db.run(main.main, database.Migrations.steps[..10], inserts: inserts, () => {
-    ann = join("Ann")
-    expect is_refused(post_log(ann, lyme, ["M", "N"]), 409, "over_quota")
-    expect is_refused(post_log(ann, lyme, ["5", "1", "M", "N"]), 409, "over_quota")
-    expect is_refused(post_log(ann, lyme, ["5", "1", "M", "6"]), 409, "over_quota")
-    expect is_refused(post_log(ann, lyme, ["5", "1", "M"]), 409, "contradiction")
+  with_club((ann, _, _) => {
+    club.fill_kilve(beds: 9_999, observations: 29_998)
+    expect is_refused(post_log(ann, kilve, ["M", "N"]), 409, "over_quota")
+    expect is_refused(post_log(ann, kilve, ["5", "1", "M", "N"]), 409, "over_quota")
+    expect is_refused(post_log(ann, kilve, ["5", "1", "M", "6"]), 409, "over_quota")
+    expect is_refused(post_log(ann, kilve, ["5", "1", "M"]), 409, "contradiction")
     expect test_db.rows("select count(*) from bed") == [[some("9999")]]
 
-    first = post_log(ann, lyme, ["1", "N"])
+    first = post_log(ann, kilve, ["1", "N"])
     expect first.status() == 201 and first.int_at("new_bed_ids.size") == 1
-    expect post_log(ann, lyme, ["1", "N", "2"]).status() == 201
+    expect post_log(ann, kilve, ["1", "N", "2"]).status() == 201
     expect test_db.rows("select count(*) from observation") == [[some("30000")]]
 
-    again = post_log(ann, lyme, ["1", "N"])
+    again = post_log(ann, kilve, ["1", "N"])
     expect again.status() == 201
     for ids in ["bed_ids", "observation_ids"] { expect again.json_at(ids) == first.json_at(ids) }
-    expect is_refused(post_log(admin(), lyme, ["1", "N"]), 409, "over_quota")
+    expect is_refused(post_log(admin(), kilve, ["1", "N"]), 409, "over_quota")
   })
 }
 

@@ -1,15 +1,10 @@
 import keys
-import sql
 import tasks
-import server/db { Schema }
 import server/scenarios { Reply, TestClient }
 import server/test_db
 import ./club {
-  add_bed, chain_at, enter_age, is_refused, join, kilve, log, lyme, merge, propose, saved,
-  with_club,
+  add_bed, chain_at, enter_age, is_refused, kilve, log, lyme, merge, propose, saved, with_club,
 }
-import ./database
-import ./main
 
 with scenarios
 with keys.Keys, keys.KeyChecks = club.test_keys()
@@ -132,20 +127,8 @@ test "a merge needs a geologist and two beds at one cliff, and can be retried" {
 
 test "a merge works when the quotas are full, and makes room for one bed" {
   set_time_limit(2m)
-
-  // That's 9,996 beds and 29,996 observations. The steps stop short of `refuse_contradictions`,
-  // which only takes serializable writes.
-  inserts: [Sql] = [
-    "insert into cliff (name, added_by) values ('Lyme', 1), ('Kilve', 1)",
-    "insert into bed (cliff_id, name, added_by) select 2, n::text, 1 from generate_series(1, 9996) n",
-    """
-      insert into observation (cliff_id, lower_bed_id, upper_bed_id, note, added_by)
-      select 2, 1 + n % 4, 5 + n / 4, '', 1 from generate_series(0, 29995) n
-      """,
-  ]
-
-  test_db.run(main.main, database.Migrations.steps[..10], inserts: inserts, () => {
-    (ann, bob, gwen) = (join("Ann"), join("Bob"), join("Gwen", "geologist"))
+  with_club((ann, bob, gwen) => {
+    club.fill_kilve(beds: 9_996, observations: 29_996)
     grey = log(ann, lyme, ["A", "Grey", "C"])[1]
     gray = log(bob, lyme, ["A", "Gray", "C"])[1]
     expect merge(gwen, gray, grey).status() == 200
