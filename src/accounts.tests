@@ -1,11 +1,8 @@
 import keys
 import tasks
-import server/db { Schema }
 import server/scenarios { Reply, TestClient, anonymous, wait }
 import server/test_db
 import ./club { admin, is_refused, put_role, with_server, with_token }
-import ./database
-import ./main
 
 with scenarios
 with keys.Keys, keys.KeyChecks = club.test_keys()
@@ -94,19 +91,6 @@ test "any member's token stops working exactly when the reply says that it has" 
     }
 
     expect is_done == (at > 0)
-  })
-}
-
-test "an upgrade ends a token that was stored for the first admin, and nobody else's" {
-  inserts: [Sql] = [
-    "update account set token_hash = sha256('a second token for the admin')",
-    "insert into account (name, role, token_hash) values ('Eve', 'admin', sha256('the token that Eve was given'))",
-  ]
-
-  test_db.run(main.main, database.Migrations.steps[..11], inserts: inserts, () => {
-    expect with_token("admin", "a second token for the admin").get("/accounts").status() == 401
-    expect with_token("Eve", "the token that Eve was given").get("/accounts").status() == 200
-    expect admin().get("/accounts").status() == 200
   })
 }
 

@@ -118,8 +118,7 @@ pub Migrations is db.Schema {
         """,
     ),
     db.step("refuse_contradictions", refuse_contradictions).ignorable(),
-    db.step("end_first_admins_stored_token", "update account set token_hash = null where id = 1")
-      .ignorable(),
+    db.step("end_first_admins_stored_token", end_first_admins_stored_token).ignorable(),
     db.step("create_name_key", create_name_key).ignorable(),
     db.step(
       "index_cliff_name_key",
@@ -138,8 +137,7 @@ pub Migrations is db.Schema {
     db.step("spare_merged_observations", spare_merged_observations).ignorable(),
     db.step("spare_merged_matches", spare_merged_matches).ignorable(),
     db.step("spare_merged_ages", spare_merged_ages).ignorable(),
-    db.step("drop_bed_by_name_key", "drop index concurrently if exists bed_by_name_key")
-      .ignorable(),
+    db.step("drop_bed_by_name_key", drop_bed_by_name_key).ignorable(),
     db.step("widen_name_key", widen_name_key).ignorable(),
 
     // If the planner expects one bed at each cliff, it will check a foreign key by any index that
@@ -161,6 +159,9 @@ pub Migrations is db.Schema {
     db.step("drop_bed_name", "drop index concurrently if exists bed_name").ignorable(),
   ]
 }
+
+const end_first_admins_stored_token: Sql = "update account set token_hash = null where id = 1"
+const drop_bed_by_name_key: Sql = "drop index concurrently if exists bed_by_name_key"
 
 // `widen_name_key` replaces this.
 const create_name_key: Sql = """

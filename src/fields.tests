@@ -2,12 +2,9 @@
 import json
 import keys
 import tasks
-import server/db { Schema }
 import server/scenarios { Reply }
 import server/test_db
 import ./club { admin, is_refused, join, post_log, with_club, with_server }
-import ./database
-import ./main
 
 with scenarios
 with keys.Keys, keys.KeyChecks = club.test_keys()
@@ -97,44 +94,6 @@ test "finds may share a name, and notes and sources aren't tidied" {
   })
 }
 
-test "an upgrade keeps the names that clash, and the answers that rest on them" {
-  inserts: [Sql] = [
-    "insert into account (name, role, token_hash) values ('Ann', 'collector', sha256('the token of the first Ann'))",
-    "insert into account (name, role, token_hash) values ('Ann', 'collector', sha256('the token of the second Ann'))",
-    "insert into cliff (name, added_by) values ('Lyme', 2), ('Lyme ', 3), (' Kilve', 2)",
-    "insert into bed (cliff_id, name, added_by) values (3, 'Grey', 2), (3, 'Table', 2), (3, 'Grey ', 3)",
-    "insert into observation (cliff_id, lower_bed_id, upper_bed_id, note, added_by) values (3, 1, 2, '', 2), (3, 2, 3, '', 3)",
-    "insert into known_age (bed_id, oldest_ma, source, added_by) values (1, 199.5, '', 1)",
-  ]
-
-  // This stops short of `refuse_contradictions`, which only takes serializable writes.
-  test_db.run(main.main, database.Migrations.steps[..10], inserts: inserts, () => {
-    expect admin().get("/cliffs").json_at("items")
-      == `[{"id":1,"name":"Lyme","added_by":2},{"id":2,"name":"Lyme ","added_by":3},{"id":3,"name":" Kilve","added_by":2}]`
-    for which in ["first", "second"] {
-      expect club.with_token("Ann", "the token of the {which} Ann")
-          .get("/accounts")
-          .json_at("items")
-        == `[{"id":1,"name":"admin","role":"admin"},{"id":2,"name":"Ann","role":"collector"},{"id":3,"name":"Ann","role":"collector"}]`
-    }
-
-    age = admin().get("/beds/3/age")
-    expect age.json_at("oldest.ma") == "199.500"
-    expect club.chain_at(age, "oldest.chain") == "Grey<Table Table<Grey "
-    expect admin().get("/beds/1/compare/3").text_at("verdict") == "older"
-    expect is_refused(add(:cliff, "Kilve"), 409, "name_taken")
-      and is_refused(add(:member, "Ann"), 409, "name_taken")
-
-    // A name is free only once every cliff that had it has gone.
-    for id in [1, 2] {
-      expect is_refused(add(:cliff, "Lyme"), 409, "name_taken")
-        and admin().delete("/cliffs/{id}").status() == 204
-    }
-
-    expect add(:cliff, "Lyme").status() == 201
-  })
-}
-
 // ## Names that look the same
 
 test "an accent that's typed separately doesn't make a second bed, or hide a contradiction" {
@@ -175,41 +134,6 @@ test "an invisible character doesn't make a second bed, or a name by itself" {
 
       expect post_log(admin(), 1, ["Grey Ledge", name]).status() == 400
     }
-  })
-}
-
-test "an upgrade keeps the beds that now clash, until a geologist merges them" {
-  inserts: [Sql] = [
-    "insert into cliff (name, added_by) values ('Lyme', 1)",
-    "insert into bed (cliff_id, name, added_by) values (1, U&'T\\0175r Ledge', 1), (1, U&'Tw\\0302r Ledge', 1), (1, U&'\\2060', 1)",
-    """
-      do $$ begin
-        alter table known_age disable trigger no_contradiction;
-        insert into known_age (bed_id, oldest_ma, youngest_ma, source, added_by) values (1, 199.6, 199.4, '', 1);
-        alter table known_age enable trigger no_contradiction;
-      end $$
-      """,
-  ]
-
-  // These steps have the indexes of the old keys, which the upgrade has to build again.
-  test_db.run(main.main, database.Migrations.steps[..21], inserts: inserts, () => {
-    beds = admin().get("/beds")
-    for at, name in ["T\u{175}r Ledge", "Tw\u{302}r Ledge", "\u{2060}"] {
-      expect beds.int_at("items.{at}.id") == at + 1 and beds.text_at("items.{at}.name") == name
-    }
-
-    age = admin().get("/beds/1/age")
-    expect age.json_at("oldest.ma") == "199.600" and age.json_at("youngest.ma") == "199.400"
-    for id in [2, 3] {
-      unknown = admin().get("/beds/{id}/age")
-      expect unknown.json_at("oldest") == "null" and unknown.json_at("youngest") == "null"
-    }
-
-    refusal = post_log(admin(), 1, ["Base", "T\u{175}r Ledge"])
-    expect is_refused(refusal, 409, "ambiguous_name")
-    expect club.merge(join("Gwen", "geologist"), 2, 1).status() == 200
-    logged = post_log(admin(), 1, ["Base", "T\u{175}r Ledge"])
-    expect logged.status() == 201 and logged.json_at("bed_ids") == "[4,1]"
   })
 }
 

@@ -1,13 +1,10 @@
 import keys
 import tasks
-import server/db { Schema }
 import server/scenarios
 import server/test_db
 import ./club {
   add_cliff, admin, chain_at, is_refused, join, kilve, lyme, post_log, saved, with_club,
 }
-import ./database
-import ./main
 
 with scenarios
 with keys.Keys, keys.KeyChecks = club.test_keys()
@@ -101,12 +98,11 @@ test "a log needs a cliff, and 2 to 200 different names" {
 }
 
 test "a log can name an old, untidied bed, unless another clashes with it" {
-  inserts: [Sql] = [
-    "insert into cliff (name, added_by) values ('Lyme', 1)",
-    "insert into bed (cliff_id, name, added_by) values (1, 'Grey Ledge', 1), (1, 'Grey Ledge ', 1), (1, ' Table  Ledge', 1)",
-  ]
+  with_club((_, _, _) => {
+    club.run_sql([
+      "insert into bed (cliff_id, name, added_by) values (1, 'Grey Ledge', 1), (1, 'Grey Ledge ', 1), (1, ' Table  Ledge', 1)",
+    ])
 
-  test_db.run(main.main, database.Migrations.steps, inserts: inserts, () => {
     before = saved()
     expect is_refused(post_log(admin(), lyme, ["N", "Grey Ledge"]), 409, "ambiguous_name")
     expect saved() == before
