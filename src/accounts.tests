@@ -2,7 +2,7 @@ import keys
 import tasks
 import server/scenarios { Reply, TestClient, anonymous, wait }
 import server/test_db
-import ./club { admin, is_refused, put_role, with_server, with_token }
+import ./club { admin, is_refused, put_role, with_club, with_server, with_token }
 
 with scenarios
 with keys.Keys, keys.KeyChecks = club.test_keys()
@@ -39,6 +39,23 @@ test "members can look up who recorded something" {
   with_server(() => {
     expect club.join("Ann").get("/accounts").json_at("items")
       == `[{"id":1,"name":"admin","role":"admin"},{"id":2,"name":"Ann","role":"collector"}]`
+  })
+}
+
+test "what members recorded still counts, under their names, once their tokens are ended" {
+  with_club((ann, bob, gwen) => {
+    [p, q] = club.log(ann, club.kilve, ["P", "Q"]) else panic("it has two beds")
+    expect club.enter_age(gwen, p, "200", "199").status() == 201
+    before = bob.get("/beds/{q}/age")
+    for id in [2, 4] {
+      expect admin().delete("/accounts/{id}/token").status() == 204
+    }
+
+    age = bob.get("/beds/{q}/age")
+    expect age.body == before.body and age.json_at("oldest.ma") == "200.000"
+    expect age.text_at("oldest.known_age.recorded_by") == "Gwen"
+    expect club.chain_at(age, "oldest.chain") == "P<Q"
+    expect age.text_at("oldest.chain.0.recorded_by") == "Ann"
   })
 }
 

@@ -13,8 +13,10 @@ import ./main
 const admin_token: Str = "the admin's token for tests"
 
 // The test database accepts any client, so its password is empty.
-pub fn test_keys() -> FakeKeys {
-  FakeKeys.with_keys([("DATABASE_URL", "".bytes), ("ADMIN_TOKEN", admin_token.bytes)])
+pub fn test_keys(token: Str? = admin_token) -> FakeKeys {
+  var known = FakeKeys.with_keys([("DATABASE_URL", "".bytes)])
+  if token is some(text) { known.put("ADMIN_TOKEN", text.bytes) }
+  known
 }
 
 pub fn with_server(scene: fn()) { with_settings([], scene) }

@@ -53,6 +53,10 @@ test "a member's name is taken, even once their token is ended" {
   })
 }
 
+test "no member can take the first account's name" {
+  with_server(() => expect is_refused(add(:member, " ADMIN "), 409, "name_taken"))
+}
+
 test "a name's length is counted once it's tidy, and it may have no hidden characters" {
   named = each(Named.cliff, :bed(1), :member, :find)
   with_club((_, _, _) => {
@@ -91,6 +95,27 @@ test "finds may share a name, and notes and sources aren't tidied" {
 
     age = admin().post("/ages", `{"bed_id":1,"oldest_ma":200,"source":" two\nlines "}`)
     expect age.text_at("source") == " two\nlines "
+  })
+}
+
+test "a note or a source has up to 2,000 characters, however many bytes they take" {
+  (path, field, record) = each(
+    ("/observations", "note", json.object().put("lower_bed_id", 1).put("upper_bed_id", 2)),
+    ("/matches", "note", json.object().put("bed_id", 1).put("other_bed_id", 3)),
+    ("/finds", "note", json.object().put("name", "Ammonite").put("bed_ids", [1])),
+    ("/ages", "source", json.object().put("bed_id", 1).put("oldest_ma", 200)),
+  )
+
+  with_club((ann, _, gwen) => {
+    for (cliff, name) in [(club.lyme, "A"), (club.lyme, "B"), (club.kilve, "P")] {
+      _ = club.add_bed(ann, cliff, name)
+    }
+
+    longest = "é".repeat(2_000)
+    expect gwen.post(path, record.put(field, longest + "é").finish()).status() == 400
+    added = gwen.post(path, record.put(field, longest).finish())
+    expect added.status() == 201 and added.text_at(field) == longest
+    expect ann.get(path).text_at("items.0.{field}") == longest
   })
 }
 

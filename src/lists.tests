@@ -1,7 +1,7 @@
 // The query parameters of each list.
 import keys
 import server/scenarios { anonymous }
-import ./club { admin, with_server }
+import ./club { admin, with_club, with_server }
 
 with scenarios
 with keys.Keys, keys.KeyChecks = club.test_keys()
@@ -20,6 +20,33 @@ test "a list refuses a filter that it doesn't know, once the caller is signed in
     ] {
       expect (path, admin().get(path).status()) == (path, 400)
       expect anonymous().get(path).status() == 401
+    }
+  })
+}
+
+test "a list refuses a filter whose value doesn't fit, or that's given twice" {
+  with_server(() => {
+    for path in ["/beds?cliff_id=x", "/beds?cliff_id=1&cliff_id=2", "/matches?status=Accepted"] {
+      expect (path, admin().get(path).status()) == (path, 400)
+    }
+  })
+}
+
+test "a list that's filtered by an unknown id is empty" {
+  with_club((ann, _, gwen) => {
+    beds = club.log(ann, club.lyme, ["A", "B"])
+    _ = club.enter_age(gwen, beds[0], "200", "199")
+    _ = club.record_find(ann, beds)
+    _ = club.propose(ann, beds[0], club.add_bed(ann, club.kilve, "P"))
+    for (path, filter) in [
+      ("/beds", "cliff_id"),
+      ("/observations", "cliff_id"),
+      ("/ages", "bed_id"),
+      ("/finds", "added_by"),
+    ] {
+      expect ann.get(path).int_at("items.size") > 0
+      reply = ann.get("{path}?{filter}=99")
+      expect (path, reply.status(), reply.json_at("items")) == (path, 200, "[]")
     }
   })
 }

@@ -97,6 +97,14 @@ test "a log needs a cliff, and 2 to 200 different names" {
   })
 }
 
+test "a log's body is judged before its cliff, and its cliff before a bed that's named twice" {
+  with_club((ann, _, _) => {
+    expect post_log(ann, 99, ["A"]).status() == 400
+    expect post_log(ann, 99, ["A", "a"]).status() == 404
+    expect post_log(ann, lyme, ["A", "a"]).status() == 400
+  })
+}
+
 test "a log can name an old, untidied bed, unless another clashes with it" {
   with_club((_, _, _) => {
     club.run_sql([

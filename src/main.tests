@@ -1,12 +1,46 @@
-// Tries every route in every role. Each route's own tests are beside its module.
+// Tries the settings, and every route in every role. Each route's own tests are beside its module.
 import keys
 import server/access_test { Customer }
+import server/db { Schema }
 import server/scenarios
 import server/test_db
 import ./club { enter_age, join, with_server }
 
 with scenarios
 with keys.Keys, keys.KeyChecks = club.test_keys()
+
+// ## Settings
+
+fn expect_bad_setting(name: Str, settings: [Str] = []) {
+  test_db.run(main, database.Migrations.steps, autostart: false, settings: settings, () => {
+    ended = scenarios.run_command("")
+    expect ended.exit_code == 2 and ended.stderr.contains(name)
+  })
+}
+
+test "the server doesn't start with no ADMIN_TOKEN"
+    with keys.Keys, keys.KeyChecks = club.test_keys(none) {
+  expect_bad_setting("ADMIN_TOKEN")
+}
+
+test "the server doesn't start with an ADMIN_TOKEN of 15 bytes"
+    with keys.Keys, keys.KeyChecks = club.test_keys("123456789012345") {
+  expect_bad_setting("ADMIN_TOKEN")
+}
+
+test "the server starts with an ADMIN_TOKEN of 16 bytes"
+    with keys.Keys, keys.KeyChecks = club.test_keys("1234567890123456") {
+  with_server(() => {
+    expect club.with_token("admin", "1234567890123456").get("/accounts").status() == 200
+  })
+}
+
+test "the server doesn't start if WRITES_PER_DAY is 0"
+    with keys.Keys, keys.KeyChecks = club.test_keys("1234567890123456") {
+  expect_bad_setting("WRITES_PER_DAY", ["WRITES_PER_DAY=0"])
+}
+
+// ## Roles
 
 // Records one of everything, and says which rows each kind of member must never change.
 fn set_up(name: Str) -> Customer {

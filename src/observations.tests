@@ -1,7 +1,7 @@
 import keys
 import tasks
 import server/scenarios
-import ./club { chain_at, is_refused, join, observe, stack_beds, with_server }
+import ./club { chain_at, is_refused, join, log, observe, stack_beds, with_club, with_server }
 
 with scenarios
 with keys.Keys, keys.KeyChecks = club.test_keys()
@@ -47,6 +47,21 @@ test "an observation stops counting once its collector or a geologist removes it
     expect ann.delete("/observations/1").status() == 204
     expect gwen.delete("/observations/2").status() == 204
     expect observe(bo, lyme[2], lyme[0]).status() == 201
+  })
+}
+
+test "an observation that two collectors have made counts until both are removed" {
+  with_club((ann, bob, gwen) => {
+    for member in [ann, bob] { expect log(member, club.lyme, ["A", "B"]) == [1, 2] }
+    expect ann.delete("/observations/1").status() == 204
+    compared = gwen.get("/beds/1/compare/2")
+    expect compared.text_at("verdict") == "older" and chain_at(compared, "chain") == "A<B"
+    expect compared.text_at("chain.0.recorded_by") == "Bob"
+    expect is_refused(observe(gwen, 2, 1), 409, "contradiction")
+
+    expect bob.delete("/observations/2").status() == 204
+    expect gwen.get("/beds/1/compare/2").text_at("verdict") == "undecided"
+    expect observe(gwen, 2, 1).status() == 201
   })
 }
 

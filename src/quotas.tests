@@ -2,10 +2,40 @@ import keys
 import tasks
 import server/scenarios
 import server/test_db
-import ./club { find_json, join, with_settings }
+import ./club { find_json, is_refused, join, with_club, with_settings }
 
 with scenarios
 with keys.Keys, keys.KeyChecks = club.test_keys()
+
+test "the quota of beds is judged after a bed's cliff, and before its name" {
+  with_club((ann, _, _) => {
+    club.fill_kilve(beds: 9_999)
+    expect ann.post("/beds", `{"cliff_id":1,"name":"A"}`).status() == 201
+    expect is_refused(ann.post("/beds", `{"cliff_id":1,"name":"A"}`), 409, "over_quota")
+    expect is_refused(ann.post("/beds", `{"cliff_id":99,"name":"A"}`), 422, "no_such_cliff")
+  })
+}
+
+test "each member has their own quota of finds, which counts only those that they keep" {
+  set_time_limit(2m)
+  with_club((ann, bob, _) => {
+    find = find_json([club.add_bed(ann, club.lyme, "A")])
+    club.run_sql([
+      """
+        with added as (
+          insert into find (name, note, added_by)
+          select 'Belemnite', '', 2 from generate_series(1, 50000) returning id)
+        insert into candidate select id, 1 from added
+        """,
+    ])
+
+    expect is_refused(ann.post("/finds", find), 409, "over_quota")
+    expect ann.put("/finds/1", find).status() == 200
+    expect bob.post("/finds", find).status() == 201
+    expect ann.delete("/finds/1").status() == 204
+    expect ann.post("/finds", find).status() == 201
+  })
+}
 
 test "replacing a find again and again doesn't store replies without end" {
   with_settings(["WRITES_PER_DAY=10"], () => {
