@@ -104,7 +104,7 @@ These are proved of every route, including any that's added later (src/main.stet
 This is proved of letting a caller in (src/access.stet):
 - They get in only if their role, looked up again, is as high as the route asks for. They count as a geologist exactly when that role is geologist or admin, whatever role the request arrived with. It's only tested that the right role is looked up, that each route asks for the right one, and that collectors are kept to their own records.
 
-This is proved of names (src/fields.stet):
+This is proved of names (src/names.stet):
 - Each one that's accepted has at most 80 characters, and one that's neither white space nor invisible. It's only tested that every route reads its names that way, and that good ones are accepted.
 
 ### Checked at run time

@@ -8,7 +8,8 @@ import server/http { Created }
 import server/row
 import server/verbs { Verbs }
 import ./access { Account, Admin, Member, Role }
-import ./fields { Name, Paging }
+import ./lists { Paging }
+import ./names { Name }
 
 pub fn add_routes(edit router: http.Router<access.Bearer>) {
   router.read("GET /accounts", list_accounts)

@@ -171,7 +171,7 @@ const create_name_key: Sql = """
   """
 
 // Two names clash if they have the same key. It leaves out Unicode's default ignorable characters,
-// tidies white space as `fields.Name` does, and puts accents in their canonical order, apart from
+// tidies white space as `names.Name` does, and puts accents in their canonical order, apart from
 // their letters. The characters are listed, since Postgres's `\s` depends on the locale.
 //
 // Most databases lower U+0130, the capital I with a dot, to a plain i. For those to clash once the

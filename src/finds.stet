@@ -9,8 +9,10 @@ import server/row_ids { Id }
 import server/verbs { Verbs }
 import ./access { Finds, Geologist, Member }
 import ./cliffs
-import ./fields { Name, Note, Paging }
+import ./names { Name }
 import ./quotas
+import ./lists { Paging }
+import ./notes { Note }
 
 pub fn add_routes(edit router: http.Router<access.Bearer>) {
   router.read("GET /finds", list_finds)

@@ -9,10 +9,11 @@ import server/row_ids { Id }
 import server/verbs { Verbs }
 import ./access { Geologist, KnownAges, Member }
 import ./cliffs
-import ./fields { Note, Paging }
 import ./quotas
 import ./strata/ages { KnownAge, Ma }
 import ./survey
+import ./lists { Paging }
+import ./notes { Note }
 
 pub fn add_routes(edit router: http.Router<access.Bearer>) {
   router.read("GET /ages", list_ages)

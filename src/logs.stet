@@ -8,7 +8,8 @@ import server/row_ids { Id }
 import server/verbs { Verbs }
 import ./access { Beds, Member, Observations }
 import ./cliffs
-import ./fields { Name, Note }
+import ./names { Name }
+import ./notes { Note }
 import ./observations
 import ./quotas
 import ./strata/chains { Link }
@@ -69,9 +70,9 @@ fn find_or_add_beds(
   member: Member,
   edit tx: Tx,
   cliff_id: Int,
-  names: [Name],
+  wanted: [Name],
 ) -> (List<Int>, List<Int>) {
-  saved = find_beds(edit tx, cliff_id, names)
+  saved = find_beds(edit tx, cliff_id, wanted)
   quotas.check_room(
     tx.one<Int>("select count(*) from {access.beds()}"),
     quotas.beds,
@@ -79,7 +80,7 @@ fn find_or_add_beds(
   )
 
   var beds = List<Int>(), new_beds = List<Int>()
-  for at, name in names {
+  for at, name in wanted {
     bed = saved[at] else cliffs.save_bed(member, edit tx, cliff_id, name).id.value
     beds.push(bed)
     if saved[at] is none { new_beds.push(bed) }
@@ -91,15 +92,15 @@ fn find_or_add_beds(
 data Lookup is Row { key: Text?, bed_ids: List<Int> }
 
 // Returns the bed that has each name, if any does. Only the database can say which names are alike.
-fn find_beds(edit tx: Tx, cliff_id: Int, names: [Name]) -> List<Int?> {
+fn find_beds(edit tx: Tx, cliff_id: Int, wanted: [Name]) -> List<Int?> {
   lookups = tx.all<Lookup>("""
     select name_key(given.name) as key, array(
       select bed.id from {access.beds()}
       where bed.cliff_id = {cliff_id} and name_key(bed.name) = name_key(given.name)) as bed_ids
-    from unnest({names}::text[]) with ordinality given (name, place) order by given.place
+    from unnest({wanted}::text[]) with ordinality given (name, place) order by given.place
     """)
 
-  if Set.of(lookups.map(lookup => lookup.key)).size < names.size {
+  if Set.of(lookups.map(lookup => lookup.key)).size < wanted.size {
     fail error.bad_request("A log can't name a bed twice.")
   }
 

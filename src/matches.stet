@@ -10,11 +10,12 @@ import server/verbs { Verbs }
 import ./access { Geologist, Matches, Member }
 import ./cliffs
 import ./evidence { NamedBed, ShownConflict }
-import ./fields { Note, Paging }
 import ./quotas
 import ./strata/chains { Link }
 import ./strata/conflicts { Fact }
 import ./survey
+import ./lists { Paging }
+import ./notes { Note }
 
 pub fn add_routes(edit router: http.Router<access.Bearer>) {
   router.read("GET /matches", list_matches)

@@ -8,10 +8,11 @@ import server/row_ids { Id }
 import server/verbs { Verbs }
 import ./access { Geologist, Member, Observations }
 import ./cliffs { AtCliff }
-import ./fields { Note, Paging }
 import ./quotas
 import ./strata/chains { Link }
 import ./survey
+import ./lists { Paging }
+import ./notes { Note }
 
 pub fn add_routes(edit router: http.Router<access.Bearer>) {
   router.read("GET /observations", list_observations)

@@ -1,11 +1,7 @@
-// The kinds of input that several routes take.
-import error
+// Names of cliffs, beds, members and finds: which are allowed, and which clash.
 import sql
 import unicode
-import url { Param }
 import server/db { Tx }
-import server/http
-import server/owned
 
 // A name is tidied as it's read, so no route sees what was typed.
 pub type Name { tidied: Text }
@@ -42,22 +38,4 @@ fn is_banned_in_name(char: Char) -> Bool {
 pub fn Name.is_taken_in<T: sql.Named>(self, edit tx: Tx, rows: sql.Rows<T>) -> Bool {
   tx.one<Int>("select id from {rows} saved where name_key(name) = name_key({self}) limit 1")
     is not none
-}
-
-pub type Note = Text where it.char_count() <= 2_000
-
-// Reads a list's `after` and `limit` from the query string.
-pub type Paging = distinct owned.Wanted<200>
-
-// Fails with 400 if the query has any other parameter but the list's `filter`. The library would
-// ignore it, and the list would pass for an answer to it.
-pub fn Paging.page(self, request: http.Request, filter: Literal? = none) -> db.PageRequest {
-  (_, query) = request.target().cut('?')
-  for Param { name, .. } in url.parse_query(query else "") {
-    if name is "after" | "limit" or (filter is some(known) and name == known) { continue }
-    takes: error.Sentence = if filter is some(own) { "{own}, after, limit" } else { "after, limit" }
-    fail error.bad_request("This list takes only these parameters: {takes}.")
-  }
-
-  @value.page()
 }
