@@ -1,45 +1,103 @@
-// Names, through each route that takes one.
-import json
+// The rules for names, each by example. typings.tests tries them on every way of typing a name.
 import keys
 import tasks
-import server/scenarios { Reply }
+import server/scenarios
 import server/test_db
-import ./club { admin, is_refused, join, post_log, with_club, with_server }
+import ./club { admin, is_refused, join, kilve, lyme, post_log, with_club, with_server }
+import ./named { Kind, add, add_shales, every_kind, saved_names, unique_kinds }
 
 with scenarios
 with keys.Keys, keys.KeyChecks = club.test_keys()
 
-type CliffId = Int where 1 <= it <= 2
-type Named = cliff | bed(CliffId) | member | find
+// ## What a name may be
 
-fn add(named: Named, name: Str) -> Reply {
-  body = json.object().put("name", name)
-  match named {
-    :cliff => admin().post("/cliffs", body.finish())
-    :bed(cliff_id) => admin().post("/beds", body.put("cliff_id", cliff_id).finish())
-    :member => admin().post("/accounts", body.put("role", "collector").finish())
-    :find => admin().post("/finds", body.put("bed_ids", [1]).finish())
-  }
+test "a name has up to 80 characters, counted once it's tidy" {
+  kind = each(every_kind)
+  with_club((_, _, _) => {
+    add_shales()
+    for letter in ["a", "é"] {
+      expect add(kind, " {letter.repeat(80)} ").status() == 201
+      expect saved_names(kind).has(letter.repeat(80))
+    }
+
+    expect add(kind, "b{" ".repeat(100)}{"b".repeat(78)}").status() == 201
+    expect add(kind, "a".repeat(81)).status() == 400
+  })
 }
 
-// Gives each cliff a bed, so that there's one for a find.
-fn add_shales() {
-  for cliff in [club.lyme, club.kilve] { _ = club.add_bed(admin(), cliff, "Shales") }
+test "a name has no control character or zero-width space, but may have other invisible ones" {
+  kind = each(every_kind)
+  with_club((_, _, _) => {
+    add_shales()
+    for banned in "\u{0}\u{1b}\u{1c}\u{1f}\u{7f}\u{84}\u{9f}\u{200b}\u{feff}".chars {
+      for name in ["{banned}Lyme", "Ly{banned}me", "Lyme{banned}"] {
+        expect add(kind, name).status() == 400
+      }
+    }
+
+    expect add(kind, "Wat\u{200d}chet").status() == 201
+  })
 }
+
+test "a name needs something besides white space and invisible characters" {
+  with_club((_, _, _) => {
+    add_shales()
+    for name in ["", " \t\u{a0}\n", "\u{2060}", "\u{ad} \u{ad}"] {
+      for kind in every_kind { expect add(kind, name).status() == 400 }
+      expect post_log(admin(), lyme, ["Shales", name]).status() == 400
+    }
+  })
+}
+
+// ## Which names clash
 
 test "stray white space doesn't make a second bed or cliff" {
   with_server(() => {
     for name in ["Lyme", "Kilve"] { expect add(:cliff, name).status() == 201 }
-    expect add(:bed(1), "Grey Ledge").status() == 201
+    expect add(:bed(lyme), "Grey Ledge").status() == 201
     for name in ["Grey Ledge ", " grey  ledge", "Grey\u{a0}Ledge"] {
-      expect is_refused(add(:bed(1), name), 409, "name_taken")
+      expect is_refused(add(:bed(lyme), name), 409, "name_taken")
     }
 
-    added = add(:bed(2), "  Grey\tLedge\n")
+    added = add(:bed(kilve), "  Grey\tLedge\n")
     expect added.status() == 201 and added.text_at("name") == "Grey Ledge"
     expect admin().get("/beds?cliff_id=2").text_at("items.0.name") == "Grey Ledge"
-    expect add(:bed(1), "GreyLedge").status() == 201
+    expect add(:bed(lyme), "GreyLedge").status() == 201
     expect is_refused(add(:cliff, "Lyme "), 409, "name_taken")
+  })
+}
+
+test "an accent that's typed separately doesn't make a second bed, or hide a contradiction" {
+  with_club((ann, bob, _) => {
+    expect post_log(ann, lyme, ["T\u{175}r Ledge", "Shale"]).status() == 201
+    refusal = post_log(bob, lyme, ["Shale", "Tw\u{302}r Ledge"])
+    expect is_refused(refusal, 409, "contradiction")
+    expect refusal.int_at("position") == 1 and refusal.text_at("conflict.kind") == "beneath_itself"
+    expect saved_names(:bed(lyme)).size == 2 and ann.get("/observations").int_at("items.size") == 1
+
+    logged = post_log(bob, lyme, ["Base", "tw\u{302}r ledge"])
+    expect logged.status() == 201
+    expect logged.json_at("bed_ids") == "[3,1]" and logged.json_at("new_bed_ids") == "[3]"
+    expect saved_names(:bed(lyme))[0] == "T\u{175}r Ledge"
+    expect add(:bed(lyme), "Twr Ledge").status() == 201
+    for kind in [Kind.member, :cliff] {
+      expect add(kind, "Sia\u{302}n").status() == 201
+      expect is_refused(add(kind, "Si\u{e2}n"), 409, "name_taken")
+    }
+  })
+}
+
+test "an invisible character doesn't make a second bed" {
+  with_club((_, _, _) => {
+    expect add(:bed(lyme), "Grey Ledge").status() == 201
+    for name in ["Grey Led\u{ad}ge", "Grey Ledge\u{200e}", "Grey \u{2060} Ledge"] {
+      expect is_refused(add(:bed(lyme), name), 409, "name_taken")
+    }
+
+    expect post_log(admin(), kilve, ["Grey Ledge", "Grey Led\u{ad}ge"]).status() == 400
+    added = add(:bed(kilve), "Grey Led\u{ad}ge")
+    expect added.status() == 201 and added.text_at("name") == "Grey Led\u{ad}ge"
+    expect is_refused(add(:bed(kilve), "Grey Ledge"), 409, "name_taken")
   })
 }
 
@@ -57,28 +115,6 @@ test "no member can take the first account's name" {
   with_server(() => expect is_refused(add(:member, " ADMIN "), 409, "name_taken"))
 }
 
-test "a name's length is counted once it's tidy, and it may have no hidden characters" {
-  named = each(Named.cliff, :bed(1), :member, :find)
-  with_club((_, _, _) => {
-    add_shales()
-    for letter in ["a", "é"] {
-      expect add(named, " {letter.repeat(80)} ").status() == 201
-      expect saved_names(named).has(letter.repeat(80))
-    }
-
-    expect add(named, "b{" ".repeat(100)}{"b".repeat(78)}").status() == 201
-    for name in ["a".repeat(81), "", " \t\u{a0}\n"] { expect add(named, name).status() == 400 }
-    for hidden in "\u{0}\u{1b}\u{1c}\u{1f}\u{7f}\u{84}\u{9f}\u{200b}\u{feff}".chars {
-      for name in ["{hidden}Lyme", "Ly{hidden}me", "Lyme{hidden}"] {
-        expect add(named, name).status() == 400
-      }
-    }
-
-    // Other invisible characters, such as this joiner, are allowed.
-    expect add(named, "Wat\u{200d}chet").status() == 201
-  })
-}
-
 test "finds may share a name, which is tidied" {
   with_club((_, _, _) => {
     add_shales()
@@ -93,240 +129,32 @@ test "finds may share a name, which is tidied" {
   })
 }
 
-// ## Names that look the same
-
-test "an accent that's typed separately doesn't make a second bed, or hide a contradiction" {
-  with_club((ann, bob, _) => {
-    expect post_log(ann, 1, ["T\u{175}r Ledge", "Shale"]).status() == 201
-    refusal = post_log(bob, 1, ["Shale", "Tw\u{302}r Ledge"])
-    expect is_refused(refusal, 409, "contradiction")
-    expect refusal.int_at("position") == 1 and refusal.text_at("conflict.kind") == "beneath_itself"
-    expect saved_names(:bed(1)).size == 2 and ann.get("/observations").int_at("items.size") == 1
-
-    logged = post_log(bob, 1, ["Base", "tw\u{302}r ledge"])
-    expect logged.status() == 201
-    expect logged.json_at("bed_ids") == "[3,1]" and logged.json_at("new_bed_ids") == "[3]"
-    expect saved_names(:bed(1))[0] == "T\u{175}r Ledge"
-    expect add(:bed(1), "Twr Ledge").status() == 201
-    for named in [Named.member, :cliff] {
-      expect add(named, "Sia\u{302}n").status() == 201
-        and is_refused(add(named, "Si\u{e2}n"), 409, "name_taken")
-    }
-  })
-}
-
-test "an invisible character doesn't make a second bed, or a name by itself" {
-  with_club((_, _, _) => {
-    expect add(:bed(1), "Grey Ledge").status() == 201
-    for name in ["Grey Led\u{ad}ge", "Grey Ledge\u{200e}", "Grey \u{2060} Ledge"] {
-      expect is_refused(add(:bed(1), name), 409, "name_taken")
-    }
-
-    expect post_log(admin(), 2, ["Grey Ledge", "Grey Led\u{ad}ge"]).status() == 400
-    added = add(:bed(2), "Grey Led\u{ad}ge")
-    expect added.status() == 201 and added.text_at("name") == "Grey Led\u{ad}ge"
-    expect is_refused(add(:bed(2), "Grey Ledge"), 409, "name_taken")
-    for name in ["\u{2060}", "\u{ad} \u{ad}"] {
-      for named in [Named.cliff, :bed(1), :member, :find] {
-        expect add(named, name).status() == 400
-      }
-
-      expect post_log(admin(), 1, ["Grey Ledge", name]).status() == 400
-    }
-  })
-}
-
-// ## Any spelling of any name
-
-// Unicode's White_Space, written out so that it doesn't depend on the server's lists.
-const white_space: List<Char> = (
-  "\t\n\u{b}\u{c}\r \u{85}\u{a0}\u{1680}\u{2000}\u{2001}\u{2002}\u{2003}\u{2004}\u{2005}\u{2006}"
-    + "\u{2007}\u{2008}\u{2009}\u{200a}\u{2028}\u{2029}\u{202f}\u{205f}\u{3000}"
-).char_list()
-
-// No two of these are the same name. The last begins with a Cyrillic letter.
-const different_names: List<Text> = ["a b", "ab", "a b c", "a bc", "\u{410} b"]
-
-type NameIndex = Int where 0 <= it < different_names.size
-type SpaceIndex = Int where 0 <= it < white_space.size
-type Margin = List<SpaceIndex> where it.size <= 2
-type Gap = List<SpaceIndex> where 1 <= it.size <= 3
-
-// A spelling is made from a tidy name, so a test knows the answer without tidying anything.
-data Spelling { name: NameIndex, is_upper: Bool, before: Margin, gap: Gap, after: Margin }
-
-fn Spelling.tidy(self) -> Text {
-  if @is_upper { different_names[@name].upper_ascii() } else { different_names[@name] }
-}
-
-fn spaces(indexes: [SpaceIndex]) -> Text { indexes.map(at => "{white_space[at]}").join("") }
-
-fn Spelling.typed(self) -> Text {
-  spaces(@before) + @tidy().replace(" ", spaces(@gap)) + spaces(@after)
-}
-
-// Saves a name as it is, like one from before names were tidied.
-fn save_untidied(named: Named, name: Str) {
-  insert: sql.Statement = match named {
-    :cliff => "insert into cliff (name, added_by) values ({name}, 1) on conflict do nothing"
-    :bed(cliff_id) => "insert into bed (cliff_id, name, added_by) values ({cliff_id}, {name}, 1) on conflict do nothing"
-    :member => "insert into account (name, role) values ({name}, 'collector')"
-    :find => """
-      with added as (insert into find (name, note, added_by) values ({name}, '', 1) returning id)
-      insert into candidate select id, 1 from added
-      """
-  }
-
-  club.run_sql([insert])
-}
-
-fn saved_names(named: Named) -> List<Text?> {
-  rows = match named {
-    :cliff => test_db.rows("select name from cliff order by id")
-    :bed(_) => test_db.rows("select name from bed order by id")
-    :member => test_db.rows("select name from account order by id")
-    :find => test_db.rows("select name from find order by id")
-  }
-
-  rows.map(row => row[0])
-}
-
-type Spellings = List<(Named, Spelling)> where it.size <= 12
-
-test "however a name is spelled, it's saved tidy, or refused just if it's in use" (
-  earlier: Spellings,
-  sent: Spellings,
-) {
-  with_club((_, _, _) => {
-    add_shales()
-    for (named, spelling) in earlier { save_untidied(named, spelling.typed()) }
-    var in_use = earlier.map(((named, spelling)) => (named, spelling.name))
-    for (named, spelling) in sent {
-      before = saved_names(named)
-      reply = add(named, spelling.typed())
-      if named != :find and in_use.has((named, spelling.name)) {
-        expect is_refused(reply, 409, "name_taken") and saved_names(named) == before
-      } else {
-        expect reply.status() == 201 and saved_names(named) == before + [some(spelling.tidy())]
-        in_use.push((named, spelling.name))
-      }
-    }
-  })
-}
-
-test "each white space character counts, in a new name and in a saved one" {
-  named = each(Named.cliff, :bed(1), :member)
-  with_club((_, _, _) => {
-    add_shales()
-    for at, space in white_space {
-      save_untidied(named, "{space}Old{space}{space}{at}{space}")
-      expect is_refused(add(named, "old {at}"), 409, "name_taken")
-      expect add(named, "{space}New{space}{space}{at}{space}").status() == 201
-      expect saved_names(named).has("New {at}")
-    }
-  })
-}
+// ## Names that arrive at once
 
 test "of two spellings of a name that arrive at once, only one gets in" {
-  named = each(Named.cliff, :bed(1), :member)
+  kind = each(unique_kinds)
   with_club((_, _, _) => {
     add_shales()
-    replies = simulate(only: [], () => tasks.map(["A b", " a  B"], name => add(named, name)))
+    replies = simulate(only: [], () => tasks.map(["A b", " a  B"], name => add(kind, name)))
     expect replies.count(reply => reply.status() == 201) == 1
     expect replies.count(reply => is_refused(reply, 409, "name_taken")) == 1
   })
 }
 
-// ## Any way of typing what looks the same
-
-// Each row has ways to type one name, and no two rows are the same name.
-const typings: List<List<Text>> = [
-  ["w r", "W  R"],
-  ["\u{175} r", "w\u{302} r", "\u{174} r", "W\u{302}\u{a0}R"],
-  ["w r\u{302}"],
-  ["w\u{301} r", "w\u{341} r", "\u{1e82} r"],
-  ["\u{1ead}", "a\u{323}\u{302}", "a\u{302}\u{323}", "\u{e2}\u{323}", "\u{1ea0}\u{302}"],
-  ["a\u{302}\u{301}", "\u{1ea5}"],
-  ["a\u{301}\u{302}", "\u{e1}\u{302}"],                // Two accents above a letter have an order.
-  ["\u{1f0}", "j\u{30c}", "J\u{30c}"],                 // This capital has no character of its own.
-  ["iz", "Iz", "\u{130}z", "I\u{307}z", "i\u{307}z"],  // The database lowers U+0130 to a plain i.
-  ["i\u{17c}", "\u{130}z\u{307}"],
-  ["\u{ac01}", "\u{ac00}\u{11a8}", "\u{1100}\u{1161}\u{11a8}"],
-  ["a2"],
-  ["a\u{b2}"],  // A superscript isn't a way to type a 2.
-]
-
-const invisible: List<Char> =
-  "\u{ad}\u{34f}\u{200d}\u{200e}\u{2060}\u{3164}\u{fe0f}\u{e0041}".char_list()
-
-type TypingsIndex = Int where 0 <= it < typings.size
-type InvisibleIndex = Int where 0 <= it < invisible.size
-type Insertions = List<(u8, InvisibleIndex)> where it.size <= 3
-
-// One of a row's ways, with invisible characters put in anywhere.
-data Typing { name: TypingsIndex, way: u8, insertions: Insertions }
-
-fn Typing.typed(self) -> Text {
-  ways = typings[@name]
-  var chars = ways[Int(@way) % ways.size].char_list()
-  for (at, which) in @insertions { chars.insert(Int(at) % (chars.size + 1), invisible[which]) }
-  chars.map(char => "{char}").join("")
-}
-
-type Typings = List<Typing> where it.size <= 12
-
-test "however a name is typed, it's refused just if one that looks the same is in use" (
-  earlier: Typings,
-  sent: Typings,
-) {
+test "of a bed and a log that arrive at once with names that look the same, only one adds it" {
   with_club((_, _, _) => {
     add_shales()
-    for named in [Named.cliff, :bed(1), :member] {
-      for typing in earlier { save_untidied(named, typing.typed()) }
-      var in_use = Set.of(earlier.map(typing => typing.name))
-      for typing in sent {
-        before = saved_names(named)
-        reply = add(named, typing.typed())
-        if in_use.add(typing.name) {
-          kept = unicode.words(typing.typed()).join(" ")
-          expect reply.status() == 201 and saved_names(named) == before + [some(kept)]
-        } else {
-          expect is_refused(reply, 409, "name_taken") and saved_names(named) == before
-        }
-      }
-    }
+    statuses = simulate(only: [], () => tasks.map_index(2, i => {
+      if i == 0 { return add(:bed(lyme), "T\u{175}r").status() }
+      post_log(admin(), lyme, ["Shales", "Tw\u{302}r"]).status()
+    }))
+
+    expect statuses[0] is 201 | 409 and statuses[1] == 201
+    expect saved_names(:bed(lyme)).size == 3
   })
 }
 
-test "however a log's names are typed, each means the one bed that looks the same" (sent: Typings) {
-  with_club((_, _, _) => {
-    add_shales()
-    var beds = Map<Int, Int>()
-    for typing in sent {
-      logged = post_log(admin(), 1, ["Shales", typing.typed()])
-      expect logged.int_at("bed_ids.1") == beds.get_or_insert(typing.name, 3 + beds.size)
-    }
-
-    if sent.size >= 2 {
-      is_distinct = beds.size == sent.size
-      names = sent.map(typing => typing.typed())
-      expect post_log(admin(), 2, names.map(name => name[..])).status()
-        == if is_distinct { 201 } else { 400 }
-    }
-  })
-}
-
-test "every way of typing a name in the table clashes with the first, and with no other name" {
-  with_club((_, _, _) => {
-    add_shales()
-    for ways in typings {
-      expect add(:member, ways[0]).status() == 201
-      for way in ways {
-        expect (way, is_refused(add(:member, way), 409, "name_taken")) == (way, true)
-      }
-    }
-  })
-}
+// ## The database's key
 
 test "the database leaves out of a name just the characters that Unicode calls ignorable" {
   var ignorable = List<List<Text?>>()
@@ -360,18 +188,5 @@ test "each capital clashes with its small letter, whatever accents follow" {
       """)
 
     expect apart.is_empty()
-  })
-}
-
-test "of a bed and a log that arrive at once with names that look the same, only one adds it" {
-  with_club((_, _, _) => {
-    add_shales()
-    statuses = simulate(only: [], () => tasks.map_index(2, i => {
-      if i == 0 { return add(:bed(1), "T\u{175}r").status() }
-      post_log(admin(), 1, ["Shales", "Tw\u{302}r"]).status()
-    }))
-
-    expect statuses[0] is 201 | 409 and statuses[1] == 201
-    expect saved_names(:bed(1)).size == 3
   })
 }
