@@ -31,6 +31,10 @@ fn add_cliff(member: Member, edit tx: Tx, new: NewCliff) -> Created<Cliff> {
   quotas.check_room(tx.one<Int>("select count(*) from {access.cliffs()}"), quotas.cliffs)
   taken = error.conflict("Another cliff has that name.", code: "name_taken")
   if new.name.is_taken_in(edit tx, access.cliffs()) { fail taken }
+
+  // That can't see a row that's being written by hand just now. If its name differs at most in
+  // case, a unique index refuses ours, and `on conflict` gets that refusal the code `name_taken`
+  // too.
   Created(
     tx.execute_one<Cliff>("""
       insert into {access.writable_cliffs(member)} (name, added_by)
@@ -60,14 +64,15 @@ fn list_beds(_: Member, filter: AtCliff, paging: Paging, request: http.Request) 
   db.page<Bed>(beds, "id", paging.page(request, filter: "cliff_id"))
 }
 
+pub fn beds_at(cliff_id: Int) -> sql.Rows<Beds> { access.beds().where("cliff_id = {cliff_id}") }
+
 fn add_bed(member: Member, edit tx: Tx, new: NewBed) -> Created<Bed> {
   if tx.find<Cliff>(access.cliffs(), new.cliff_id) is none {
     fail error.new(422, "There's no such cliff.", code: "no_such_cliff")
   }
 
   quotas.check_room(tx.one<Int>("select count(*) from {access.beds()}"), quotas.beds)
-  beds_there = access.beds().where("cliff_id = {new.cliff_id}")
-  if new.name.is_taken_in(edit tx, beds_there) { fail bed_name_taken() }
+  if new.name.is_taken_in(edit tx, beds_at(new.cliff_id)) { fail bed_name_taken() }
   Created(save_bed(member, edit tx, new.cliff_id, new.name))
 }
 
@@ -75,7 +80,8 @@ fn bed_name_taken() -> error.Error {
   error.conflict("Another bed at that cliff has that name.", code: "name_taken")
 }
 
-// The caller has to have found that no bed at the cliff has the name, in the same transaction.
+// The caller has to have found that no bed at the cliff has the name, in the same transaction. The
+// `on conflict` is for a row that's written by hand meanwhile, as in `add_cliff`.
 pub fn save_bed(member: Member, edit tx: Tx, cliff_id: Int, name: Name) -> Bed {
   tx.execute_one<Bed>("""
     insert into {access.writable_beds(member)} (cliff_id, name, added_by)

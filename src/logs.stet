@@ -89,26 +89,18 @@ fn find_or_add_beds(
   (beds, new_beds)
 }
 
-data Lookup is Row { key: Text?, bed_ids: List<Int> }
-
-// Returns the bed that has each name, if any does. Only the database can say which names are alike.
+// Returns the bed that has each name, if any does.
 fn find_beds(edit tx: Tx, cliff_id: Int, wanted: [Name]) -> List<Int?> {
-  lookups = tx.all<Lookup>("""
-    select name_key(given.name) as key, array(
-      select bed.id from {access.beds()}
-      where bed.cliff_id = {cliff_id} and name_key(bed.name) = name_key(given.name)) as bed_ids
-    from unnest({wanted}::text[]) with ordinality given (name, place) order by given.place
-    """)
-
+  lookups = names.look_up(edit tx, wanted, cliffs.beds_at(cliff_id))
   if Set.of(lookups.map(lookup => lookup.key)).size < wanted.size {
     fail error.bad_request("A log can't name a bed twice.")
   }
 
-  if lookups.any(lookup => lookup.bed_ids.size > 1) {
+  if lookups.any(lookup => lookup.ids.size > 1) {
     fail error.conflict("A name fits several beds at that cliff.", code: "ambiguous_name")
   }
 
-  lookups.map(lookup => lookup.bed_ids.first())
+  lookups.map(lookup => lookup.ids.first())
 }
 
 data Recorded is Row { id: Int, lower: Int, upper: Int }

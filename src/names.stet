@@ -1,7 +1,9 @@
 // Names of cliffs, beds, members and finds: which are allowed, and which clash.
-import sql
+import sql { Row }
 import unicode
 import server/db { Tx }
+
+// ## What a name may be
 
 // A name is tidied as it's read, so no route sees what was typed.
 pub type Name { tidied: Text }
@@ -33,9 +35,27 @@ fn is_banned_in_name(char: Char) -> Bool {
   unicode.category(char) == :control or char is '\u{200b}' | '\u{feff}'
 }
 
-// No unique index can refuse these, since old names may clash with each other.
-// Transactions are serializable, so the answer still holds at the commit.
+// ## Which names clash
+
+// Two names clash if they have the same key. `ids` has the saved rows whose names have this one.
+// There may be several, since old names were saved under looser rules.
+pub data Lookup is Row { key: Text?, ids: List<Int> }
+
+// Looks each name up among `rows`, since only the database can work out a key. Transactions are
+// serializable, so no route can change the answer before the commit. The `offset 0` has each key
+// worked out just once.
+pub fn look_up<T: sql.Named>(edit tx: Tx, wanted: [Name], rows: sql.Rows<T>) -> List<Lookup> {
+  tx.all<Lookup>("""
+    select given.key, array(
+      select saved.id from {rows} saved where name_key(saved.name) = given.key) as ids
+    from (
+      select name_key(name) as key, place
+      from unnest({wanted}::text[]) with ordinality typed (name, place) offset 0) given
+    order by given.place
+    """)
+}
+
+// Ask this before saving a name that has to be unique, since no index refuses every clash.
 pub fn Name.is_taken_in<T: sql.Named>(self, edit tx: Tx, rows: sql.Rows<T>) -> Bool {
-  tx.one<Int>("select id from {rows} saved where name_key(name) = name_key({self}) limit 1")
-    is not none
+  not look_up(edit tx, [self], rows)[0].ids.is_empty()
 }
