@@ -97,7 +97,7 @@ These are proved of the reasoning in src/strata. A *contradiction* is a bed bene
 - A section gives each bed the same figures that asking its age does. Each figure's steps are real, stay among the beds that the section shows, and reach a known age with that figure in as few steps as the bed's own chain.
 - If the records are true, then no find or bed is put in the wrong order or outside its bracket, even by a section, and no true record or log is refused as a contradiction. This takes each bed to have a single real age, which matched beds share. It also takes figures to be rounded, so a real age may be up to 500 years outside its bracket.
 
-These are proved of every route, including any that's added later (src/main.stet and src/survey.stet):
+These are proved of every route, including any that's added later (src/main.stet and src/contradictions.stet):
 - An observation or an age is saved, or a match accepted, only after it has passed the check for a contradiction in the same transaction. They're moved to another bed only after that merge has passed it.
 - Only four other functions are given those tables to write. That those just remove a record or propose a match is only tested. A new way to reach the tables from src/access.stet would need a claim of its own.
 

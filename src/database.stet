@@ -201,9 +201,9 @@ const widen_name_key: Sql = """
   reindex index cliff_by_name_key
   """
 
-// At each commit, a new record that counts has to be the very one that `survey.mark_checked` named.
-// Any other, from a route's bug or written by hand, is searched from for a contradiction. Searching
-// from every record would more than double the time that a write takes at full size.
+// At each commit, a new record that counts has to be the very one that `commit_check.mark_checked`
+// named. Any other, from a route's bug or written by hand, is searched from for a contradiction.
+// Searching from every record would more than double the time that a write takes at full size.
 //
 // It's a trigger, since db_rules would need a copy of the search for each kind of write. The
 // settings and each `offset 0` keep a step of the search to a lookup by index, whatever the planner
@@ -269,8 +269,8 @@ const refuse_contradictions: Sql = """
     for each row execute function check_no_contradiction('bed_id')
   """
 
-// The pairs that `survey.mark_log_checked` named aren't searched from either. At full size, a long
-// log's searches would take many seconds.
+// The pairs that `commit_check.mark_log_checked` named aren't searched from either. At full size, a
+// long log's searches would take many seconds.
 const spare_checked_logs: Sql = """
   drop trigger no_contradiction on observation;
   create constraint trigger no_contradiction
@@ -280,8 +280,8 @@ const spare_checked_logs: Sql = """
     execute function check_no_contradiction('lower_bed_id')
   """
 
-// Once `survey.mark_checked` has named two beds as the same bed, this says which bed each becomes
-// if the first is merged into the second. Until then it's null.
+// Once `commit_check.mark_checked` has named two beds as the same bed, this says which bed each
+// becomes if the first is merged into the second. Until then it's null.
 const create_merged_bed: Sql = """
   create function merged_bed(bed bigint) returns bigint language sql stable
   return (

@@ -9,9 +9,9 @@ import server/row_ids { Id }
 import server/verbs { Verbs }
 import ./access { Geologist, KnownAges, Member }
 import ./cliffs
+import ./contradictions
 import ./quotas
 import ./strata/ages { KnownAge, Ma }
-import ./survey
 import ./lists { Paging }
 import ./notes { Note }
 
@@ -55,7 +55,7 @@ fn add_age(geologist: Geologist, edit tx: Tx, new: NewAge) -> Created<Age> {
   _ = cliffs.cliff_of(edit tx, new.bed_id)  // This fails if there's no such bed.
   quotas.check_room(tx.one<Int>("select count(*) from {access.known_ages()}"), quotas.known_ages)
   age = KnownAge { bed: new.bed_id, oldest, youngest }
-  survey.refuse_contradiction(edit tx, :age(age))
+  contradictions.refuse_contradiction(edit tx, :age(age))
   Created(save(geologist, edit tx, age, new.source))
 }
 

@@ -8,12 +8,12 @@ import server/row_ids { Id }
 import server/verbs { Verbs }
 import ./access { Beds, Member, Observations }
 import ./cliffs
+import ./contradictions
 import ./names { Name }
 import ./notes { Note }
 import ./observations
 import ./quotas
 import ./strata/chains { Link }
-import ./survey
 
 pub fn add_routes(edit router: http.Router<access.Bearer>) {
   router.change("POST /cliffs/:id/log", add_log)
@@ -46,7 +46,7 @@ fn add_log(member: Member, edit tx: Tx, id: Int, new: NewLog) -> Created<Logged>
     adding: pairs.count(pair => pair.id is none),
   )
 
-  survey.refuse_contradictory_log(edit tx, pairs, new_beds)
+  contradictions.refuse_contradictory_log(edit tx, pairs, new_beds)
   var observation_ids = List<Id<Observations>>()
   for pair in pairs {
     observation_ids.push(

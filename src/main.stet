@@ -10,38 +10,40 @@ import server/db { Db }
 import server/http
 import ./access
 import ./accounts
-import ./database
-import ./comparisons
 import ./brackets
+import ./cliffs
+import ./commit_check
+import ./comparisons
+import ./contradictions
+import ./database
+import ./errors
 import ./finds
 import ./known_ages
 import ./logs
 import ./matches
 import ./merges
-import ./sections
-import ./survey
 import ./observations
-import ./cliffs
 import ./quotas { WriteLimit }
+import ./sections
 import ./strata/conflicts { Fact }
 
 // No route saves a fact that counts unless that same fact has just passed its check, in the same
 // transaction. strata/changes proves that such writes never bring a contradiction.
 claim before observations.save(_, _, _, link, _) inside db.change {
   link.kind == :beneath
-    and ((last survey.refuse_contradiction(_, fact) returned _ and fact == :link(link))
-      or (last survey.refuse_contradictory_log(_, pairs, _) returned _
+    and ((last contradictions.refuse_contradiction(_, fact) returned _ and fact == :link(link))
+      or (last contradictions.refuse_contradictory_log(_, pairs, _) returned _
         and pairs.has(link)
-        and not survey.refuse_contradiction called))
+        and not contradictions.refuse_contradiction called))
 }
 
 claim before known_ages.save(_, _, age, _) inside db.change {
-  last survey.refuse_contradiction(_, fact) returned _ and fact == :age(age)
+  last contradictions.refuse_contradiction(_, fact) returned _ and fact == :age(age)
 }
 
 claim before matches.decide(_, _, id, status) inside db.change {
   status == :rejected
-    or (last survey.refuse_contradiction(_, fact) returned _
+    or (last contradictions.refuse_contradiction(_, fact) returned _
       and any matches.load_fact(_, loaded_id) returned loaded {
         loaded_id == id and loaded == fact
       })
@@ -54,15 +56,15 @@ spec fn says_same_bed(fact: Fact, from: Int, into: Int) -> Bool {
 }
 
 claim before observations.move(_, _, from, into) inside db.change {
-  last survey.refuse_contradiction(_, fact) returned _ and says_same_bed(fact, from, into)
+  last contradictions.refuse_contradiction(_, fact) returned _ and says_same_bed(fact, from, into)
 }
 
 claim before matches.move(_, _, from, into) inside db.change {
-  last survey.refuse_contradiction(_, fact) returned _ and says_same_bed(fact, from, into)
+  last contradictions.refuse_contradiction(_, fact) returned _ and says_same_bed(fact, from, into)
 }
 
 claim before known_ages.move(_, _, from, into) inside db.change {
-  last survey.refuse_contradiction(_, fact) returned _ and says_same_bed(fact, from, into)
+  last contradictions.refuse_contradiction(_, fact) returned _ and says_same_bed(fact, from, into)
 }
 
 // The only other writes to those tables remove a record or propose a match.
@@ -86,8 +88,8 @@ claim never uses access.writable_matches except [
 
 claim never uses access.matches_to_decide except [matches.decide]
 
-claim never uses survey.mark_checked except [survey.refuse_contradiction]
-claim never uses survey.mark_log_checked except [survey.refuse_contradictory_log]
+claim never uses commit_check.mark_checked except [contradictions.refuse_contradiction]
+claim never uses commit_check.mark_log_checked except [contradictions.refuse_contradictory_log]
 
 fn add_routes(edit router: http.Router<access.Bearer>) {
   accounts.add_routes(edit router)
@@ -150,7 +152,7 @@ fn main() {
         port,
         http_config,
         request => access.sign_in(request, admin_token),
-        survey.render_error,
+        errors.render,
         add_routes,
       )
     }

@@ -9,11 +9,11 @@ import server/row_ids { Id }
 import server/verbs { Verbs }
 import ./access { Geologist, Matches, Member }
 import ./cliffs
+import ./contradictions
 import ./evidence { NamedBed, ShownConflict }
 import ./quotas
 import ./strata/chains { Link }
 import ./strata/conflicts { Fact }
-import ./survey
 import ./lists { Paging }
 import ./notes { Note }
 
@@ -91,7 +91,7 @@ Preview is Json { writes_null = true }
 // Shows anyone what a geologist would be told on accepting the match now.
 fn preview(_: Member, edit tx: Tx, id: Int) -> Preview {
   fact = load_fact(edit tx, id)
-  Preview { conflict: survey.conflict_with(edit tx, fact) }
+  Preview { conflict: contradictions.conflict_with(edit tx, fact) }
 }
 
 data Proposal is Json { bed_id: Int, other_bed_id: Int, note: Note = "" }
@@ -114,7 +114,7 @@ fn propose(member: Member, edit tx: Tx, new: Proposal) -> Created<Match> {
 
 fn accept(geologist: Geologist, edit tx: Tx, id: Int) -> Match {
   fact = load_fact(edit tx, id)
-  survey.refuse_contradiction(edit tx, fact)
+  contradictions.refuse_contradiction(edit tx, fact)
   decide(geologist, edit tx, id, :accepted)
 }
 

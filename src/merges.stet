@@ -6,12 +6,12 @@ import server/http
 import server/verbs { Verbs }
 import ./access { Geologist }
 import ./cliffs { Bed }
+import ./contradictions
 import ./finds
 import ./known_ages
 import ./matches
 import ./observations
 import ./strata/chains { Link }
-import ./survey
 
 pub fn add_routes(edit router: http.Router<access.Bearer>) {
   router.change("POST /beds/:id/merge", merge_bed)
@@ -32,7 +32,12 @@ fn merge_bed(geologist: Geologist, edit tx: Tx, id: Int, wanted: Merge) -> Bed {
   access.lock_cliff(edit tx, spare.cliff_id)
 
   // A merge says what a match would: that two beds are the same bed.
-  survey.refuse_contradiction(edit tx, :link(Link { kind: :same_bed, lower: id, upper: into }))
+  contradictions.refuse_contradiction(edit tx, :link(Link {
+    kind: :same_bed,
+    lower: id,
+    upper: into,
+  }))
+
   observations.move(geologist, edit tx, id, into)
   matches.move(geologist, edit tx, id, into)
   known_ages.move(geologist, edit tx, id, into)

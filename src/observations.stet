@@ -8,9 +8,9 @@ import server/row_ids { Id }
 import server/verbs { Verbs }
 import ./access { Geologist, Member, Observations }
 import ./cliffs { AtCliff }
+import ./contradictions
 import ./quotas
 import ./strata/chains { Link }
-import ./survey
 import ./lists { Paging }
 import ./notes { Note }
 
@@ -57,7 +57,7 @@ fn add_observation(member: Member, edit tx: Tx, new: NewObservation) -> Created<
     quotas.observations,
   )
   link = Link { kind: :beneath, lower, upper }
-  survey.refuse_contradiction(edit tx, :link(link))
+  contradictions.refuse_contradiction(edit tx, :link(link))
   Created(save(member, edit tx, cliff_id, link, new.note))
 }
 

@@ -1,6 +1,7 @@
 // Writes rows as a route would if it had a bug, to try the database's own check at the commit.
 import fake_net
 import random
+import sql
 import server/db { Schema }
 import server/test_db
 import ./database
