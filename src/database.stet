@@ -3,6 +3,7 @@ import sql
 import server/db
 import server/db_rules
 import server/idempotency_sql
+import ./commit_check
 
 pub type Migrations {}
 
@@ -133,10 +134,10 @@ pub Migrations is db.Schema {
       "create index concurrently if not exists account_by_name_key on account (name_key(name))",
     ),
     db.step("spare_checked_logs", spare_checked_logs).ignorable(),
-    db.step("create_merged_bed", create_merged_bed).ignorable(),
-    db.step("spare_merged_observations", spare_merged_observations).ignorable(),
-    db.step("spare_merged_matches", spare_merged_matches).ignorable(),
-    db.step("spare_merged_ages", spare_merged_ages).ignorable(),
+    db.step("create_merged_bed", commit_check.merged_bed).ignorable(),
+    db.step("spare_merged_observations", commit_check.observation_triggers).ignorable(),
+    db.step("spare_merged_matches", commit_check.match_triggers).ignorable(),
+    db.step("spare_merged_ages", commit_check.age_triggers).ignorable(),
     db.step("drop_bed_by_name_key", drop_bed_by_name_key).ignorable(),
     db.step("widen_name_key", widen_name_key).ignorable(),
 
@@ -201,62 +202,12 @@ const widen_name_key: Sql = """
   reindex index cliff_by_name_key
   """
 
-// At each commit, a new record that counts has to be the very one that `commit_check.mark_checked`
-// named. Any other, from a route's bug or written by hand, is searched from for a contradiction.
-// Searching from every record would more than double the time that a write takes at full size.
-//
-// It's a trigger, since db_rules would need a copy of the search for each kind of write. The
-// settings and each `offset 0` keep a step of the search to a lookup by index, whatever the planner
-// believes about the tables' sizes.
+// ## The check at each commit
+// commit_check.stet has all that's in force. The triggers that are written out here have since been
+// replaced.
+
 const refuse_contradictions: Sql = """
-  create view chain_step (lower_bed_id, upper_bed_id, climbs) as
-    select lower_bed_id, upper_bed_id, true from observation
-    union all select bed_id, other_bed_id, false from bed_match where status = 'accepted'
-    union all select other_bed_id, bed_id, false from bed_match where status = 'accepted';
-
-  create function check_no_contradiction() returns trigger language plpgsql
-  set search_path from current set enable_seqscan = off set enable_bitmapscan = off set jit = off
-  as $$
-  declare
-    -- A new contradiction has to pass through the new record's bed.
-    origin bigint := to_jsonb(new) ->> tg_argv[0];
-    beds_above bigint[];
-    is_beneath_itself boolean;
-    youngest numeric;
-  begin
-    if current_setting('transaction_isolation') <> 'serializable' then
-      raise 'no_contradiction: this write has to be in a serializable transaction';
-    end if;
-
-    if to_jsonb(new) @> nullif(current_setting('survey.checked', true), '')::jsonb then
-      return null;
-    end if;
-
-    with recursive above (bed_id, has_climbed) as (
-      select origin, false
-      union
-      select step.upper_bed_id, above.has_climbed or step.climbs
-      from above, lateral (select * from chain_step where lower_bed_id = above.bed_id offset 0) step)
-    select array_agg(bed_id), bool_or(bed_id = origin and has_climbed)
-    into beds_above, is_beneath_itself from above;
-    if is_beneath_itself then
-      raise 'no_contradiction: bed % would lie beneath itself', origin;
-    end if;
-
-    select max(youngest_ma) into youngest from known_age where bed_id = any(beds_above);
-    if youngest is not null and exists (
-      with recursive below (bed_id) as (
-        select origin
-        union
-        select step.lower_bed_id
-        from below, lateral (select * from chain_step where upper_bed_id = below.bed_id offset 0) step)
-      select from known_age where bed_id = any(array(select bed_id from below)) and oldest_ma < youngest
-    ) then
-      raise 'no_contradiction: the ages beneath and above bed % would be reversed', origin;
-    end if;
-
-    return null;
-  end $$;
+  {commit_check.search}
 
   create constraint trigger no_contradiction
     after insert or update of lower_bed_id, upper_bed_id on observation initially deferred
@@ -269,8 +220,6 @@ const refuse_contradictions: Sql = """
     for each row execute function check_no_contradiction('bed_id')
   """
 
-// The pairs that `commit_check.mark_log_checked` named aren't searched from either. At full size, a
-// long log's searches would take many seconds.
 const spare_checked_logs: Sql = """
   drop trigger no_contradiction on observation;
   create constraint trigger no_contradiction
@@ -278,52 +227,4 @@ const spare_checked_logs: Sql = """
     for each row when ((nullif(current_setting('survey.checked_log', true), '')::jsonb
       ? (new.lower_bed_id || '<' || new.upper_bed_id)) is not true)
     execute function check_no_contradiction('lower_bed_id')
-  """
-
-// Once `commit_check.mark_checked` has named two beds as the same bed, this says which bed each
-// becomes if the first is merged into the second. Until then it's null.
-const create_merged_bed: Sql = """
-  create function merged_bed(bed bigint) returns bigint language sql stable
-  return (
-    select case when bed = checked.bed_id then checked.other_bed_id else bed end
-    from jsonb_to_record(nullif(current_setting('survey.checked', true), '')::jsonb)
-      as checked (bed_id bigint, other_bed_id bigint)
-    where checked.other_bed_id is not null)
-  """
-
-// A record that such a merge only moves isn't searched from, since one bed may have tens of
-// thousands. Each table's updates get their own trigger, as one for inserts can't look at `old`.
-const spare_merged_observations: Sql = """
-  drop trigger no_contradiction on observation;
-  create constraint trigger no_contradiction after insert on observation initially deferred
-    for each row when ((nullif(current_setting('survey.checked_log', true), '')::jsonb
-      ? (new.lower_bed_id || '<' || new.upper_bed_id)) is not true)
-    execute function check_no_contradiction('lower_bed_id');
-  create constraint trigger no_contradiction_on_update
-    after update of lower_bed_id, upper_bed_id on observation initially deferred
-    for each row when ((new.lower_bed_id, new.upper_bed_id)
-      is distinct from (merged_bed(old.lower_bed_id), merged_bed(old.upper_bed_id)))
-    execute function check_no_contradiction('lower_bed_id')
-  """
-
-const spare_merged_matches: Sql = """
-  drop trigger no_contradiction on bed_match;
-  create constraint trigger no_contradiction after insert on bed_match initially deferred
-    for each row when (new.status = 'accepted') execute function check_no_contradiction('bed_id');
-  create constraint trigger no_contradiction_on_update
-    after update of bed_id, other_bed_id, status on bed_match initially deferred
-    for each row when (new.status = 'accepted' and (new.bed_id, new.other_bed_id, new.status)
-      is distinct from (merged_bed(old.bed_id), merged_bed(old.other_bed_id), old.status))
-    execute function check_no_contradiction('bed_id')
-  """
-
-const spare_merged_ages: Sql = """
-  drop trigger no_contradiction on known_age;
-  create constraint trigger no_contradiction after insert on known_age initially deferred
-    for each row execute function check_no_contradiction('bed_id');
-  create constraint trigger no_contradiction_on_update
-    after update of bed_id, oldest_ma, youngest_ma on known_age initially deferred
-    for each row when ((new.bed_id, new.oldest_ma, new.youngest_ma)
-      is distinct from (merged_bed(old.bed_id), old.oldest_ma, old.youngest_ma))
-    execute function check_no_contradiction('bed_id')
   """
