@@ -1,14 +1,18 @@
-// The tables.
+// The tables, and the steps that have built them. Two parts have been rebuilt several times, so
+// their SQL of today is elsewhere: the check at each commit is in commit_check.stet, and the key
+// and indexes of names are in names.stet.
 import sql
 import server/db
 import server/db_rules
 import server/idempotency_sql
 import ./commit_check
+import ./names
 
 pub type Migrations {}
 
 // At startup the server runs any of these that it hasn't run before. To change a table, add a step
-// at the end, and never edit one that has run.
+// at the end, and never edit one that has run. To replace SQL that another file has, move the old
+// text as it is to the end of this file, and put the new step's in its place.
 pub Migrations is db.Schema {
   steps = [
     db.app_id("3b9a375146d14cb7"),
@@ -121,42 +125,21 @@ pub Migrations is db.Schema {
     db.step("refuse_contradictions", refuse_contradictions).ignorable(),
     db.step("end_first_admins_stored_token", end_first_admins_stored_token).ignorable(),
     db.step("create_name_key", create_name_key).ignorable(),
-    db.step(
-      "index_cliff_name_key",
-      "create index concurrently if not exists cliff_by_name_key on cliff (name_key(name))",
-    ),
+    db.step("index_cliff_name_key", names.cliff_by_name_key),
     db.step(
       "index_bed_name_key",
       "create index concurrently if not exists bed_by_name_key on bed (cliff_id, name_key(name))",
     ),
-    db.step(
-      "index_account_name_key",
-      "create index concurrently if not exists account_by_name_key on account (name_key(name))",
-    ),
+    db.step("index_account_name_key", names.account_by_name_key),
     db.step("spare_checked_logs", spare_checked_logs).ignorable(),
     db.step("create_merged_bed", commit_check.merged_bed).ignorable(),
     db.step("spare_merged_observations", commit_check.observation_triggers).ignorable(),
     db.step("spare_merged_matches", commit_check.match_triggers).ignorable(),
     db.step("spare_merged_ages", commit_check.age_triggers).ignorable(),
     db.step("drop_bed_by_name_key", drop_bed_by_name_key).ignorable(),
-    db.step("widen_name_key", widen_name_key).ignorable(),
-
-    // If the planner expects one bed at each cliff, it will check a foreign key by any index that
-    // has the cliff, and read every bed there. These cover all beds, but their `where` stops that.
-    db.step(
-      "index_named_bed_key",
-      """
-        create index concurrently if not exists named_bed_by_key
-        on bed (cliff_id, name_key(name)) where name_key(name) is not null
-        """,
-    ),
-    db.step(
-      "index_named_bed_name",
-      """
-        create unique index concurrently if not exists named_bed_name
-        on bed (cliff_id, lower(name)) where lower(name) is not null
-        """,
-    ),
+    db.step("widen_name_key", names.name_key).ignorable(),
+    db.step("index_named_bed_key", names.named_bed_by_key),
+    db.step("index_named_bed_name", names.named_bed_name),
     db.step("drop_bed_name", "drop index concurrently if exists bed_name").ignorable(),
   ]
 }
@@ -164,48 +147,15 @@ pub Migrations is db.Schema {
 const end_first_admins_stored_token: Sql = "update account set token_hash = null where id = 1"
 const drop_bed_by_name_key: Sql = "drop index concurrently if exists bed_by_name_key"
 
-// `widen_name_key` replaces this.
+// ## SQL that later steps have replaced
+
 const create_name_key: Sql = """
   create function name_key(name text) returns text language sql immutable parallel safe
   return lower(btrim(regexp_replace(
     name, '[\\u0009-\\u000d \\u0085\\u00a0\\u1680\\u2000-\\u200a\\u2028\\u2029\\u202f\\u205f\\u3000]+', ' ', 'g')))
   """
 
-// Two names clash if they have the same key. It leaves out Unicode's default ignorable characters,
-// tidies white space as `names.Name` does, and puts accents in their canonical order, apart from
-// their letters. The characters are listed, since Postgres's `\s` depends on the locale.
-//
-// Most databases lower U+0130, the capital I with a dot, to a plain i. For those to clash once the
-// dot is apart, it's dropped. The accents that can then come before it are all from U+0316 up.
-//
-// Its cost has the planner find a name by index, even at a cliff where it expects just one bed.
-// Those indexes hold its answers, so any step that changes it has to build them again.
-const widen_name_key: Sql = """
-  create or replace function name_key(name text) returns text
-  language plpgsql immutable parallel safe cost 10000 as $$
-  declare
-    invisible constant text :=
-      '[\\u00ad\\u034f\\u061c\\u115f\\u1160\\u17b4\\u17b5\\u180b-\\u180f\\u200b-\\u200f\\u202a-\\u202e'
-      '\\u2060-\\u206f\\u3164\\ufe00-\\ufe0f\\ufeff\\uffa0\\ufff0-\\ufff8'
-      '\\U0001bca0-\\U0001bca3\\U0001d173-\\U0001d17a\\U000e0000-\\U000e0fff]';
-    spaces constant text := '[\\u0009-\\u000d \\u0085\\u00a0\\u1680\\u2000-\\u200a\\u2028\\u2029\\u202f\\u205f\\u3000]+';
-    key text := regexp_replace(name, invisible, '', 'g');
-  begin
-    key := lower(normalize(btrim(regexp_replace(key, spaces, ' ', 'g')), nfd));
-    if lower(U&'\\0130') = 'i' then
-      key := regexp_replace(key, '(?<=i[\\u0307\\u0316-\\U0010ffff]*)\\u0307', '', 'g');
-    end if;
-    return key;
-  end $$;
-
-  reindex index account_by_name_key;
-  reindex index cliff_by_name_key
-  """
-
-// ## The check at each commit
-// commit_check.stet has all that's in force. The triggers that are written out here have since been
-// replaced.
-
+// Only the search is still in force.
 const refuse_contradictions: Sql = """
   {commit_check.search}
 

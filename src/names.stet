@@ -59,3 +59,59 @@ pub fn look_up<T: sql.Named>(edit tx: Tx, wanted: [Name], rows: sql.Rows<T>) -> 
 pub fn Name.is_taken_in<T: sql.Named>(self, edit tx: Tx, rows: sql.Rows<T>) -> Bool {
   not look_up(edit tx, [self], rows)[0].ids.is_empty()
 }
+
+// ## The database's key and indexes
+// This SQL has run in database.stet's steps, so don't edit it. That file says how to replace it.
+
+// A key leaves out Unicode's default ignorable characters, tidies white space as `Name` does, and
+// puts accents in their canonical order, apart from their letters. The characters are listed, since
+// Postgres's `\s` depends on the locale.
+//
+// Most databases lower U+0130, the capital I with a dot, to a plain i. For those to clash once the
+// dot is apart, it's dropped. The accents that can then come before it are all from U+0316 up.
+//
+// Its cost has the planner find a name by index, even at a cliff where it expects just one bed.
+// Those indexes hold its answers, so any step that changes it has to build them again.
+pub const name_key: Sql = """
+  create or replace function name_key(name text) returns text
+  language plpgsql immutable parallel safe cost 10000 as $$
+  declare
+    invisible constant text :=
+      '[\\u00ad\\u034f\\u061c\\u115f\\u1160\\u17b4\\u17b5\\u180b-\\u180f\\u200b-\\u200f\\u202a-\\u202e'
+      '\\u2060-\\u206f\\u3164\\ufe00-\\ufe0f\\ufeff\\uffa0\\ufff0-\\ufff8'
+      '\\U0001bca0-\\U0001bca3\\U0001d173-\\U0001d17a\\U000e0000-\\U000e0fff]';
+    spaces constant text := '[\\u0009-\\u000d \\u0085\\u00a0\\u1680\\u2000-\\u200a\\u2028\\u2029\\u202f\\u205f\\u3000]+';
+    key text := regexp_replace(name, invisible, '', 'g');
+  begin
+    key := lower(normalize(btrim(regexp_replace(key, spaces, ' ', 'g')), nfd));
+    if lower(U&'\\0130') = 'i' then
+      key := regexp_replace(key, '(?<=i[\\u0307\\u0316-\\U0010ffff]*)\\u0307', '', 'g');
+    end if;
+    return key;
+  end $$;
+
+  reindex index account_by_name_key;
+  reindex index cliff_by_name_key
+  """
+
+// These three let `look_up` find a name. They can't be unique, since old names may share a key.
+pub const account_by_name_key: Sql =
+  "create index concurrently if not exists account_by_name_key on account (name_key(name))"
+
+pub const cliff_by_name_key: Sql =
+  "create index concurrently if not exists cliff_by_name_key on cliff (name_key(name))"
+
+// If the planner expects one bed at each cliff, it will check a foreign key by any index that has
+// the cliff, and read every bed there. This and the next cover all beds, but their `where` stops
+// that.
+pub const named_bed_by_key: Sql = """
+  create index concurrently if not exists named_bed_by_key
+  on bed (cliff_id, name_key(name)) where name_key(name) is not null
+  """
+
+// Two indexes are unique, but only refuse a name that differs at most in case. One is this, and the
+// other is `cliff_name`, on `cliff (lower(name))`, which came with its table. Members have none.
+pub const named_bed_name: Sql = """
+  create unique index concurrently if not exists named_bed_name
+  on bed (cliff_id, lower(name)) where lower(name) is not null
+  """
