@@ -28,7 +28,7 @@ fn list_cliffs(_: Member, paging: Paging, request: http.Request) -> Page<Cliff> 
 }
 
 fn add_cliff(member: Member, edit tx: Tx, new: NewCliff) -> Created<Cliff> {
-  quotas.check_room(tx.one<Int>("select count(*) from {access.cliffs()}"), quotas.cliffs)
+  quotas.check_room(member, edit tx, :cliffs)
   taken = error.conflict("Another cliff has that name.", code: "name_taken")
   if new.name.is_taken_in(edit tx, access.cliffs()) { fail taken }
 
@@ -71,7 +71,7 @@ fn add_bed(member: Member, edit tx: Tx, new: NewBed) -> Created<Bed> {
     fail error.new(422, "There's no such cliff.", code: "no_such_cliff")
   }
 
-  quotas.check_room(tx.one<Int>("select count(*) from {access.beds()}"), quotas.beds)
+  quotas.check_room(member, edit tx, :beds)
   if new.name.is_taken_in(edit tx, beds_at(new.cliff_id)) { fail bed_name_taken() }
   Created(save_bed(member, edit tx, new.cliff_id, new.name))
 }

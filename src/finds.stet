@@ -55,9 +55,7 @@ type BedIds = List<Int> where 1 <= it.size <= quotas.candidates_of_one_find
 data NewFind is Json { name: Name, note: Note = "", bed_ids: BedIds }
 
 fn add_find(member: Member, edit tx: Tx, new: NewFind) -> Created<Find> {
-  stored = tx.one<Int>("select count(*) from {access.finds()} where added_by = {member.id}")
-  quotas.check_room(stored, quotas.finds_of_one_member)
-
+  quotas.check_room(member, edit tx, :finds)
   id = row.required(tx.execute_one<Int>("""
     insert into {access.writable_finds(member)} (name, note, added_by)
     values ({new.name}, {new.note}, {member.id}) returning id

@@ -53,7 +53,7 @@ fn add_age(geologist: Geologist, edit tx: Tx, new: NewAge) -> Created<Age> {
   }
 
   _ = cliffs.cliff_of(edit tx, new.bed_id)  // This fails if there's no such bed.
-  quotas.check_room(tx.one<Int>("select count(*) from {access.known_ages()}"), quotas.known_ages)
+  quotas.check_room(geologist.as_member(), edit tx, :known_ages)
   age = KnownAge { bed: new.bed_id, oldest, youngest }
   contradictions.refuse_contradiction(edit tx, :age(age))
   Created(save(geologist, edit tx, age, new.source))

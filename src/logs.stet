@@ -40,11 +40,7 @@ fn add_log(member: Member, edit tx: Tx, id: Int, new: NewLog) -> Created<Logged>
   access.lock_cliff(edit tx, id)
   (beds, new_beds) = find_or_add_beds(member, edit tx, id, new.beds)
   pairs = pairs_of(member, edit tx, beds)
-  quotas.check_room(
-    tx.one<Int>("select count(*) from {access.observations()}"),
-    quotas.observations,
-    adding: pairs.count(pair => pair.id is none),
-  )
+  quotas.check_room(member, edit tx, :observations, adding: pairs.count(pair => pair.id is none))
 
   contradictions.refuse_contradictory_log(edit tx, pairs, new_beds)
   var observation_ids = List<Id<Observations>>()
@@ -73,11 +69,7 @@ fn find_or_add_beds(
   wanted: [Name],
 ) -> (List<Int>, List<Int>) {
   saved = find_beds(edit tx, cliff_id, wanted)
-  quotas.check_room(
-    tx.one<Int>("select count(*) from {access.beds()}"),
-    quotas.beds,
-    adding: saved.count(bed => bed is none),
-  )
+  quotas.check_room(member, edit tx, :beds, adding: saved.count(bed => bed is none))
 
   var beds = List<Int>(), new_beds = List<Int>()
   for at, name in wanted {

@@ -101,7 +101,7 @@ fn propose(member: Member, edit tx: Tx, new: Proposal) -> Created<Match> {
     fail error.new(422, "The beds have to be at different cliffs.", code: "same_cliff")
   }
 
-  quotas.check_room(tx.one<Int>("select count(*) from {access.matches()}"), quotas.matches)
+  quotas.check_room(member, edit tx, :matches)
   Created(
     tx.execute_one<Match>("""
       insert into {access.writable_matches(member)} (bed_id, other_bed_id, note, added_by)

@@ -52,10 +52,7 @@ fn add_observation(member: Member, edit tx: Tx, new: NewObservation) -> Created<
   cliff_id = cliffs.cliff_of(edit tx, lower)
   if cliffs.cliff_of(edit tx, upper) != cliff_id { fail cliffs.different_cliffs() }
 
-  quotas.check_room(
-    tx.one<Int>("select count(*) from {access.observations()}"),
-    quotas.observations,
-  )
+  quotas.check_room(member, edit tx, :observations)
   link = Link { kind: :beneath, lower, upper }
   contradictions.refuse_contradiction(edit tx, :link(link))
   Created(save(member, edit tx, cliff_id, link, new.note))

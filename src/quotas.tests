@@ -71,8 +71,7 @@ test "a member who has used up the day's writes can use no route that writes, un
 
 test "by default, one member may fill every quota and decide every match in a day" {
   limit = WriteLimit { per_day: default_writes_per_day }
-  expect limit.per_day
-    >= cliffs + beds + observations + 2 * matches + known_ages + finds_of_one_member
+  expect limit.per_day >= Quota.all.sum(quota => quota.most) + Quota.matches.most
   for _ in 0..limit.per_day { limit.spend("2") }
   expect limit.spend("2") fails error.Error { status: 429, .. }
 }
