@@ -32,8 +32,8 @@ fn bracket_find(_: Member, edit tx: Tx, request: http.Request, id: Int) -> Brack
 }
 
 fn bracket_bed(_: Member, edit tx: Tx, request: http.Request, id: Int) -> Bracket {
-  cliffs.check_bed_exists(edit tx, id)
-  bracket(edit tx, request, [id])
+  bed = cliffs.bed_in_path(edit tx, id)
+  bracket(edit tx, request, [bed.id.value])
 }
 
 fn bracket(edit tx: Tx, request: http.Request, candidates: [Int]) -> Bracket {

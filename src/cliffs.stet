@@ -90,14 +90,11 @@ pub fn save_bed(member: Member, edit tx: Tx, cliff_id: Int, name: Name) -> Bed {
     else fail bed_name_taken()
 }
 
-pub fn find_bed(edit tx: Tx, id: Int) -> Bed? { tx.find<Bed>(access.beds(), id) }
+// A bed that a request's path names gets 404 if there's none, and one that its body names gets 422.
+pub fn bed_in_path(edit tx: Tx, id: Int) -> Bed { error.found(tx.find<Bed>(access.beds(), id)) }
 
-// Fails with 404 unless a bed that a request's path names exists.
-pub fn check_bed_exists(edit tx: Tx, id: Int) { _ = error.found(find_bed(edit tx, id)) }
-
-// Returns the cliff of a bed that a request's body names.
-pub fn cliff_of(edit tx: Tx, bed_id: Int) -> Int {
-  tx.one<Int>("select cliff_id from {access.beds()} where id = {bed_id}") else fail no_such_bed()
+pub fn bed_in_body(edit tx: Tx, id: Int) -> Bed {
+  tx.find<Bed>(access.beds(), id) else fail no_such_bed()
 }
 
 pub fn no_such_bed() -> error.Error { error.new(422, "There's no such bed.", code: "no_such_bed") }

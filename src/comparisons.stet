@@ -60,8 +60,8 @@ data Grounds {
 }
 
 fn compare_beds(_: Member, edit tx: Tx, id: Int, other: Int) -> BedVerdict {
-  for bed in [id, other] { cliffs.check_bed_exists(edit tx, bed) }
-  match order.compare_beds(survey.load(edit tx), id, other) {
+  (first, second) = (cliffs.bed_in_path(edit tx, id), cliffs.bed_in_path(edit tx, other))
+  match order.compare_beds(survey.load(edit tx), first.id.value, second.id.value) {
     :older(reason) => :older(show_reason(edit tx, reason))
     :younger(reason) => :younger(show_reason(edit tx, reason))
     :undecided => :undecided

@@ -52,9 +52,9 @@ fn add_age(geologist: Geologist, edit tx: Tx, new: NewAge) -> Created<Age> {
     fail error.bad_request("oldest_ma can't be less than youngest_ma.")
   }
 
-  _ = cliffs.cliff_of(edit tx, new.bed_id)  // This fails if there's no such bed.
+  bed = cliffs.bed_in_body(edit tx, new.bed_id)
   quotas.check_room(geologist.as_member(), edit tx, :known_ages)
-  age = KnownAge { bed: new.bed_id, oldest, youngest }
+  age = KnownAge { bed: bed.id.value, oldest, youngest }
   contradictions.refuse_contradiction(edit tx, :age(age))
   Created(save(geologist, edit tx, age, new.source))
 }

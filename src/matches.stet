@@ -97,7 +97,9 @@ fn preview(_: Member, edit tx: Tx, id: Int) -> Preview {
 data Proposal is Json { bed_id: Int, other_bed_id: Int, note: Note = "" }
 
 fn propose(member: Member, edit tx: Tx, new: Proposal) -> Created<Match> {
-  if cliffs.cliff_of(edit tx, new.bed_id) == cliffs.cliff_of(edit tx, new.other_bed_id) {
+  bed = cliffs.bed_in_body(edit tx, new.bed_id)
+  other = cliffs.bed_in_body(edit tx, new.other_bed_id)
+  if bed.cliff_id == other.cliff_id {
     fail error.new(422, "The beds have to be at different cliffs.", code: "same_cliff")
   }
 

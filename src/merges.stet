@@ -21,8 +21,8 @@ data Merge is Json { into_bed_id: Int }
 
 fn merge_bed(geologist: Geologist, edit tx: Tx, id: Int, wanted: Merge) -> Bed {
   into = wanted.into_bed_id
-  spare = error.found(cliffs.find_bed(edit tx, id))
-  kept = cliffs.find_bed(edit tx, into) else fail cliffs.no_such_bed()
+  spare = cliffs.bed_in_path(edit tx, id)
+  kept = cliffs.bed_in_body(edit tx, into)
   if kept.cliff_id != spare.cliff_id { fail cliffs.different_cliffs() }
   if into == id {
     fail error.new(422, "A bed can't be merged into itself.", code: "same_bed")

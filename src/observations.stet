@@ -49,8 +49,8 @@ data NewObservation is Json { lower_bed_id: Int, upper_bed_id: Int, note: Note =
 
 fn add_observation(member: Member, edit tx: Tx, new: NewObservation) -> Created<Observation> {
   (lower, upper) = (new.lower_bed_id, new.upper_bed_id)
-  cliff_id = cliffs.cliff_of(edit tx, lower)
-  if cliffs.cliff_of(edit tx, upper) != cliff_id { fail cliffs.different_cliffs() }
+  cliff_id = cliffs.bed_in_body(edit tx, lower).cliff_id
+  if cliffs.bed_in_body(edit tx, upper).cliff_id != cliff_id { fail cliffs.different_cliffs() }
 
   quotas.check_room(member, edit tx, :observations)
   link = Link { kind: :beneath, lower, upper }
