@@ -1,7 +1,6 @@
 // A log records a run of beds at one cliff, from the bottom up, in one write.
 import error
 import json { Json }
-import sql { Row }
 import server/db { Tx }
 import server/http { Created }
 import server/row_ids { Id }
@@ -14,6 +13,7 @@ import ./notes { Note }
 import ./observations
 import ./quotas
 import ./strata/chains { Link }
+import ./survey { LinkRow }
 
 pub fn add_routes(edit router: http.Router<access.Bearer>) {
   router.change("POST /cliffs/:id/log", add_log)
@@ -95,8 +95,6 @@ fn find_beds(edit tx: Tx, cliff_id: Int, wanted: [Name]) -> List<Int?> {
   lookups.map(lookup => lookup.ids.first())
 }
 
-data Recorded is Row { id: Int, lower: Int, upper: Int }
-
 // Returns a link for each neighbouring pair, which has an id if this member has recorded it
 // already.
 fn pairs_of(member: Member, edit tx: Tx, beds: [Int]) -> List<Link> {
@@ -105,7 +103,7 @@ fn pairs_of(member: Member, edit tx: Tx, beds: [Int]) -> List<Link> {
   }
 
   (lowers, uppers) = (beds[..beds.size - 1], beds[1..])
-  recorded = tx.all<Recorded>("""
+  recorded = tx.all<LinkRow>("""
     select id, lower_bed_id as lower, upper_bed_id as upper from {access.observations()}
     where added_by = {member.id} and (lower_bed_id, upper_bed_id) in (
       select * from unnest({lowers}::bigint[], {uppers}::bigint[]))

@@ -6,7 +6,8 @@ import ./strata/ages { KnownAge, Ma, Survey }
 import ./strata/chains { Kind, Link }
 import ./strata/search { Graph }
 
-data LinkRow is Row { id: Int, lower: Int, upper: Int }
+// An observation or a match, by its two beds.
+pub data LinkRow is Row { id: Int, lower: Int, upper: Int }
 
 fn LinkRow.link(self, kind: Kind) -> Link { Link { kind, lower: @lower, upper: @upper, id: @id } }
 
