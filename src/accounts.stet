@@ -20,7 +20,7 @@ pub fn add_routes(edit router: http.Router<access.Bearer>) {
 }
 
 fn list_accounts(_: Member, paging: Paging, request: http.Request) -> Page<Account> {
-  db.page<Account>(access.accounts(), "id", paging.page(request))
+  paging.list(request, access.accounts(), lists.NoFilter {})
 }
 
 data NewAccount is Json { name: Name, role: Role }

@@ -24,7 +24,7 @@ data Cliff is Json, Row { id: Id<Cliffs>, name: Text, added_by: Int }
 data NewCliff is Json { name: Name }
 
 fn list_cliffs(_: Member, paging: Paging, request: http.Request) -> Page<Cliff> {
-  db.page<Cliff>(access.cliffs(), "id", paging.page(request))
+  paging.list(request, access.cliffs(), lists.NoFilter {})
 }
 
 fn add_cliff(member: Member, edit tx: Tx, new: NewCliff) -> Created<Cliff> {
@@ -56,12 +56,18 @@ fn remove_cliff(member: Member, edit tx: Tx, id: Int) {
 
 pub data Bed is Json, Row { id: Id<Beds>, cliff_id: Int, name: Text, added_by: Int }
 data NewBed is Json { cliff_id: Int, name: Name }
+
 pub data AtCliff is http.Query { cliff_id: Int? = none }
 
+pub AtCliff is lists.Filter {
+  fn condition(self) -> sql.Where<T>? {
+    id = try @cliff_id
+    "cliff_id = {id}"
+  }
+}
+
 fn list_beds(_: Member, filter: AtCliff, paging: Paging, request: http.Request) -> Page<Bed> {
-  var beds = access.beds()
-  if filter.cliff_id is some(cliff_id) { beds = beds.where("cliff_id = {cliff_id}") }
-  db.page<Bed>(beds, "id", paging.page(request, filter: "cliff_id"))
+  paging.list(request, access.beds(), filter)
 }
 
 pub fn beds_at(cliff_id: Int) -> sql.Rows<Beds> { access.beds().where("cliff_id = {cliff_id}") }

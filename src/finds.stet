@@ -41,12 +41,17 @@ fn with_candidates() -> sql.Rows<Find> {
 // Fails with 404 if there's no such find.
 pub fn load(edit tx: Tx, id: Int) -> Find { error.found(tx.find<Find>(with_candidates(), id)) }
 
-data Filter is http.Query { added_by: Int? = none }
+data ByFinder is http.Query { added_by: Int? = none }
 
-fn list_finds(_: Member, filter: Filter, paging: Paging, request: http.Request) -> Page<Find> {
-  var rows = with_candidates()
-  if filter.added_by is some(member_id) { rows = rows.where("added_by = {member_id}") }
-  db.page<Find>(rows, "id", paging.page(request, filter: "added_by"))
+ByFinder is lists.Filter<Find> {
+  fn condition(self) -> sql.Where<Find>? {
+    id = try @added_by
+    "added_by = {id}"
+  }
+}
+
+fn list_finds(_: Member, filter: ByFinder, paging: Paging, request: http.Request) -> Page<Find> {
+  paging.list(request, with_candidates(), filter)
 }
 
 fn show_find(_: Member, edit tx: Tx, id: Int) -> Find { load(edit tx, id) }

@@ -32,12 +32,17 @@ data Age is Row {
 
 Age is Json { writes_null = true }
 
-data Filter is http.Query { bed_id: Int? = none }
+data OfBed is http.Query { bed_id: Int? = none }
 
-fn list_ages(_: Member, filter: Filter, paging: Paging, request: http.Request) -> Page<Age> {
-  var rows = access.known_ages()
-  if filter.bed_id is some(bed_id) { rows = rows.where("bed_id = {bed_id}") }
-  db.page<Age>(rows, "id", paging.page(request, filter: "bed_id"))
+OfBed is lists.Filter<KnownAges> {
+  fn condition(self) -> sql.Where<KnownAges>? {
+    id = try @bed_id
+    "bed_id = {id}"
+  }
+}
+
+fn list_ages(_: Member, filter: OfBed, paging: Paging, request: http.Request) -> Page<Age> {
+  paging.list(request, access.known_ages(), filter)
 }
 
 data NewAge is Json { bed_id: Int, oldest_ma: Ma?, youngest_ma: Ma?, source: Note = "" }

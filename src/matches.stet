@@ -49,12 +49,22 @@ fn load_fact(edit tx: Tx, id: Int) -> Fact {
   :link(Link { kind: :same_bed, lower: found.bed_id, upper: found.other_bed_id, id })
 }
 
-data Filter is http.Query { status: Status? = none }
+data WithStatus is http.Query { status: Status? = none }
 
-fn list_matches(_: Member, filter: Filter, paging: Paging, request: http.Request) -> Page<Match> {
-  var rows = access.matches()
-  if filter.status is some(status) { rows = rows.where("status = {status}") }
-  db.page<Match>(rows, "id", paging.page(request, filter: "status"))
+WithStatus is lists.Filter<Matches> {
+  fn condition(self) -> sql.Where<Matches>? {
+    status = try @status
+    "status = {status}"
+  }
+}
+
+fn list_matches(
+  _: Member,
+  filter: WithStatus,
+  paging: Paging,
+  request: http.Request,
+) -> Page<Match> {
+  paging.list(request, access.matches(), filter)
 }
 
 fn show_match(_: Member, id: Int) -> Match { error.found(db.find<Match>(access.matches(), id)) }

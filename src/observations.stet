@@ -36,9 +36,7 @@ fn list_observations(
   paging: Paging,
   request: http.Request,
 ) -> Page<Observation> {
-  var rows = access.observations()
-  if filter.cliff_id is some(cliff_id) { rows = rows.where("cliff_id = {cliff_id}") }
-  db.page<Observation>(rows, "id", paging.page(request, filter: "cliff_id"))
+  paging.list(request, access.observations(), filter)
 }
 
 fn show_observation(_: Member, id: Int) -> Observation {
