@@ -9,7 +9,7 @@ import ./evidence { ShownAge, Step }
 import ./matches { MatchOfBed }
 import ./strata/ages { KnownAge, Ma }
 import ./strata/chains { Link }
-import ./strata/leads { Lead }
+import ./strata/all_limits { BriefLimit }
 import ./strata/section
 import ./survey
 
@@ -24,8 +24,8 @@ data BedHere {
   name: Text,
   younger_than_previous: Bool?,
   matches: List<MatchOfBed>,
-  oldest: ShownLead?,
-  youngest: ShownLead?,
+  oldest: ShownBriefLimit?,
+  youngest: ShownBriefLimit?,
 }
 
 BedHere is Json { writes_null = true }
@@ -35,15 +35,15 @@ data BedElsewhere {
   name: Text,
   cliff_id: Int,
   cliff: Text,
-  oldest: ShownLead?,
-  youngest: ShownLead?,
+  oldest: ShownBriefLimit?,
+  youngest: ShownBriefLimit?,
 }
 
 BedElsewhere is Json { writes_null = true }
 
 // This has either the bed's own age, or the step to the bed whose limit carries the chain on.
-data ShownLead { ma: Ma, known_age: ShownAge? = none, step: Step? = none }
-ShownLead is Json { writes_null = true }
+data ShownBriefLimit { ma: Ma, known_age: ShownAge? = none, step: Step? = none }
+ShownBriefLimit is Json { writes_null = true }
 
 fn show_section(_: Member, edit tx: Tx, request: http.Request, id: Int) -> ShownSection {
   cliffs.check_cliff_exists(edit tx, id)
@@ -53,8 +53,8 @@ fn show_section(_: Member, edit tx: Tx, request: http.Request, id: Int) -> Shown
 
   shown = here + found.elsewhere
   names = evidence.name_beds(edit tx, shown)
-  var oldest = show_leads(edit tx, found.oldest, shown)
-  var youngest = show_leads(edit tx, found.youngest, shown)
+  var oldest = show_limits(edit tx, found.oldest, shown)
+  var youngest = show_limits(edit tx, found.youngest, shown)
   var matches_by_bed = matches.of_beds(edit tx, here)
 
   var beds = List<BedHere>()
@@ -82,7 +82,7 @@ fn show_section(_: Member, edit tx: Tx, request: http.Request, id: Int) -> Shown
 }
 
 // Shows one side's limit for each of `beds` that has one.
-fn show_leads(edit tx: Tx, all: Map<Int, Lead>, beds: [Int]) -> Map<Int, ShownLead> {
+fn show_limits(edit tx: Tx, all: Map<Int, BriefLimit>, beds: [Int]) -> Map<Int, ShownBriefLimit> {
   var ages = List<KnownAge>(), steps = List<Link>(), beds_with_steps = List<Int>()
   for bed in beds {
     match all.get(bed)?.basis {
@@ -95,13 +95,13 @@ fn show_leads(edit tx: Tx, all: Map<Int, Lead>, beds: [Int]) -> Map<Int, ShownLe
     }
   }
 
-  var shown = Map<Int, ShownLead>()
+  var shown = Map<Int, ShownBriefLimit>()
   for at, known_age in take evidence.show_ages(edit tx, ages) {
-    shown[ages[at].bed] = ShownLead { ma: all[ages[at].bed].ma, known_age }
+    shown[ages[at].bed] = ShownBriefLimit { ma: all[ages[at].bed].ma, known_age }
   }
 
   for at, step in take evidence.show_chain(edit tx, steps) {
-    shown[beds_with_steps[at]] = ShownLead { ma: all[beds_with_steps[at]].ma, step }
+    shown[beds_with_steps[at]] = ShownBriefLimit { ma: all[beds_with_steps[at]].ma, step }
   }
 
   shown

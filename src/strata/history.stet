@@ -128,7 +128,9 @@ pub proof fn no_section_misdates(
 ) {
   require is_true(history, survey)
   claim if section.of(survey, beds) returns found {
-    if found.leads_on(side).get(bed) is some(lead) { respects(years(history, bed), side, lead.ma) }
+    if found.limits_on(side).get(bed) is some(brief) {
+      respects(years(history, bed), side, brief.ma)
+    }
   }
 
   prove every ma: Ma {

@@ -2,7 +2,7 @@
 import ./ages { KnownAge, Ma, Survey }
 import ./chains { Link, Steps, is_at_or_beneath, is_chain, lies_beneath }
 import ./conflicts { Conflict, are_consistent, are_reversed, conflict_with, is_consistent }
-import ./leads { Lead }
+import ./all_limits { BriefLimit }
 import ./search { Graph, has_no_way_out }
 
 part proofs/runs
@@ -39,7 +39,8 @@ pub fn first_refusal(survey: Survey, run: [Link]) -> Refusal? {
 
   claim if result is some(refusal) { not fits(survey, run[..refusal.at + 1]) }
 
-  (oldest, youngest) = (leads.find_all(survey, :oldest), leads.find_all(survey, :youngest))
+  (oldest, youngest) =
+    (all_limits.find_all(survey, :oldest), all_limits.find_all(survey, :youngest))
   var below = Set<Int>(), ceiling: Ma? = none
   for at, link in run {
     // `below` and `ceiling` stand for all the lower beds so far.
@@ -49,8 +50,8 @@ pub fn first_refusal(survey: Survey, run: [Link]) -> Refusal? {
     }
 
     survey.graph.gather(:down, link.lower, edit below)
-    if oldest.get(link.lower) is some(lead) { ceiling = min(lead.ma, ceiling else lead.ma) }
-    is_too_old = youngest.get(link.upper) is some(lead) and ceiling is some(ma) and lead.ma > ma
+    if oldest.get(link.lower) is some(brief) { ceiling = min(brief.ma, ceiling else brief.ma) }
+    is_too_old = youngest.get(link.upper) is some(brief) and ceiling is some(ma) and brief.ma > ma
     prove covers(survey, run[..at + 1], below, ceiling)
     prove survey.graph.links + run[..at + 1] == survey.graph.links + run[..at] + [link]
     if not below.has(link.upper) and not is_too_old {

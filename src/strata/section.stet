@@ -2,7 +2,7 @@
 import graph
 import ./ages { Side, Survey }
 import ./conflicts { is_consistent }
-import ./leads { Lead }
+import ./all_limits { BriefLimit }
 import ./order { compare_beds }
 import ./sequence { Placed }
 
@@ -10,18 +10,18 @@ import ./sequence { Placed }
 pub data Section {
   beds: List<Placed>,
   elsewhere: List<Int>,
-  oldest: Map<Int, Lead>,
-  youngest: Map<Int, Lead>,
+  oldest: Map<Int, BriefLimit>,
+  youngest: Map<Int, BriefLimit>,
 }
 
-pub spec fn Section.leads_on(self, side: Side) -> Map<Int, Lead> {
+pub spec fn Section.limits_on(self, side: Side) -> Map<Int, BriefLimit> {
   if side == :oldest { @oldest } else { @youngest }
 }
 
 // Says that no step of a bed that's shown leads to one that isn't.
 spec fn Section.keeps_steps_inside(self, side: Side, beds: [Int]) -> Bool {
-  every bed, lead in @leads_on(side) {
-    if lead.basis is :step(step) and (beds.has(bed) or @elsewhere.has(bed)) {
+  every bed, brief in @limits_on(side) {
+    if brief.basis is :step(step) and (beds.has(bed) or @elsewhere.has(bed)) {
       beds.has(side.way().far(step)) or @elsewhere.has(side.way().far(step))
     }
   }
@@ -32,15 +32,19 @@ pub fn of(survey: Survey, beds: [Int]) -> Section {
 
   // It agrees with asking each bed's age.
   claim every side: Side, bed: Int {
-    if survey.limit(side, bed) returns limit { leads.agrees(result.leads_on(side).get(bed), limit) }
+    if survey.limit(side, bed) returns limit {
+      all_limits.agrees(result.limits_on(side).get(bed), limit)
+    }
   }
 
   // Each figure leads, by beds that are shown, to the known age that recorded it.
   claim every side: Side {
-    leads.are_founded(survey, side, result.leads_on(side)) and result.keeps_steps_inside(side, beds)
+    all_limits.are_founded(survey, side, result.limits_on(side))
+      and result.keeps_steps_inside(side, beds)
   }
 
-  (oldest, youngest) = (leads.find_all(survey, :oldest), leads.find_all(survey, :youngest))
+  (oldest, youngest) =
+    (all_limits.find_all(survey, :oldest), all_limits.find_all(survey, :youngest))
   shown = graph.reachable(
     beds,
     bed => next_bed(oldest, :oldest, bed) + next_bed(youngest, :youngest, bed),
@@ -60,7 +64,7 @@ pub fn of(survey: Survey, beds: [Int]) -> Section {
 }
 
 // Lists the bed that carries a limit's chain on, if the limit has a step.
-fn next_bed(all: Map<Int, Lead>, side: Side, bed: Int) -> List<Int> {
+fn next_bed(all: Map<Int, BriefLimit>, side: Side, bed: Int) -> List<Int> {
   if all.get(bed)?.basis is some(:step(step)) { [side.way().far(step)] } else { [] }
 }
 

@@ -3,7 +3,7 @@
 import graph
 import ./ages { Ma, Survey }
 import ./chains { Link, Steps, is_at_or_beneath, is_chain, is_step, lies_beneath }
-import ./leads { Lead }
+import ./all_limits { BriefLimit }
 import ./order { is_dated_older, is_older }
 import ./search { Graph }
 
@@ -86,12 +86,12 @@ type Plan {
   beds: Set<Int>,
   matches: Graph,
   leaders: Map<Int, Int>,
-  oldest: Map<Int, Lead>,
+  oldest: Map<Int, BriefLimit>,
   by_youngest: List<Dated>,
 }
   claim are_matches_of(@survey.graph.links, @matches.links)
   claim every bed, leader in @leaders { is_at_or_beneath(@matches.links, leader, bed) }
-  claim leads.are_tightest(@survey, :oldest, @oldest)
+  claim all_limits.are_tightest(@survey, :oldest, @oldest)
   claim ranks(@survey, @beds, @by_youngest)
 
 fn Plan.new(survey: Survey, beds: [Int]) -> Plan {
@@ -104,7 +104,7 @@ fn Plan.new(survey: Survey, beds: [Int]) -> Plan {
     beds: Set.of(beds),
     leaders: choose_leaders(matches),
     matches,
-    oldest: leads.find_all(survey, :oldest),
+    oldest: all_limits.find_all(survey, :oldest),
     by_youngest: rank_by_youngest(survey, Set.of(beds)),
   }
 }
@@ -113,7 +113,7 @@ fn Plan.new(survey: Survey, beds: [Int]) -> Plan {
 fn rank_by_youngest(survey: Survey, beds: Set<Int>) -> List<Dated> {
   claim ranks(survey, beds, result)
 
-  youngest = leads.find_all(survey, :youngest)
+  youngest = all_limits.find_all(survey, :youngest)
   dated = beds.keys()
     .filter(bed => youngest.has(bed))
     .map(bed => Dated { bed, youngest: youngest[bed].ma })

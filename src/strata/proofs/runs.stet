@@ -26,12 +26,13 @@ proof fn is_clear_by_figures(
   run: [Link],
   below: Set<Int>,
   ceiling: Ma?,
-  youngest: Map<Int, Lead>,
+  youngest: Map<Int, BriefLimit>,
   upper: Int,
 ) {
-  require covers(survey, run, below, ceiling) and leads.are_tightest(survey, :youngest, youngest)
+  require covers(survey, run, below, ceiling)
+    and all_limits.are_tightest(survey, :youngest, youngest)
   require not below.has(upper)
-  require not (youngest.get(upper) is some(lead) and ceiling is some(ma) and lead.ma > ma)
+  require not (youngest.get(upper) is some(brief) and ceiling is some(ma) and brief.ma > ma)
   claim every link in run {
     may_lie_above(survey.graph.links, survey.ages, upper, link.lower)
   }

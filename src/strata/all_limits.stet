@@ -2,69 +2,77 @@
 import ./ages { KnownAge, Limit, Ma, Side, Survey }
 import ./chains { Link, Steps, is_step, leads, needs_steps, reaches }
 
-part proofs/leads
+part proofs/all_limits
 
 // A limit is either the bed's own, or comes from the bed at the other end of a step.
 pub type Basis = known_age(KnownAge) | step(Link)
 
 // A limit with just the start of its chain, which has `distance` steps in all.
-pub data Lead { ma: Ma, distance: Size, basis: Basis }
+pub data BriefLimit { ma: Ma, distance: Size, basis: Basis }
 
-// Says that each lead has its bed's own age with that figure, or a real step to a bed whose lead
+// Says that each limit has its bed's own age with that figure, or a real step to a bed whose limit
 // has the same figure and is one step nearer to it. So the steps always end at a known age.
-pub spec fn are_founded(survey: Survey, side: Side, all: Map<Int, Lead>) -> Bool {
-  every bed, lead in all { is_founded(survey, side, all, bed, lead) }
+pub spec fn are_founded(survey: Survey, side: Side, all: Map<Int, BriefLimit>) -> Bool {
+  every bed, brief in all { is_founded(survey, side, all, bed, brief) }
 }
 
-spec fn is_founded(survey: Survey, side: Side, all: Map<Int, Lead>, bed: Int, lead: Lead) -> Bool {
-  match lead.basis {
-    :known_age(age) =>
-      survey.ages.has(age) and age.bed == bed and age.figure(side) == lead.ma and lead.distance == 0
+spec fn is_founded(
+  survey: Survey,
+  side: Side,
+  all: Map<Int, BriefLimit>,
+  bed: Int,
+  brief: BriefLimit,
+) -> Bool {
+  match brief.basis {
+    :known_age(age) => survey.ages.has(age)
+      and age.bed == bed
+      and age.figure(side) == brief.ma
+      and brief.distance == 0
     :step(step) => is_step(survey.graph.links, step)
       and side.way().near(step) == bed
       and all.get(side.way().far(step)) is some(next)
-      and next.ma == lead.ma
-      and next.distance + 1 == lead.distance
+      and next.ma == brief.ma
+      and next.distance + 1 == brief.distance
   }
 }
 
 // Says that each bed has the tightest figure that the records give it, if they give any.
-pub spec fn are_tightest(survey: Survey, side: Side, all: Map<Int, Lead>) -> Bool {
+pub spec fn are_tightest(survey: Survey, side: Side, all: Map<Int, BriefLimit>) -> Bool {
   every bed: Int, ma: Ma {
     survey.bounds(side, bed, ma)
-      == (all.get(bed) is some(lead) and not side.is_tighter(ma, lead.ma))
+      == (all.get(bed) is some(brief) and not side.is_tighter(ma, brief.ma))
   }
 }
 
-// Says that a bed's lead has the figure of its limit, and as many steps as that limit's chain.
-pub spec fn agrees(lead: Lead?, limit: Limit?) -> Bool {
+// Says that a brief limit has the figure of the whole one, and as many steps as that one's chain.
+pub spec fn agrees(brief: BriefLimit?, limit: Limit?) -> Bool {
   if limit is some(asked) {
-    lead is some(found) and found.ma == asked.ma and found.distance == asked.chain.size
+    brief is some(found) and found.ma == asked.ma and found.distance == asked.chain.size
   } else {
-    lead is none
+    brief is none
   }
 }
 
 // Has each bed that has a limit on this side. Following the steps gives `Survey.limit`'s chain.
-pub fn find_all(survey: Survey, side: Side) -> Map<Int, Lead> {
+pub fn find_all(survey: Survey, side: Side) -> Map<Int, BriefLimit> {
   claim are_founded(survey, side, result) and are_tightest(survey, side, result)
   claim every bed: Int {
     if survey.limit(side, bed) returns limit { agrees(result.get(bed), limit) }
   }
 
   best = best_offers(survey, side)
-  var all = Map<Int, Lead>()
+  var all = Map<Int, BriefLimit>()
   for bed, offer in best {
     invariant every other: Int { all.has(other) == (best.has(other) and not _rest.has(other)) }
-    invariant every other, lead in all {
+    invariant every other, brief in all {
       best.get(other) is some(taken)
-        and lead.ma == taken.ma
-        and lead.distance == taken.distance
-        and rests_on(survey, side, best, taken, lead.basis)
+        and brief.ma == taken.ma
+        and brief.distance == taken.distance
+        and rests_on(survey, side, best, taken, brief.basis)
     }
 
     basis = basis_of(survey, side, best, offer)
-    all[bed] = Lead { ma: offer.ma, distance: offer.distance, basis }
+    all[bed] = BriefLimit { ma: offer.ma, distance: offer.distance, basis }
   }
 
   prove are_founded(survey, side, all)

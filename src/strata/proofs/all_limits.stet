@@ -1,5 +1,5 @@
 // Why spreading the figures gives each bed the limit that a search from that bed would.
-part of leads
+part of all_limits
 
 // ## While the figures spread
 
@@ -136,14 +136,14 @@ spec fn rests_on(
 
 // ## Once they have
 
-// Says that a bed's lead has a tighter figure than `ma`, or that figure within so many steps.
-spec fn is_within(side: Side, all: Map<Int, Lead>, bed: Int, ma: Ma, count: Int) -> Bool {
-  all.get(bed) is some(lead)
-    and (side.is_tighter(lead.ma, ma) or (lead.ma == ma and lead.distance <= count))
+// Says that a bed's limit has a tighter figure than `ma`, or that figure within so many steps.
+spec fn is_within(side: Side, all: Map<Int, BriefLimit>, bed: Int, ma: Ma, count: Int) -> Bool {
+  all.get(bed) is some(brief)
+    and (side.is_tighter(brief.ma, ma) or (brief.ma == ma and brief.distance <= count))
 }
 
-// Says that neither an age of its own nor a neighbour's lead would be better for any bed.
-spec fn is_relaxed(survey: Survey, side: Side, all: Map<Int, Lead>) -> Bool {
+// Says that neither an age of its own nor a neighbour's limit would be better for any bed.
+spec fn is_relaxed(survey: Survey, side: Side, all: Map<Int, BriefLimit>) -> Bool {
   (every age in survey.ages {
     if age.figure(side) is some(ma) { is_within(side, all, age.bed, ma, 0) }
   })
@@ -154,11 +154,11 @@ spec fn is_relaxed(survey: Survey, side: Side, all: Map<Int, Lead>) -> Bool {
     }
 }
 
-// No chain to an age gives a bed a tighter figure than its lead does, or the same one sooner.
+// No chain to an age gives a bed a tighter figure than its limit does, or the same one sooner.
 proof fn no_chain_is_better(
   survey: Survey,
   side: Side,
-  all: Map<Int, Lead>,
+  all: Map<Int, BriefLimit>,
   bed: Int,
   chain: [Link],
   age: KnownAge,
@@ -185,70 +185,82 @@ proof fn no_chain_is_better(
   }
 }
 
-// The steps that a bed's lead begins, listed bottom first, with the age where they end.
+// The steps that a bed's limit begins, listed bottom first, with the age where they end.
 spec data Trail { steps: List<Link>, age: KnownAge }
 
-spec fn is_trail(survey: Survey, side: Side, bed: Int, lead: Lead, trail: Trail) -> Bool {
+spec fn is_trail(survey: Survey, side: Side, bed: Int, brief: BriefLimit, trail: Trail) -> Bool {
   survey.ages.has(trail.age)
-    and trail.age.figure(side) == lead.ma
-    and trail.steps.size == lead.distance
+    and trail.age.figure(side) == brief.ma
+    and trail.steps.size == brief.distance
     and leads(survey.graph.links, trail.steps, side.way(), bed, trail.age.bed)
 }
 
-proof fn by_trail(survey: Survey, side: Side, bed: Int, lead: Lead, trail: Trail) {
-  require is_trail(survey, side, bed, lead, trail)
-  claim any found: Trail { is_trail(survey, side, bed, lead, found) }
+proof fn by_trail(survey: Survey, side: Side, bed: Int, brief: BriefLimit, trail: Trail) {
+  require is_trail(survey, side, bed, brief, trail)
+  claim any found: Trail { is_trail(survey, side, bed, brief, found) }
 }
 
-proof fn has_trail(survey: Survey, side: Side, all: Map<Int, Lead>, bed: Int, lead: Lead) {
-  require are_founded(survey, side, all) and all.get(bed) == lead
-  claim any trail: Trail { is_trail(survey, side, bed, lead, trail) }
-  decreases lead.distance
+proof fn has_trail(
+  survey: Survey,
+  side: Side,
+  all: Map<Int, BriefLimit>,
+  bed: Int,
+  brief: BriefLimit,
+) {
+  require are_founded(survey, side, all) and all.get(bed) == brief
+  claim any trail: Trail { is_trail(survey, side, bed, brief, trail) }
+  decreases brief.distance
 
-  prove is_founded(survey, side, all, bed, lead)
+  prove is_founded(survey, side, all, bed, brief)
 
-  match lead.basis {
-    :known_age(age) => by_trail(survey, side, bed, lead, Trail { steps: [], age })
+  match brief.basis {
+    :known_age(age) => by_trail(survey, side, bed, brief, Trail { steps: [], age })
     :step(step) => {
       spec next = side.way().far(step)
       has_trail(survey, side, all, next, all[next])
       prove every rest: Trail {
         if is_trail(survey, side, next, all[next], rest) {
-          any trail: Trail { is_trail(survey, side, bed, lead, trail) }
+          any trail: Trail { is_trail(survey, side, bed, brief, trail) }
         }
       } by {
         spec steps = if side == :youngest { [step] + rest.steps } else { rest.steps + [step] }
-        by_trail(survey, side, bed, lead, Trail { steps, age: rest.age })
+        by_trail(survey, side, bed, brief, Trail { steps, age: rest.age })
       }
     }
   }
 }
 
-proof fn is_exact(survey: Survey, side: Side, all: Map<Int, Lead>) {
+proof fn is_exact(survey: Survey, side: Side, all: Map<Int, BriefLimit>) {
   require are_founded(survey, side, all) and is_relaxed(survey, side, all)
   claim are_tightest(survey, side, all)
 
-  prove every bed, lead in all { survey.bounds(side, bed, lead.ma) } by {
-    has_trail(survey, side, all, bed, lead)
+  prove every bed, brief in all { survey.bounds(side, bed, brief.ma) } by {
+    has_trail(survey, side, all, bed, brief)
   }
 
   prove every bed: Int, ma: Ma {
     if survey.bounds(side, bed, ma) {
-      all.get(bed) is some(lead) and not side.is_tighter(ma, lead.ma)
+      all.get(bed) is some(brief) and not side.is_tighter(ma, brief.ma)
     }
   } by {
     no_bound_is_tighter(survey, side, all, bed, ma)
   }
 }
 
-proof fn no_bound_is_tighter(survey: Survey, side: Side, all: Map<Int, Lead>, bed: Int, ma: Ma) {
+proof fn no_bound_is_tighter(
+  survey: Survey,
+  side: Side,
+  all: Map<Int, BriefLimit>,
+  bed: Int,
+  ma: Ma,
+) {
   require is_relaxed(survey, side, all) and survey.bounds(side, bed, ma)
-  claim all.get(bed) is some(lead) and not side.is_tighter(ma, lead.ma)
+  claim all.get(bed) is some(brief) and not side.is_tighter(ma, brief.ma)
 
   prove every age in survey.ages, steps: Steps {
     if age.figure(side) is some(figure)
         and leads(survey.graph.links, steps.list, side.way(), bed, age.bed) {
-      all.get(bed) is some(lead) and not side.is_tighter(figure, lead.ma)
+      all.get(bed) is some(brief) and not side.is_tighter(figure, brief.ma)
     }
   } by {
     if age.figure(side) is some(found) {
@@ -257,14 +269,14 @@ proof fn no_bound_is_tighter(survey: Survey, side: Side, all: Map<Int, Lead>, be
   }
 }
 
-proof fn agrees_at(survey: Survey, side: Side, all: Map<Int, Lead>, bed: Int) {
+proof fn agrees_at(survey: Survey, side: Side, all: Map<Int, BriefLimit>, bed: Int) {
   require are_founded(survey, side, all)
     and is_relaxed(survey, side, all)
     and are_tightest(survey, side, all)
   claim if survey.limit(side, bed) returns limit { agrees(all.get(bed), limit) }
 
   if survey.limit(side, bed) returns found {
-    if all.get(bed) is some(lead) { has_trail(survey, side, all, bed, lead) }
+    if all.get(bed) is some(brief) { has_trail(survey, side, all, bed, brief) }
 
     if found is some(limit) {
       no_chain_is_better(survey, side, all, bed, limit.chain, limit.source, limit.ma)
