@@ -6,7 +6,7 @@ import ./commit_check
 import ./evidence { ShownConflict }
 import ./strata/chains { Link }
 import ./strata/conflicts { Fact }
-import ./strata/runs
+import ./strata/log_conflicts
 import ./survey
 
 pub fn conflict_with(edit tx: Tx, new: Fact) -> ShownConflict? {
@@ -41,24 +41,24 @@ pub fn refuse_contradiction(edit tx: Tx, new: Fact) {
 pub fn refuse_contradictory_log(edit tx: Tx, pairs: [Link], new_beds: [Int]) {
   proved require every pair in pairs { pair.kind == :beneath }
   claim if succeeds {
-    last survey.load returned records and runs.first_refusal(records, pairs) is none
+    last survey.load returned records and log_conflicts.first_refusal(records, pairs) is none
   }
 
   claim before commit_check.mark_log_checked(_, marked) {
-    last survey.load returned records and runs.first_refusal(records, marked) is none
+    last survey.load returned records and log_conflicts.first_refusal(records, marked) is none
   }
 
   // A refusal gives the pair that was refused in those records, and shows its conflict.
   claim before contradiction_at(position, shown) {
     last survey.load returned records
       and last evidence.show_conflict(_, found) returned named
-      and runs.first_refusal(records, pairs) is some(refusal)
+      and log_conflicts.first_refusal(records, pairs) is some(refusal)
       and position == refusal.at + 1
       and refusal.conflict == found
       and shown == named.without_ids_of(new_beds)
   }
 
-  if runs.first_refusal(survey.load(edit tx), pairs) is some(refusal) {
+  if log_conflicts.first_refusal(survey.load(edit tx), pairs) is some(refusal) {
     shown = evidence.show_conflict(edit tx, refusal.conflict).without_ids_of(new_beds)
     fail contradiction_at(refusal.at + 1, shown)
   }

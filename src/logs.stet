@@ -1,4 +1,4 @@
-// A log records a run of beds at one cliff, from the bottom up, in one write.
+// A log records several beds at one cliff, from the bottom up, in one write.
 import error
 import json { Json }
 import server/db { Tx }

@@ -33,7 +33,7 @@ def expect_quick_log(names):
     assert time.monotonic() - began < 1, f"the log from {names[0]} took over a second"
 
 
-def run_of(log):
+def names_of(log):
     """Each log begins with the bed that the last one ended with."""
     return [f"Bed {199 * log + n}" for n in range(200)]
 
@@ -41,7 +41,7 @@ def run_of(log):
 def check_new_cliff():
     start_club(cliffs=150, beds_at_each=1)
     for log in range(20):
-        expect_quick_log(run_of(log))
+        expect_quick_log(names_of(log))
 
 
 def check_large_cliff():
@@ -61,8 +61,8 @@ def check_rows_read(cliffs, beds_at_each, beds_here, since):
     logs = 7  # Postgres settles on one plan for a statement after its fifth use.
     with running_server():
         for log in range(logs):
-            expect(201, "POST", "/cliffs/1/log", {"beds": run_of(log)})
-        expect(201, "POST", "/cliffs/1/log", {"beds": run_of(0)})
+            expect(201, "POST", "/cliffs/1/log", {"beds": names_of(log)})
+        expect(201, "POST", "/cliffs/1/log", {"beds": names_of(0)})
 
     read = beds_read() - before
     allowed = (logs + 1) * (count("select count(*) from bed") + 10 * 200)

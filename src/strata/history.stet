@@ -4,7 +4,7 @@ import ./ages { KnownAge, Ma, Side, Survey }
 import ./chains { Link, Steps, is_at_or_beneath, is_chain }
 import ./conflicts { Fact, conflict_with, is_consistent, plus }
 import ./order { compare, compare_beds, is_older }
-import ./runs
+import ./log_conflicts
 import ./section
 
 // How many years ago each bed was laid down. One that isn't listed was laid down today.
@@ -154,13 +154,17 @@ pub proof fn no_truth_is_refused(history: History, survey: Survey, new: Fact) {
 }
 
 // Nor is a log.
-pub proof fn no_true_log_is_refused(history: History, survey: Survey, run: [Link]) {
-  require every link in run { link.kind == :beneath }
-  require is_true(history, runs.plus_all(survey, run))
-  claim runs.first_refusal(survey, run) is none
+pub proof fn no_true_log_is_refused(history: History, survey: Survey, pairs: [Link]) {
+  require every link in pairs { link.kind == :beneath }
+  require is_true(history, log_conflicts.plus_all(survey, pairs))
+  claim log_conflicts.first_refusal(survey, pairs) is none
 
-  prove every count in 0..=run.size { runs.fits(survey, run[..count]) } by {
-    truth_is_consistent(history, runs.plus_all(survey, run), survey.graph.links + run[..count])
+  prove every count in 0..=pairs.size { log_conflicts.fits(survey, pairs[..count]) } by {
+    truth_is_consistent(
+      history,
+      log_conflicts.plus_all(survey, pairs),
+      survey.graph.links + pairs[..count],
+    )
   }
 }
 

@@ -4,7 +4,7 @@ import ./ages { Survey }
 import ./conflicts { Fact }
 import ./samples { beneath, dated, same, survey_of }
 import ./order
-import ./runs
+import ./log_conflicts
 
 pub type Bed = Int where 0 <= it < 6
 pub type Figure = Int where 1 <= it <= 5
@@ -215,7 +215,7 @@ test "a log is refused at the pair where the model refuses it" (entries: Entries
 
   (before, survey) = recorded(entries)
   var model = copy before
-  refusal = runs.first_refusal(survey, links)
+  refusal = log_conflicts.first_refusal(survey, links)
   expect refusal.map(found => found.at + 1) == model.add_log(beds)
   if refusal is some(found) {
     earlier = survey_of(survey.graph.links + links[..found.at], survey.ages)

@@ -14,24 +14,24 @@ test "of several links, the first that can't follow those before it is refused" 
   expect first_refusal(survey, []) is none
 }
 
-test "a run is refused just as its observations would be in turn" (seed: Int, is_log: Bool) {
+test "pairs are refused together just as they would be in turn" (seed: Int, is_log: Bool) {
   survey = samples.draw_coast(seed)
-  var rng = random.new(seed), run = List<Link>()
+  var rng = random.new(seed), pairs = List<Link>()
   var records = copy survey, upper = rng.below(samples.coast_size)
   for _ in 0..40 {
     lower = if is_log { upper } else { rng.below(samples.coast_size) }
     link = beneath(lower, rng.below(samples.coast_size))
     if conflicts.conflict_with(records, :link(link)) is some(conflict) {
-      // Each conflict is tried and then left out, so that the run can grow long.
-      expect first_refusal(survey, run + [link, beneath(0, 0)])
-        == Refusal { at: run.size, conflict }
+      // Each conflict is tried and then left out, so that the list can grow long.
+      expect first_refusal(survey, pairs + [link, beneath(0, 0)])
+        == Refusal { at: pairs.size, conflict }
       continue
     }
 
     records = conflicts.plus(records, :link(link))
-    run.push(link)
+    pairs.push(link)
     upper = link.upper
   }
 
-  expect first_refusal(survey, run) is none
+  expect first_refusal(survey, pairs) is none
 }

@@ -1,13 +1,13 @@
 // Why an observation that passes the quick test in `first_refusal` brings no contradiction.
-part of runs
+part of log_conflicts
 
 // Says that `below` has each bed at or beneath a lower bed of these links, and that none of those
 // lower beds has an oldest limit that's tighter than `ceiling`.
-spec fn covers(survey: Survey, run: [Link], below: Set<Int>, ceiling: Ma?) -> Bool {
-  (every link in run, bed: Int {
+spec fn covers(survey: Survey, pairs: [Link], below: Set<Int>, ceiling: Ma?) -> Bool {
+  (every link in pairs, bed: Int {
     if is_at_or_beneath(survey.graph.links, bed, link.lower) { below.has(bed) }
   })
-    and every link in run, ma: Ma {
+    and every link in pairs, ma: Ma {
       if survey.bounds(:oldest, link.lower, ma) { ceiling is some(least) and least <= ma }
     }
 }
@@ -23,21 +23,21 @@ spec fn may_lie_above(links: [Link], ages: [KnownAge], upper: Int, lower: Int) -
 
 proof fn is_clear_by_figures(
   survey: Survey,
-  run: [Link],
+  pairs: [Link],
   below: Set<Int>,
   ceiling: Ma?,
   youngest: Map<Int, BriefLimit>,
   upper: Int,
 ) {
-  require covers(survey, run, below, ceiling)
+  require covers(survey, pairs, below, ceiling)
     and all_limits.are_tightest(survey, :youngest, youngest)
   require not below.has(upper)
   require not (youngest.get(upper) is some(brief) and ceiling is some(ma) and brief.ma > ma)
-  claim every link in run {
+  claim every link in pairs {
     may_lie_above(survey.graph.links, survey.ages, upper, link.lower)
   }
 
-  prove every link in run, low in survey.ages, high in survey.ages {
+  prove every link in pairs, low in survey.ages, high in survey.ages {
     if is_at_or_beneath(survey.graph.links, low.bed, link.lower)
         and is_at_or_beneath(survey.graph.links, upper, high.bed) {
       not are_reversed(low, high)
