@@ -76,7 +76,7 @@ pub fn find_all(survey: Survey, side: Side) -> Map<Int, BriefLimit> {
   }
 
   prove are_founded(survey, side, all)
-  proof is_exact(survey, side, all)
+  proof limits_are_exact(survey, side, all)
   prove every bed: Int {
     if survey.limit(side, bed) returns limit { agrees(all.get(bed), limit) }
   } by {
@@ -118,14 +118,14 @@ fn best_offers(survey: Survey, side: Side) -> Map<Int, Offer> {
     spec queued = waiting.items()
     offer = take_best(edit waiting, side) else return best
     if best.get(offer.bed) is some(taken) and not offer.beats(side, taken) {
-      proof stays_closed(survey, side, before, queued, best, waiting.items())
+      proof offers_stay_closed(survey, side, before, queued, best, waiting.items())
       continue
     }
 
     best[offer.bed] = offer
     steps = survey.graph.steps_from(side.way().opposite(), offer.bed)
     add_offers(edit waiting, side, steps.map(step => offer.passed_to(side.way().near(step))))
-    proof stays_closed(survey, side, before, queued, best, waiting.items())
+    proof offers_stay_closed(survey, side, before, queued, best, waiting.items())
   }
 }
 

@@ -50,7 +50,7 @@ pub proof fn removing_is_safe(before: Survey, after: Survey) {
       is_at_or_beneath(before.graph.links, bottom, top)
     }
   } by {
-    chain_was_there(before, after, steps.list, bottom, top)
+    chain_was_there_before_removal(before, after, steps.list, bottom, top)
   }
 }
 
@@ -90,13 +90,19 @@ proof fn checked_write_is_safe(before: Survey, after: Survey) {
   }
 }
 
-proof fn chain_was_there(before: Survey, after: Survey, chain: [Link], bottom: Int, top: Int) {
+proof fn chain_was_there_before_removal(
+  before: Survey,
+  after: Survey,
+  chain: [Link],
+  bottom: Int,
+  top: Int,
+) {
   require says_no_more(after, before) and is_chain(after.graph.links, chain, bottom, top)
   claim is_at_or_beneath(before.graph.links, bottom, top)
 
   spec links = before.graph.links
   if chain.first() is some(step) {
-    chain_was_there(before, after, chain[1..], step.upper, top)
+    chain_was_there_before_removal(before, after, chain[1..], step.upper, top)
     prove every twin in links {
       if is_same_link(step, twin)
           or (step.kind == :same_bed and is_same_link(step.turned(), twin)) {

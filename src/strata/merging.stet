@@ -54,7 +54,7 @@ pub proof fn checked_merge_is_safe(before: Survey, after: Survey, merge: Link) {
   prove every bottom: Int, top: Int, steps: Steps {
     if is_chain(after.graph.links, steps.list, bottom, top) { is_at_or_beneath(links, bottom, top) }
   } by {
-    chain_was_there(before, after, merge, steps.list, bottom, top)
+    chain_was_there_with_match(before, after, merge, steps.list, bottom, top)
   }
 
   prove every link in after.graph.links, was in before.graph.links, bed: Int {
@@ -120,7 +120,7 @@ proof fn either_name_will_do(links: [Link], merge: Link, bottom: Int, top: Int) 
   }
 }
 
-proof fn chain_was_there(
+proof fn chain_was_there_with_match(
   before: Survey,
   after: Survey,
   merge: Link,
@@ -136,7 +136,7 @@ proof fn chain_was_there(
   claim is_at_or_beneath(links, bottom, top)
 
   if chain.first() is some(step) {
-    chain_was_there(before, after, merge, chain[1..], step.upper, top)
+    chain_was_there_with_match(before, after, merge, chain[1..], step.upper, top)
     prove every was in before.graph.links {
       if is_moved_link(step, was, merge.lower, merge.upper) {
         is_at_or_beneath(links, bottom, step.upper)

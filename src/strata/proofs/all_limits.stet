@@ -76,7 +76,7 @@ spec fn are_backed(survey: Survey, side: Side, best: Map<Int, Offer>, waiting: [
     and every offer in waiting { is_backed(survey, side, best, offer) }
 }
 
-proof fn stays_closed(
+proof fn offers_stay_closed(
   survey: Survey,
   side: Side,
   before: Map<Int, Offer>,
@@ -230,7 +230,7 @@ proof fn has_trail(
   }
 }
 
-proof fn is_exact(survey: Survey, side: Side, all: Map<Int, BriefLimit>) {
+proof fn limits_are_exact(survey: Survey, side: Side, all: Map<Int, BriefLimit>) {
   require are_founded(survey, side, all) and is_relaxed(survey, side, all)
   claim are_tightest(survey, side, all)
 
