@@ -60,7 +60,7 @@ pub fn of(survey: Survey, beds: [Int]) -> Section {
 
   elsewhere = shown.difference(Set.of(beds)).keys().sorted()
   prove every bed: Int { shown.has(bed) == (beds.has(bed) or elsewhere.has(bed)) }
-  Section { beds: sequence.in_order(survey, beds), elsewhere, oldest, youngest }
+  Section { beds: sequence.in_order(survey, beds, oldest, youngest), elsewhere, oldest, youngest }
 }
 
 // Lists the bed that carries a limit's chain on, if the limit has a step.

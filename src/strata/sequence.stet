@@ -3,7 +3,7 @@
 import graph
 import ./ages { Ma, Survey }
 import ./chains { Link, Steps, is_at_or_beneath, is_chain, is_step, lies_beneath }
-import ./all_limits { BriefLimit }
+import ./all_limits { BriefLimit, are_tightest }
 import ./order { is_dated_older, is_older }
 import ./search { Graph }
 
@@ -34,10 +34,17 @@ spec fn is_among(listed: [Placed], count: Int, bed: Int) -> Bool {
   any at in 0..listed.size { at < count and listed[at].bed == bed }
 }
 
-pub fn in_order(survey: Survey, beds: [Int]) -> List<Placed> {
+// `oldest` and `youngest` are what `all_limits.find_all` gives for each side.
+pub fn in_order(
+  survey: Survey,
+  beds: [Int],
+  oldest: Map<Int, BriefLimit>,
+  youngest: Map<Int, BriefLimit>,
+) -> List<Placed> {
+  proved require are_tightest(survey, :oldest, oldest) and are_tightest(survey, :youngest, youngest)
   claim is_in_order(survey, beds, result)
 
-  plan = Plan(survey, beds)
+  plan = Plan(survey, beds, oldest, youngest)
   var agenda = plan.agenda(), listed = List<Placed>(), unlisted = Set.of(beds)
   while not agenda.ready.is_empty() {
     invariant every bed: Int {
@@ -86,15 +93,21 @@ type Plan {
   beds: Set<Int>,
   matches: Graph,
   leaders: Map<Int, Int>,
-  oldest: Map<Int, BriefLimit>,
+  oldest: read Map<Int, BriefLimit>,
   by_youngest: List<Dated>,
 }
   claim are_matches_of(@survey.graph.links, @matches.links)
   claim every bed, leader in @leaders { is_at_or_beneath(@matches.links, leader, bed) }
-  claim all_limits.are_tightest(@survey, :oldest, @oldest)
+  claim are_tightest(@survey, :oldest, @oldest)
   claim ranks(@survey, @beds, @by_youngest)
 
-fn Plan.new(survey: Survey, beds: [Int]) -> Plan {
+fn Plan.new(
+  survey: Survey,
+  beds: [Int],
+  oldest: Map<Int, BriefLimit>,
+  youngest: Map<Int, BriefLimit>,
+) -> Plan {
+  proved require are_tightest(survey, :oldest, oldest) and are_tightest(survey, :youngest, youngest)
   claim identical(result.survey, survey)
     and every bed: Int { result.beds.has(bed) == beds.has(bed) }
 
@@ -104,16 +117,16 @@ fn Plan.new(survey: Survey, beds: [Int]) -> Plan {
     beds: Set.of(beds),
     leaders: choose_leaders(matches),
     matches,
-    oldest: all_limits.find_all(survey, :oldest),
-    by_youngest: rank_by_youngest(survey, Set.of(beds)),
+    oldest,
+    by_youngest: rank_by_youngest(survey, Set.of(beds), youngest),
   }
 }
 
 // Lists the beds that have a youngest limit, from the greatest figure down.
-fn rank_by_youngest(survey: Survey, beds: Set<Int>) -> List<Dated> {
+fn rank_by_youngest(survey: Survey, beds: Set<Int>, youngest: Map<Int, BriefLimit>) -> List<Dated> {
+  proved require are_tightest(survey, :youngest, youngest)
   claim ranks(survey, beds, result)
 
-  youngest = all_limits.find_all(survey, :youngest)
   dated = beds.keys()
     .filter(bed => youngest.has(bed))
     .map(bed => Dated { bed, youngest: youngest[bed].ma })

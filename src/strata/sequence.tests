@@ -1,10 +1,11 @@
 import random
 import ./order
 import ./samples { beneath, dated, same, survey_of }
+import ./section
 
 // Writes "<" between two beds if the second is younger.
 fn listing(survey: Survey, beds: [Int]) -> Text {
-  in_order(survey, beds)
+  section.of(survey, beds).beds
     .map(placed => "{if placed.is_younger_than_previous { "<" } else { " " }}{placed.bed}")
     .join("")
     .trim()
@@ -36,7 +37,7 @@ test "the order is the one that comparing every pair gives" (seed: Int, share: u
   rng.shuffle(edit left)
 
   var previous: Int? = none
-  for placed in in_order(survey, copy left) {
+  for placed in section.of(survey, copy left).beds {
     could_come_next = left.filter(bed => not left.any(other => is_called_older(survey, other, bed)))
     expect placed.bed == could_come_next.min()
     expect placed.is_younger_than_previous
