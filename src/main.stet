@@ -28,7 +28,7 @@ import ./sections
 import ./strata/conflicts { Fact }
 
 // No route saves a fact that counts unless that same fact has just passed its check, in the same
-// transaction. strata/changes proves that such writes never bring a contradiction.
+// transaction. strata/theorems/changes proves that such writes never bring a contradiction.
 claim before observations.save(_, _, _, link, _) inside db.change {
   link.kind == :beneath
     and ((last contradictions.refuse_contradiction(_, fact) returned _ and fact == :link(link))

@@ -65,7 +65,7 @@ pub fn save(member: Member, edit tx: Tx, cliff_id: Int, link: Link, note: Str) -
     else fail error.conflict("You've already recorded that.", code: "duplicate")
 }
 
-// This needs no check, as strata/changes proves.
+// This needs no check, as strata/theorems/changes proves.
 fn remove_observation(member: Member, edit tx: Tx, id: Int) {
   tx.must_change("delete from {access.writable_observations(member)} where id = {id}")
 }

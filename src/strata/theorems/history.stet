@@ -1,11 +1,11 @@
 // The harm that must never happen, stated without chains: whatever really took place, if the
 // records are true of it, then so is every answer. Nothing here is run.
-import ./ages { KnownAge, Ma, Side, Survey }
-import ./chains { Link, Steps, is_at_or_beneath, is_chain }
-import ./conflicts { Fact, conflict_with, is_consistent, plus }
-import ./order { compare, compare_beds, is_older }
-import ./log_conflicts
-import ./section
+import ../ages { KnownAge, Ma, Side, Survey }
+import ../chains { Link, Steps, is_at_or_beneath, is_chain }
+import ../conflicts { Fact, conflict_with, is_consistent, plus }
+import ../order { compare, compare_beds, is_older }
+import ../log_conflicts
+import ../section
 
 // How many years ago each bed was laid down. One that isn't listed was laid down today.
 type History = Map<Int, Int>

@@ -1,7 +1,7 @@
 // Why the saved records never have a contradiction, however they come and go. Nothing here is run.
-import ./ages { KnownAge, Survey }
-import ./chains { Link, Steps, is_at_or_beneath, is_chain, is_step }
-import ./conflicts { Fact, conflict_with, is_consistent, plus }
+import ../ages { KnownAge, Survey }
+import ../chains { Link, Steps, is_at_or_beneath, is_chain, is_step }
+import ../conflicts { Fact, conflict_with, is_consistent, plus }
 import ./merging
 
 // Says that each of `survey`'s records repeats one of `other`'s. Ids and order don't matter, since

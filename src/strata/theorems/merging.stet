@@ -1,7 +1,7 @@
 // Why a merge can be checked as if it were a match of its two beds. Nothing here is run.
-import ./ages { KnownAge, Survey }
-import ./chains { Link, Steps, is_at_or_beneath, is_chain }
-import ./conflicts { conflict_with, is_consistent, plus }
+import ../ages { KnownAge, Survey }
+import ../chains { Link, Steps, is_at_or_beneath, is_chain }
+import ../conflicts { conflict_with, is_consistent, plus }
 
 spec fn moved(bed: Int, from: Int, into: Int) -> Int {
   if bed == from { into } else { bed }
