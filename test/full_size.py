@@ -4,16 +4,12 @@ import signal
 import time
 from concurrent.futures import ThreadPoolExecutor
 
-from harness import call, expect, run_sql, running_server
+from harness import call, expect, must_run, run_sql, running_server
 
 # Two cliffs of 5,000 beds each, with the top of the first matched to the bottom of the second. So
 # one chain runs through all 10,000. Names are as long as they can be. There's room for 16 more
-# observations, two more finds, one more match and one more age. The database's check for
-# contradictions is off while they load, since it would search the whole chain for each of them.
+# observations, two more finds, one more match and one more age.
 RECORDS = """
-alter table observation disable trigger no_contradiction;
-alter table bed_match disable trigger no_contradiction;
-alter table known_age disable trigger no_contradiction;
 insert into cliff (name, added_by)
   select rpad(n::text, 80, '𝄞'), 1 from generate_series(1, 10000) n;
 insert into bed (cliff_id, name, added_by)
@@ -35,17 +31,12 @@ with added as (
   insert into find (name, note, added_by)
     select 'Belemnite', '', 1 from generate_series(1, 49998) returning id)
 insert into candidate select id, 1 + id % 10000 from added;
-alter table observation enable trigger no_contradiction;
-alter table bed_match enable trigger no_contradiction;
-alter table known_age enable trigger no_contradiction;
 analyze cliff, bed, observation, bed_match, known_age, find, candidate;
 """
 
 # The largest section: one cliff with all but two of the beds, from the highest id up, and every
 # match. Each bed has its own age, whose source is as long in JSON as one can be, and is shown twice.
 LARGEST_SECTION = """
-alter table observation disable trigger no_contradiction;
-alter table known_age disable trigger no_contradiction;
 delete from find;
 truncate observation, bed_match, known_age;
 delete from bed;
@@ -59,16 +50,11 @@ insert into bed_match (bed_id, other_bed_id, note, added_by)
   select 1 + n / 2, 9999 + n % 2, '', 2 from generate_series(0, 9999) n;
 insert into known_age (bed_id, oldest_ma, youngest_ma, source, added_by)
   select n, n / 10.0, n / 10.0, repeat(chr(1), 2000), 2 from generate_series(1, 10000) n;
-alter table observation enable trigger no_contradiction;
-alter table known_age enable trigger no_contradiction;
 """
 
 # The largest merge: nearly every record names bed 1 or bed 2, and has the longest note. Both are
 # beneath a chain of 4,998 beds and matched with 5,000 more, so a search from any record is long.
 LARGEST_MERGE = """
-alter table observation disable trigger no_contradiction;
-alter table bed_match disable trigger no_contradiction;
-alter table known_age disable trigger no_contradiction;
 truncate observation, bed_match, known_age;
 update bed set cliff_id = 2 where id > 5000;
 insert into observation (cliff_id, lower_bed_id, upper_bed_id, note, added_by)
@@ -86,10 +72,16 @@ with added as (
   insert into find (name, note, added_by)
     select 'Belemnite', '', 2 from generate_series(1, 50000) returning id)
 insert into candidate select id, bed from added, generate_series(1, 2) bed where bed = 1 or id % 2 = 0;
-alter table observation enable trigger no_contradiction;
-alter table bed_match enable trigger no_contradiction;
-alter table known_age enable trigger no_contradiction;
 """
+
+
+def load(statements):
+    """Runs these without the database's check for contradictions, which would search from each row."""
+    def switch(verb):
+        tables = ["observation", "bed_match", "known_age"]
+        return "".join(f"alter table {table} {verb} trigger no_contradiction;" for table in tables)
+
+    must_run(switch("disable") + statements + switch("enable"))
 
 
 def add_find(beds):
@@ -129,7 +121,7 @@ def check_writers_at_once():
         assert list(pool.map(observe, range(1, 17))) == [201] * 16
 
 
-def check_held_up_search():
+def check_held_up_search(server):
     """Pauses the server in mid-search, as a queue of other searches would on any machine."""
     wait_for_search = """do $$ begin
       for _ in 1..2000 loop
@@ -143,7 +135,7 @@ def check_held_up_search():
     # The request waits a moment, so that psql is watching before it begins.
     with ThreadPoolExecutor(1) as pool:
         reply = pool.submit(lambda: time.sleep(1) or expect(200, "GET", "/finds/49999/age"))
-        assert (problem := run_sql(wait_for_search)) is None, problem
+        must_run(wait_for_search)
         server.send_signal(signal.SIGSTOP)
         time.sleep(4)
         server.send_signal(signal.SIGCONT)
@@ -229,25 +221,18 @@ def check_writes_by_hand():
     assert "serializable" in commit(observe % (1, 4000), level="read committed")
 
 
-def expect_in_time(status, method, path, body=None):
-    began = time.monotonic()
-    reply = expect(status, method, path, body)
-    assert time.monotonic() - began < 10, (method, path)
-    return reply
-
-
 def check_logs():
     """Logs beds from the middle of the longest chain, where any search crosses all of it."""
     def log(beds):
         return {"beds": [str(bed).ljust(80, "𝄞") for bed in beds]}
 
-    assert run_sql("delete from observation where id > 30000 - 199") is None
-    refusal = expect_in_time(409, "POST", "/cliffs/1/log", log([*range(4801, 5000), 1]))
+    must_run("delete from observation where id > 30000 - 199")
+    refusal = expect(409, "POST", "/cliffs/1/log", log([*range(4801, 5000), 1]), within=10)
     assert (refusal["position"], len(refusal["conflict"]["chain"])) == (199, 4999)
 
-    first = expect_in_time(201, "POST", "/cliffs/1/log", log(range(4801, 5001)))
+    first = expect(201, "POST", "/cliffs/1/log", log(range(4801, 5001)), within=10)
     assert first["bed_ids"] == list(range(4801, 5001)) and len(first["observation_ids"]) == 199
-    assert expect_in_time(201, "POST", "/cliffs/1/log", log(range(4801, 5001))) == first
+    assert expect(201, "POST", "/cliffs/1/log", log(range(4801, 5001)), within=10) == first
     assert expect(409, "POST", "/cliffs/1/log", log([1, 3]))["code"] == "over_quota"
 
 
@@ -257,13 +242,12 @@ def check_logs_at_once():
         names = [f"New {(n + 25 * turn) % 200}" for n in range(200)]
         return call("POST", "/cliffs/3/log", {"beds": names})
 
-    problem = run_sql("""
+    must_run("""
         delete from find;
         delete from bed_match where other_bed_id > 9800;
         delete from known_age where bed_id > 9800;
         delete from observation where upper_bed_id > 9800;
         delete from bed where id > 9800""")
-    assert problem is None, problem
     with ThreadPoolExecutor(8) as pool:
         replies = list(pool.map(send, range(8)))
     assert sorted(status for status, _ in replies) == [201] + [409] * 7
@@ -273,7 +257,7 @@ def check_logs_at_once():
 def check_sections():
     """Half of the longest chain is at each cliff, so each section needs most of the other's beds."""
     for cliff, side, end, far in [(1, "youngest", 1, "upper"), (2, "oldest", 10000, "lower")]:
-        section = expect_in_time(200, "GET", f"/cliffs/{cliff}/section")
+        section = expect(200, "GET", f"/cliffs/{cliff}/section", within=10)
         assert [bed["id"] for bed in section["beds"]] == [5000 * (cliff - 1) + n for n in range(1, 5001)]
         assert [bed["younger_than_previous"] for bed in section["beds"]] == [None] + [True] * 4999
 
@@ -288,42 +272,41 @@ def check_sections():
 
 
 def check_largest_section():
-    assert (problem := run_sql(LARGEST_SECTION)) is None, problem
-    beds = expect_in_time(200, "GET", "/cliffs/1/section")["beds"]
+    load(LARGEST_SECTION)
+    beds = expect(200, "GET", "/cliffs/1/section", within=10)["beds"]
     assert [bed["id"] for bed in beds] == list(range(9998, 0, -1))
     assert sum(len(bed["matches"]) for bed in beds) == 10000
     for side in ["oldest", "youngest"]:
         assert all(bed[side]["known_age"]["source"] == "\x01" * 2000 for bed in beds)
 
     # These sources are shorter in JSON, but take the most memory.
-    assert run_sql("update known_age set source = repeat('𝄞', 2000)") is None
-    assert len(expect_in_time(200, "GET", "/cliffs/1/section")["beds"]) == 9998
+    must_run("update known_age set source = repeat('𝄞', 2000)")
+    assert len(expect(200, "GET", "/cliffs/1/section", within=10)["beds"]) == 9998
 
 
 def check_largest_merge():
-    assert (problem := run_sql(LARGEST_MERGE)) is None, problem
-    conflict = expect_in_time(409, "POST", "/beds/1/merge", {"into_bed_id": 5000})["conflict"]
+    load(LARGEST_MERGE)
+    conflict = expect(409, "POST", "/beds/1/merge", {"into_bed_id": 5000}, within=10)["conflict"]
     assert conflict["kind"] == "beneath_itself"
-    assert expect_in_time(200, "POST", "/beds/1/merge", {"into_bed_id": 2})["id"] == 2
+    assert expect(200, "POST", "/beds/1/merge", {"into_bed_id": 2}, within=10)["id"] == 2
 
-    problem = run_sql("""do $$ begin
+    must_run("""do $$ begin
       assert (select count(*) from observation) = 30000 - 4998;
       assert (select count(*) from bed_match where bed_id = 2 and status = 'accepted') = 5000;
       assert (select count(*) from bed_match) = 5000;
       assert (select count(*) from known_age where bed_id = 2) = 10000;
       assert (select count(*) from candidate where bed_id = 2) = 50000;
     end $$""")
-    assert problem is None, problem
     assert expect(200, "GET", "/beds/5000/age")["oldest"]["ma"] == 200.1
 
 
 with running_server() as server:
-    assert (problem := run_sql(RECORDS)) is None, problem
+    load(RECORDS)
     check_answers()
     check_sections()
     check_refusals()
     check_writers_at_once()
-    check_held_up_search()
+    check_held_up_search(server)
     check_quotas()
     check_names()
     check_roles()

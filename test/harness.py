@@ -1,6 +1,7 @@
 """Runs the built server and calls it, for the scripts beside this."""
 import contextlib
 import json
+import math
 import os
 import subprocess
 import time
@@ -27,9 +28,13 @@ def call(method, path, body=None):
     return reply.status, json.loads(text or "null")
 
 
-def expect(status, method, path, body=None):
+def expect(status, method, path, body=None, within=math.inf):
+    """Returns the reply, which has to have this status and come within so many seconds."""
+    began = time.monotonic()
     got, reply = call(method, path, body)
+    took = time.monotonic() - began
     assert got == status, (method, path, got, str(reply)[:300])
+    assert took < within, f"{method} {path} took {took:.2f} s, not under {within} s"
     return reply
 
 
@@ -38,6 +43,10 @@ def run_sql(statements):
     psql = ["psql", "--quiet", "--set=ON_ERROR_STOP=1", os.environ["DATABASE_URL"]]
     done = subprocess.run(psql, input=statements.encode(), stderr=subprocess.PIPE)
     return done.stderr.decode() if done.returncode else None
+
+
+def must_run(statements):
+    assert (problem := run_sql(statements)) is None, problem
 
 
 def count(query):

@@ -2,11 +2,7 @@
 """Sends the longest logs to cliff 1, in clubs whose beds are spread unevenly among their cliffs."""
 import time
 
-from harness import count, expect, run_sql, running_server
-
-
-def must_run(statements):
-    assert (problem := run_sql(statements)) is None, problem
+from harness import count, expect, must_run, running_server
 
 
 def start_club(cliffs, beds_at_each, beds_here=0):
@@ -28,9 +24,7 @@ def start_club(cliffs, beds_at_each, beds_here=0):
 
 
 def expect_quick_log(names):
-    began = time.monotonic()
-    expect(201, "POST", "/cliffs/1/log", {"beds": names})
-    assert time.monotonic() - began < 1, f"the log from {names[0]} took over a second"
+    expect(201, "POST", "/cliffs/1/log", {"beds": names}, within=1)
 
 
 def names_of(log):
