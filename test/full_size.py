@@ -1,15 +1,20 @@
 #!/usr/bin/env python3
-"""Runs the built server with every quota filled, and the longest chains that they allow."""
+"""Runs the built server with every quota filled, and the longest chains that they allow.
+
+No check relies on another, so any may be moved or left out. Most start from FULL_CLUB, and first
+make whatever room they need. The largest section and the largest merge load their own beds.
+"""
 import signal
 import time
 from concurrent.futures import ThreadPoolExecutor
+from functools import partial
 
 from harness import call, expect, must_run, run_sql, running_server
 
 # Two cliffs of 5,000 beds each, with the top of the first matched to the bottom of the second. So
-# one chain runs through all 10,000. Names are as long as they can be. There's room for 16 more
-# observations, two more finds, one more match and one more age.
-RECORDS = """
+# one chain runs through all 10,000, and match 10,000 proposes to join its ends. Only the last bed has
+# no age. Names are as long as they can be, and the finds are the admin's.
+FULL_CLUB = """
 insert into cliff (name, added_by)
   select rpad(n::text, 80, '𝄞'), 1 from generate_series(1, 10000) n;
 insert into bed (cliff_id, name, added_by)
@@ -19,17 +24,19 @@ insert into account (name, role)
 insert into observation (cliff_id, lower_bed_id, upper_bed_id, note, added_by)
   select (n - 1) / 5000 + 1, n, n + 1, '', who
   from generate_series(2, 5) who, generate_series(1, 10000) n
-  where n % 5000 <> 0 order by who, n limit 29984;
+  where n % 5000 <> 0 order by who, n limit 30000;
 insert into bed_match (bed_id, other_bed_id, note, status, added_by, decided_by)
   values (5000, 5001, '', 'accepted', 1, 1);
 insert into bed_match (bed_id, other_bed_id, note, added_by)
   select n / 2, 5003 + n % 2, '', 1 from generate_series(2, 9999) n;
+insert into bed_match (bed_id, other_bed_id, note, added_by) values (1, 10000, '', 1);
 insert into known_age (bed_id, oldest_ma, youngest_ma, source, added_by)
   select n, case n when 1 then 201.4 else 4600 end, case n when 9999 then 66 else 0 end, '', 1
   from generate_series(1, 9999) n;
+insert into known_age (bed_id, oldest_ma, source, added_by) values (3, 4600, '', 1);
 with added as (
   insert into find (name, note, added_by)
-    select 'Belemnite', '', 1 from generate_series(1, 49998) returning id)
+    select 'Belemnite', '', 1 from generate_series(1, 50000) returning id)
 insert into candidate select id, 1 + id % 10000 from added;
 analyze cliff, bed, observation, bed_match, known_age, find, candidate;
 """
@@ -55,8 +62,11 @@ insert into known_age (bed_id, oldest_ma, youngest_ma, source, added_by)
 # The largest merge: nearly every record names bed 1 or bed 2, and has the longest note. Both are
 # beneath a chain of 4,998 beds and matched with 5,000 more, so a search from any record is long.
 LARGEST_MERGE = """
+delete from find;
 truncate observation, bed_match, known_age;
-update bed set cliff_id = 2 where id > 5000;
+delete from bed;
+insert into bed (id, cliff_id, name, added_by)
+  select n, (n - 1) / 5000 + 1, rpad(n::text, 80, '𝄞'), 1 from generate_series(1, 10000) n;
 insert into observation (cliff_id, lower_bed_id, upper_bed_id, note, added_by)
   select 1, lower, upper, repeat('𝄞', 2000), who from (
     select n, n + 1, 1 from generate_series(3, 4999) n
@@ -84,12 +94,40 @@ def load(statements):
     must_run(switch("disable") + statements + switch("enable"))
 
 
+# Each table comes after those that it refers to.
+TABLES = ["account", "cliff", "bed", "observation", "bed_match", "known_age", "find", "candidate"]
+
+
+def load_full_club():
+    load(FULL_CLUB)
+    must_run("".join(f"create table full_{table} as table {table};" for table in TABLES))
+
+
+def restore_full_club():
+    """Puts back just the rows that differ, which is far quicker than loading the club again."""
+    removals = "".join(
+        f"delete from {table} as now where not exists ("
+        f"select from full_{table} as was where was::text = now::text);"
+        for table in reversed(TABLES)
+    )
+    additions = "".join(
+        f"insert into {table} table full_{table} except table {table};" for table in TABLES
+    )
+    load(f"begin; {removals} {additions} commit;")
+
+
+def make_room(table, rows):
+    """Removes the last rows of a table that's full."""
+    must_run(f"delete from {table} where id in (select id from {table} order by id desc limit {rows})")
+
+
 def add_find(beds):
     find = {"name": "𝄞" * 80, "note": "𝄞" * 2000, "bed_ids": list(beds)}
     return expect(201, "POST", "/finds", find)["id"]
 
 
 def check_answers():
+    make_room("find", 2)
     low, high = add_find(range(1, 101)), add_find(range(9900, 10000))
     age = expect(200, "GET", f"/finds/{low}/age")
     assert (age["oldest"]["ma"], age["youngest"]["ma"]) == (201.4, 66)
@@ -104,6 +142,8 @@ def check_answers():
 
 
 def check_refusals():
+    make_room("bed_match", 1)
+    make_room("known_age", 1)
     match = expect(201, "POST", "/matches", {"bed_id": 1, "other_bed_id": 10000})["id"]
     conflict = expect(409, "POST", f"/matches/{match}/accept")["conflict"]
     assert conflict["kind"] == "beneath_itself" and len(conflict["chain"]) == 10000
@@ -117,6 +157,7 @@ def check_writers_at_once():
     def observe(lower):
         return call("POST", "/observations", {"lower_bed_id": lower, "upper_bed_id": lower + 1})[0]
 
+    make_room("observation", 16)
     with ThreadPoolExecutor(16) as pool:
         assert list(pool.map(observe, range(1, 17))) == [201] * 16
 
@@ -132,9 +173,12 @@ def check_held_up_search(server):
       end loop;
       raise 'no search began';
     end $$"""
+    make_room("find", 1)
+    find = add_find(range(1, 101))
+
     # The request waits a moment, so that psql is watching before it begins.
     with ThreadPoolExecutor(1) as pool:
-        reply = pool.submit(lambda: time.sleep(1) or expect(200, "GET", "/finds/49999/age"))
+        reply = pool.submit(lambda: time.sleep(1) or expect(200, "GET", f"/finds/{find}/age"))
         must_run(wait_for_search)
         server.send_signal(signal.SIGSTOP)
         time.sleep(4)
@@ -143,6 +187,7 @@ def check_held_up_search(server):
 
 
 def check_quotas():
+    make_room("known_age", 1)
     expect(201, "POST", "/ages", {"bed_id": 10000, "youngest_ma": 60})
     for path, body in [
         ("/cliffs", {"name": "One more"}),
@@ -216,7 +261,7 @@ def check_writes_by_hand():
         # Only the records at the commit count, and by then the other match has gone.
         (accept + "; delete from bed_match where id = 1", "saved"),
     ]:
-        assert answer in commit(statement), statement
+        assert answer in (got := commit(statement)), (statement, got)
 
     assert "serializable" in commit(observe % (1, 4000), level="read committed")
 
@@ -226,7 +271,7 @@ def check_logs():
     def log(beds):
         return {"beds": [str(bed).ljust(80, "𝄞") for bed in beds]}
 
-    must_run("delete from observation where id > 30000 - 199")
+    make_room("observation", 199)
     refusal = expect(409, "POST", "/cliffs/1/log", log([*range(4801, 5000), 1]), within=10)
     assert (refusal["position"], len(refusal["conflict"]["chain"])) == (199, 4999)
 
@@ -243,7 +288,7 @@ def check_logs_at_once():
         return call("POST", "/cliffs/3/log", {"beds": names})
 
     must_run("""
-        delete from find;
+        delete from find where id in (select find_id from candidate where bed_id > 9800);
         delete from bed_match where other_bed_id > 9800;
         delete from known_age where bed_id > 9800;
         delete from observation where upper_bed_id > 9800;
@@ -301,18 +346,24 @@ def check_largest_merge():
 
 
 with running_server() as server:
-    load(RECORDS)
-    check_answers()
-    check_sections()
-    check_refusals()
-    check_writers_at_once()
-    check_held_up_search(server)
-    check_quotas()
-    check_names()
-    check_roles()
-    check_logs()
-    check_database_rules()
-    check_writes_by_hand()
-    check_logs_at_once()
+    load_full_club()
+    for check in [
+        check_answers,
+        check_sections,
+        check_refusals,
+        check_writers_at_once,
+        partial(check_held_up_search, server),
+        check_quotas,
+        check_names,
+        check_roles,
+        check_logs,
+        check_database_rules,
+        check_writes_by_hand,
+        check_logs_at_once,
+    ]:
+        check()
+        restore_full_club()
+
+    # These keep only the club's members and cliffs, and the database's statistics of it.
     check_largest_section()
     check_largest_merge()
