@@ -7,9 +7,9 @@ import server/http { Created }
 import server/row_ids { Id }
 import server/verbs { Verbs }
 import ./access { Beds, Cliffs, Member }
+import ./lists { Paging }
 import ./names { Name }
 import ./quotas
-import ./lists { Paging }
 
 pub fn add_routes(edit router: http.Router<access.Bearer>) {
   router.read("GET /cliffs", list_cliffs)

@@ -9,10 +9,10 @@ import server/row_ids { Id }
 import server/verbs { Verbs }
 import ./access { Finds, Geologist, Member }
 import ./cliffs
-import ./names { Name }
-import ./quotas
 import ./lists { Paging }
+import ./names { Name }
 import ./notes { Note }
+import ./quotas
 
 pub fn add_routes(edit router: http.Router<access.Bearer>) {
   router.read("GET /finds", list_finds)

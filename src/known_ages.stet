@@ -10,10 +10,10 @@ import server/verbs { Verbs }
 import ./access { Geologist, KnownAges, Member }
 import ./cliffs
 import ./contradictions
-import ./quotas
-import ./strata/ages { KnownAge, Ma }
 import ./lists { Paging }
 import ./notes { Note }
+import ./quotas
+import ./strata/ages { KnownAge, Ma }
 
 pub fn add_routes(edit router: http.Router<access.Bearer>) {
   router.read("GET /ages", list_ages)

@@ -11,11 +11,11 @@ import ./access { Geologist, Matches, Member }
 import ./cliffs
 import ./contradictions
 import ./evidence { NamedBed, ShownConflict }
+import ./lists { Paging }
+import ./notes { Note }
 import ./quotas
 import ./strata/chains { Link }
 import ./strata/conflicts { Fact }
-import ./lists { Paging }
-import ./notes { Note }
 
 pub fn add_routes(edit router: http.Router<access.Bearer>) {
   router.read("GET /matches", list_matches)

@@ -32,11 +32,8 @@ fn merge_bed(geologist: Geologist, edit tx: Tx, id: Int, wanted: Merge) -> Bed {
   access.lock_cliff(edit tx, spare.cliff_id)
 
   // A merge says what a match would: that two beds are the same bed.
-  contradictions.refuse_contradiction(edit tx, :link(Link {
-    kind: :same_bed,
-    lower: id,
-    upper: into,
-  }))
+  same_bed = Link { kind: :same_bed, lower: id, upper: into }
+  contradictions.refuse_contradiction(edit tx, :link(same_bed))
 
   observations.move(geologist, edit tx, id, into)
   matches.move(geologist, edit tx, id, into)

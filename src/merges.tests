@@ -1,6 +1,6 @@
 import keys
 import tasks
-import server/scenarios { Reply, TestClient }
+import server/scenarios { TestClient }
 import server/test_db
 import ./club {
   add_bed, chain_at, enter_age, is_refused, kilve, log, lyme, merge, propose, saved, with_club,

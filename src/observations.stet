@@ -9,10 +9,10 @@ import server/verbs { Verbs }
 import ./access { Geologist, Member, Observations }
 import ./cliffs { AtCliff }
 import ./contradictions
-import ./quotas
-import ./strata/chains { Link }
 import ./lists { Paging }
 import ./notes { Note }
+import ./quotas
+import ./strata/chains { Link }
 
 pub fn add_routes(edit router: http.Router<access.Bearer>) {
   router.read("GET /observations", list_observations)

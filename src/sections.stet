@@ -8,8 +8,8 @@ import ./cliffs
 import ./evidence { ShownAge, Step }
 import ./matches { MatchOfBed }
 import ./strata/ages { KnownAge, Ma }
-import ./strata/chains { Link }
 import ./strata/all_limits { BriefLimit }
+import ./strata/chains { Link }
 import ./strata/section
 import ./survey
 

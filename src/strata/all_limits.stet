@@ -1,6 +1,6 @@
 // Finds one side's limit for every bed at once. Asking `Survey.limit` would search once for each.
 import ./ages { KnownAge, Limit, Ma, Side, Survey }
-import ./chains { Link, Steps, is_step, leads, needs_steps, reaches }
+import ./chains { Link, Steps, is_step, leads }
 
 part proofs/all_limits
 

@@ -1,9 +1,9 @@
 // Checks a log's pairs, each an observation, as if they were recorded one at a time.
 import ./ages { KnownAge, Ma, Survey }
-import ./chains { Link, Steps, is_at_or_beneath, is_chain, lies_beneath }
-import ./conflicts { Conflict, are_consistent, are_reversed, conflict_with, is_consistent }
 import ./all_limits { BriefLimit }
-import ./search { Graph, has_no_way_out }
+import ./chains { Link, Steps, is_at_or_beneath, is_chain }
+import ./conflicts { Conflict, are_consistent, are_reversed, conflict_with, is_consistent }
+import ./search { Graph }
 
 part proofs/log_conflicts
 

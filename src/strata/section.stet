@@ -1,8 +1,8 @@
 // All that the records say about one cliff's beds.
 import graph
 import ./ages { Side, Survey }
-import ./conflicts { is_consistent }
 import ./all_limits { BriefLimit }
+import ./conflicts { is_consistent }
 import ./order { compare_beds }
 import ./sequence { Placed }
 

@@ -2,8 +2,8 @@
 // would take far too long at full size, so each bed waits for a few goals, which many beds share.
 import graph
 import ./ages { Ma, Survey }
-import ./chains { Link, Steps, is_at_or_beneath, is_chain, is_step, lies_beneath }
 import ./all_limits { BriefLimit, are_tightest }
+import ./chains { Link, Steps, is_at_or_beneath, is_chain, is_step, lies_beneath }
 import ./order { is_dated_older, is_older }
 import ./search { Graph }
 

@@ -1,6 +1,6 @@
 // Why the saved records never have a contradiction, however they come and go. Nothing here is run.
 import ../ages { KnownAge, Survey }
-import ../chains { Link, Steps, is_at_or_beneath, is_chain, is_step }
+import ../chains { Link, Steps, is_at_or_beneath, is_chain }
 import ../conflicts { Fact, conflict_with, is_consistent, plus }
 import ./merging
 

@@ -3,8 +3,8 @@
 import ../ages { KnownAge, Ma, Side, Survey }
 import ../chains { Link, Steps, is_at_or_beneath, is_chain }
 import ../conflicts { Fact, conflict_with, is_consistent, plus }
-import ../order { compare, compare_beds, is_older }
 import ../log_conflicts
+import ../order { compare, compare_beds, is_older }
 import ../section
 
 // How many years ago each bed was laid down. One that isn't listed was laid down today.
