@@ -4,6 +4,7 @@ import server/scenarios
 import server/test_db
 import ./club {
   add_cliff, admin, chain_at, is_refused, join, kilve, lyme, post_log, saved, with_club,
+  with_server,
 }
 
 with scenarios
@@ -167,8 +168,11 @@ test "a retry doesn't bring back what has since been removed" {
   })
 }
 
+// These two start only as much of the club as they need, since a longer run gets fewer tries.
 test "whatever fails, a log is saved whole or not at all" {
-  with_club((ann, _, _) => {
+  with_server(() => {
+    ann = join("Ann")
+    _ = add_cliff(ann, "Lyme")
     reply = simulate(() => post_log(ann, lyme, ["A", "B", "C"]))
     counts = test_db.rows("select (select count(*) from bed), (select count(*) from observation)")
     is_whole = counts == [[some("3"), some("2")]]
@@ -177,7 +181,9 @@ test "whatever fails, a log is saved whole or not at all" {
 }
 
 test "of two opposite logs that are sent at once, one is saved whole and the other not at all" {
-  with_club((ann, bob, _) => {
+  with_server(() => {
+    (ann, bob) = (join("Ann"), join("Bob"))
+    _ = add_cliff(ann, "Lyme")
     replies = simulate(only: [], () => tasks.map_index(2, i => {
       if i == 0 {
         post_log(ann, lyme, ["M", "N", "O"])

@@ -130,11 +130,12 @@ test "finds may share a name, which is tidied" {
 }
 
 // ## Names that arrive at once
+// These start only as much of the club as they need, since a longer run gets fewer tries.
 
 test "of two spellings of a name that arrive at once, only one gets in" {
   kind = each(unique_kinds)
-  with_club((_, _, _) => {
-    add_shales()
+  with_server(() => {
+    _ = club.stack_beds(admin(), "Lyme", ["Shales"])
     replies = simulate(only: [], () => tasks.map(["A b", " a  B"], name => add(kind, name)))
     expect replies.count(reply => reply.status() == 201) == 1
     expect replies.count(reply => is_refused(reply, 409, "name_taken")) == 1
@@ -142,15 +143,15 @@ test "of two spellings of a name that arrive at once, only one gets in" {
 }
 
 test "of a bed and a log that arrive at once with names that look the same, only one adds it" {
-  with_club((_, _, _) => {
-    add_shales()
+  with_server(() => {
+    _ = club.stack_beds(admin(), "Lyme", ["Shales"])
     statuses = simulate(only: [], () => tasks.map_index(2, i => {
       if i == 0 { return add(:bed(lyme), "T\u{175}r").status() }
       post_log(admin(), lyme, ["Shales", "Tw\u{302}r"]).status()
     }))
 
     expect statuses[0] is 201 | 409 and statuses[1] == 201
-    expect saved_names(:bed(lyme)).size == 3
+    expect saved_names(:bed(lyme)).size == 2
   })
 }
 
