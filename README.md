@@ -221,11 +221,11 @@ src/agreement.tests runs the whole server beside a slow, plain model, with every
 - Names are tidied, and a clash is refused, even with an old name or one that arrives at the same time. The routes see to that, so it doesn't cover a row that's written by hand.
 - No retry of a saved write changes a record or a token.
 - The quotas and the limits on a day's writes and on a note hold, and each list refuses a parameter that it doesn't take.
-- The service works with every quota full and a chain of 10,000 beds (test/full_size.py), and a log is about as quick however the beds are spread among the cliffs (test/log_speed.py). These scripts need Python and psql.
+- The service works with every quota full and a chain of 10,000 beds (test/full_size.py and test/largest_requests.py), and a log is about as quick however the beds are spread among the cliffs (test/log_speed.py). These scripts need Python and psql.
 - The example above runs as it's shown (test/readme_example.py).
 
 ## Measured times
-These were measured on four cores, with every quota full. Any other request in test/full_size.py took under a second by itself.
+These were measured on four cores, with every quota full. Any other request in the scripts at full size took under a second by itself.
 
 | Request | What it took |
 |-|-|
